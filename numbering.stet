@@ -1,0 +1,68 @@
+// Numbers the paths through a call graph, in the manner of Ball and Larus.
+//
+// The paths that begin at a function are numbered from 0, which is the path that makes no call.
+// Each call that the function can make owns the next range of numbers, with one for each path that
+// begins at its callee. Where that range starts is the call's addend, so a path's number is the sum
+// of its calls' addends.
+//
+// A recursive call would need an endless range, so it's cut. It owns just one number, and the path
+// ends there. A chain that goes on is a list of such paths, which are its segments.
+import graph
+
+// Functions and call sites are both numbered from 0.
+internal data Edge { site: Size, callee: Size }
+
+internal type Number = Int where it >= 0
+
+// An edge, with the addend that it was given.
+internal data Exit { site: Size, callee: Size, addend: Number, is_cut: Bool }
+
+// A function, with its exits in order of their addends.
+internal data Node { path_count: Number, exits: List<Exit> }
+
+internal type Numbering { internal readonly nodes: List<Node> }
+
+// Takes the edges that leave each function. Cycles are cut where they close, as seen from the
+// entries, so the first trip into a recursion stays in its segment.
+internal fn Numbering.new(edges: [List<Edge>], entries: [Int]) -> Numbering {
+  calls = graph.Graph.of(edges, (edit out, leaving) => {
+    for edge in leaving { out.add(edge.callee) }
+  })
+
+  var starts = copy entries
+  for function in 0..edges.size { starts.push(function) }
+
+  // A count of 0 marks a function that hasn't been numbered yet.
+  var nodes = List.filled(edges.size, Node { path_count: 0, exits: [] })
+  for function in calls.postorder(starts) { nodes[function] = number_exits(edges[function], nodes) }
+  Numbering { nodes }
+}
+
+// Callees are numbered before their callers, so one that has no count yet closes a cycle.
+fn number_exits(edges: [Edge], nodes: [Node]) -> Node {
+  var exits = List<Exit>(), next: Number = 1
+  for edge in edges {
+    below = nodes[edge.callee].path_count
+    is_cut = below == 0
+    exits.push(Exit { site: edge.site, callee: edge.callee, addend: next, is_cut })
+    next += if is_cut { 1 } else { below }
+  }
+
+  Node { path_count: next, exits }
+}
+
+// Returns the path that begins at `start` and has this number.
+internal fn Numbering.path(self, start: Size, number: Number) -> List<Exit> {
+  require start < @nodes.size, number < @nodes[start].path_count
+
+  var path = List<Exit>(), function = start, left = number
+  while left > 0 {
+    exits = @nodes[function].exits
+    exit = exits[exits.partition_point(each => each.addend <= left) - 1]
+    path.push(exit)
+    left -= exit.addend
+    function = exit.callee
+  }
+
+  path
+}

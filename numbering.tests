@@ -1,0 +1,63 @@
+// Takes each call as (caller, callee). Function 0 is the entry.
+fn numbered(function_count: Size, calls: [(Int, Int)]) -> Numbering {
+  var edges = List.filled(function_count, List<Edge>())
+  for site, (caller, callee) in calls { edges[caller].push(Edge { site, callee }) }
+  Numbering.new(edges, [0])
+}
+
+fn sites_by_number(numbering: Numbering, start: Size) -> List<List<Int>> {
+  List.filled_by(numbering.nodes[start].path_count, number => {
+    numbering.path(start, number).map(exit => Int(exit.site))
+  })
+}
+
+fn cut_sites(numbering: Numbering) -> List<Int> {
+  exits = numbering.nodes.flat_map(node => node.exits)
+  exits.filter(exit => exit.is_cut).map(exit => Int(exit.site)).sorted()
+}
+
+test "a diamond's paths are numbered in depth-first order" {
+  numbering = numbered(4, [(0, 1), (0, 2), (1, 3), (2, 3)])
+  expect sites_by_number(numbering, 0) == [[], [0], [0, 2], [1], [1, 3]]
+  expect cut_sites(numbering).is_empty()
+}
+
+test "two calls to one function are different paths" {
+  expect sites_by_number(numbered(2, [(0, 1), (0, 1)]), 0) == [[], [0], [1]]
+}
+
+test "a cycle is cut only at the call that closes it" {
+  numbering = numbered(3, [(0, 2), (2, 1), (1, 2), (1, 1)])
+  expect cut_sites(numbering) == [2, 3]
+  expect sites_by_number(numbering, 0) == [[], [0], [0, 1], [0, 1, 2], [0, 1, 3]]
+}
+
+test "a function that no entry reaches is numbered too" {
+  expect sites_by_number(numbered(3, [(1, 2)]), 1) == [[], [0]]
+}
+
+type Function = Int where 0 <= it < 5
+type Calls = List<(Function, Function)> where it.size <= 14
+
+// Lists the paths by walking the graph, and knows nothing of addends.
+fn all_paths(calls: Calls, cut: [Int], start: Int) -> List<List<Int>> {
+  var paths: List<List<Int>> = [[]]
+  for site, (caller, callee) in calls {
+    if caller != start { continue }
+    if cut.has(site) {
+      paths.push([site])
+    } else {
+      for rest in all_paths(calls, cut, callee) { paths.push([site] + rest) }
+    }
+  }
+
+  paths
+}
+
+test "every path has its own number, and no number is wasted" (calls: Calls, start: Function) {
+  numbering = numbered(5, calls.map(((caller, callee)) => (Int(caller), Int(callee))))
+  expect sites_by_number(numbering, start) == all_paths(calls, cut_sites(numbering), start)
+  for number in 0..numbering.nodes[start].path_count {
+    expect numbering.path(start, number).sum(exit => Int(exit.addend)) == number
+  }
+}
