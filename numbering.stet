@@ -6,13 +6,15 @@
 // of its calls' addends.
 //
 // A recursive call would need an endless range, so it's cut. It owns just one number, and the path
-// ends there. A chain that goes on is a list of such paths, which are its segments.
+// ends there. So is a call whose range would make the numbers overflow. A chain that goes on past a
+// cut is a list of paths, which are its segments.
 import graph
 
 // Functions and call sites are both numbered from 0.
 internal data Edge { site: Size, callee: Size }
 
 internal type Number = Int where it >= 0
+internal type PathLimit = Int where it >= 1
 
 // An edge, with the addend that it was given.
 internal data Exit { site: Size, callee: Size, addend: Number, is_cut: Bool }
@@ -22,9 +24,12 @@ internal data Node { path_count: Number, exits: List<Exit> }
 
 internal type Numbering { internal readonly nodes: List<Node> }
 
-// Takes the edges that leave each function. Cycles are cut where they close, as seen from the
-// entries, so the first trip into a recursion stays in its segment.
-internal fn Numbering.new(edges: [List<Edge>], entries: [Int]) -> Numbering {
+// Takes the edges that leave each function, and gives no function more than `max_paths` paths.
+// Cycles are cut where they close, as seen from the entries, so the first trip into a recursion
+// stays in its segment.
+internal fn Numbering.new(edges: [List<Edge>], entries: [Int], max_paths: PathLimit) -> Numbering {
+  require edges.all(leaving => leaving.size < max_paths)
+
   calls = graph.Graph.of(edges, (edit out, leaving) => {
     for edge in leaving { out.add(edge.callee) }
   })
@@ -34,16 +39,29 @@ internal fn Numbering.new(edges: [List<Edge>], entries: [Int]) -> Numbering {
 
   // A count of 0 marks a function that hasn't been numbered yet.
   var nodes = List.filled(edges.size, Node { path_count: 0, exits: [] })
-  for function in calls.postorder(starts) { nodes[function] = number_exits(edges[function], nodes) }
+  for function in calls.postorder(starts) {
+    widest = widest_range(edges[function], nodes, max_paths)
+    nodes[function] = number_exits(edges[function], nodes, widest)
+  }
+
   Numbering { nodes }
 }
 
+// Returns the most numbers that one of a function's calls may own.
+//
+// If they don't all fit, it leaves the function with about the square root of the limit. Cutting
+// only what's needed would leave it nearly full, so that each of its callers overflowed in turn.
+fn widest_range(edges: [Edge], nodes: [Node], max_paths: PathLimit) -> Int {
+  needed = 1 + edges.sum(edge => i128(max(nodes[edge.callee].path_count, 1)))
+  if needed <= max_paths { max_paths } else { max(max_paths.isqrt() / edges.size, 1) }
+}
+
 // Callees are numbered before their callers, so one that has no count yet closes a cycle.
-fn number_exits(edges: [Edge], nodes: [Node]) -> Node {
+fn number_exits(edges: [Edge], nodes: [Node], widest: Int) -> Node {
   var exits = List<Exit>(), next: Number = 1
   for edge in edges {
     below = nodes[edge.callee].path_count
-    is_cut = below == 0
+    is_cut = below == 0 or below > widest
     exits.push(Exit { site: edge.site, callee: edge.callee, addend: next, is_cut })
     next += if is_cut { 1 } else { below }
   }
