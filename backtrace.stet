@@ -1,0 +1,41 @@
+// A call chain that has been expanded into its calls.
+import ./call_graph { FunctionId, SiteId }
+import ./encoder { Segment }
+import ./numbering { Numbering }
+
+pub data Call { site: SiteId, callee: FunctionId }
+
+// Some calls, outermost first, that were made one or more times in a row.
+pub data Run { calls: List<Call>, times: Size } where calls.size >= 1, times >= 1
+
+// Recursion stays folded, so a short code can't fill the memory by standing for a very deep chain.
+pub type Backtrace { pub readonly entry: FunctionId, pub readonly runs: List<Run> }
+
+Backtrace is Equal
+
+internal fn Backtrace.of(numbering: Numbering, segments: [Segment]) -> Backtrace {
+  var runs = List<Run>()
+  for segment in segments {
+    path = numbering.path(Int(segment.start), segment.number)
+    calls = path.map(exit => Call { site: SiteId(exit.site), callee: FunctionId(exit.callee) })
+    if not calls.is_empty() { runs.push(Run { calls, times: segment.times }) }
+  }
+
+  Backtrace { entry: segments[0].start, runs }
+}
+
+// Goes through every call, outermost first, with recursion unfolded.
+pub fn Backtrace.calls(self) -> Calls { Calls { runs: @runs } }
+
+pub type Calls { runs: [Run], repeat: Size = 0, at: Size = 0 }
+
+pub Calls is Iterator {
+  fn next(edit self) -> Call? {
+    run = try @runs.first()
+    call = run.calls[@at]
+    @at += 1
+    if @at == run.calls.size { (@at, @repeat) = (0, @repeat + 1) }
+    if @repeat == run.times { (@repeat, @runs) = (0, @runs[1..]) }
+    call
+  }
+}

@@ -1,0 +1,66 @@
+import callchain { Call, CallGraph, FunctionId, Plan, TooManyCalls }
+import ./programs { Machine, Program }
+
+test "a chain with no recursion is one number" {
+  var graph = CallGraph.new()
+  main = graph.add_function("main")
+  load = graph.add_function("load")
+  read = graph.add_function("read")
+  _ = graph.add_call(main, load, "main:1")
+  reload = graph.add_call(main, load, "main:2")
+  reading = graph.add_call(load, read, "load:1")
+  plan = Plan.new(graph, [main])
+
+  var encoder = plan.encoder(main)
+  expect plan.backtrace(encoder).calls().count() == 0
+  encoder.enter(plan.step(reload))
+  encoder.enter(plan.step(reading))
+  expect encoder.number == 4 and encoder.segment_count() == 1
+  expect plan.backtrace(encoder).calls().list()
+    == [Call { site: reload, callee: load }, Call { site: reading, callee: read }]
+}
+
+test "each trip around a recursion starts a segment, and the backtrace folds them" {
+  var graph = CallGraph.new()
+  main = graph.add_function("main")
+  even = graph.add_function("even")
+  odd = graph.add_function("odd")
+  start = graph.add_call(main, even, "main:1")
+  down = graph.add_call(even, odd, "even:1")
+  back = graph.add_call(odd, even, "odd:1")
+  plan = Plan.new(graph, [main])
+
+  var encoder = plan.encoder(main)
+  sites = [start] + List.filled_by(200, at => if at % 2 == 0 { down } else { back })
+  for site in sites { encoder.enter(plan.step(site)) }
+  expect encoder.segment_count() == 101
+
+  backtrace = plan.backtrace(encoder)
+  expect backtrace.calls().map(call => call.site) == sites
+  expect backtrace.runs.map(run => (run.calls.size, run.times)) == [(3, 1), (2, 99)]
+}
+
+test "a limit that's too small for one function's calls is refused" {
+  var graph = CallGraph.new()
+  main = graph.add_function("main")
+  for _ in 0..3 { _ = graph.add_call(main, main, "main:1") }
+  expect Plan.new(graph, [main], 3) fails TooManyCalls { function: "main", max_paths: 3 }
+  expect Plan.new(graph, [main], 4) succeeds
+}
+
+type Move = call(u8) | call_twice(u8) | leave
+
+test "the encoder agrees with a plain stack" (program: Program, moves: List<Move>) {
+  var machine = Machine.new(program)
+  for move in moves {
+    match move {
+      :call(pick) => machine.pick(pick)
+      :call_twice(pick) => for _ in 0..2 { machine.pick(pick) }
+      :leave => machine.leave()
+    }
+
+    backtrace = machine.plan.backtrace(machine.encoder)
+    expect backtrace.entry == FunctionId(program.entry)
+    expect backtrace.calls().list() == machine.stack
+  }
+}
