@@ -1,7 +1,7 @@
 // A call chain that has been expanded into its calls.
 import ./call_graph { FunctionId, SiteId }
 import ./encoder { Segment }
-import ./numbering { Numbering }
+import ./numbering { Exit, Numbering }
 
 pub data Call { site: SiteId, callee: FunctionId }
 
@@ -17,11 +17,17 @@ internal fn Backtrace.of(numbering: Numbering, segments: [Segment]) -> Backtrace
   var runs = List<Run>()
   for segment in segments {
     path = numbering.path(Int(segment.start), segment.number)
-    calls = path.map(exit => Call { site: SiteId(exit.site), callee: FunctionId(exit.callee) })
+    calls = path.map(exit => Call { site: SiteId(exit.site), callee: callee_of(exit, segment) })
     if not calls.is_empty() { runs.push(Run { calls, times: segment.times }) }
   }
 
   Backtrace { entry: segments[0].start, runs }
+}
+
+// An unexpected callee isn't in the number, but it's where the next segment starts.
+fn callee_of(exit: Exit, segment: Segment) -> FunctionId {
+  if exit.callee is some(callee) { return FunctionId(callee) }
+  segment.next else panic("a cut call ends its segment")
 }
 
 // Goes through every call, outermost first, with recursion unfolded.

@@ -4,7 +4,10 @@
 pub type FunctionId = distinct u32
 pub type SiteId = distinct u32
 
-internal data Site { caller: FunctionId, callee: FunctionId, label: Text }
+// An indirect call lists the callees that it's expected to reach, in order and without repeats.
+internal type Target = direct(FunctionId) | indirect(List<FunctionId>)
+
+internal data Site { caller: FunctionId, target: Target, label: Text }
 
 pub type CallGraph {
   internal readonly names: List<Text> = [],
@@ -24,9 +27,28 @@ pub fn CallGraph.add_function(edit self, name: Str) -> FunctionId {
 pub fn CallGraph.add_call(edit self, caller: FunctionId, callee: FunctionId, label: Str) -> SiteId {
   require @has(caller), @has(callee)
 
-  site = SiteId(@sites.size)
-  @sites.push(Site { caller, callee, label })
-  site
+  @add_site(Site { caller, target: :direct(callee), label })
+}
+
+// Adds a call through a pointer. It may reach any function, but the expected ones cost less and
+// have shorter codes.
+pub fn CallGraph.add_indirect_call(
+  edit self,
+  caller: FunctionId,
+  expected: [FunctionId],
+  label: Str,
+) -> SiteId {
+  require @has(caller), expected.all(callee => @has(callee))
+
+  var callees = expected.sorted()
+  callees.dedup()
+  @add_site(Site { caller, target: :indirect(callees), label })
+}
+
+fn CallGraph.add_site(edit self, take site: Site) -> SiteId {
+  id = SiteId(@sites.size)
+  @sites.push(site)
+  id
 }
 
 internal fn CallGraph.has(self, function: FunctionId) -> Bool { Int(function) < @names.size }

@@ -9,7 +9,7 @@ pub module
 import ./backtrace
 import ./call_graph
 import ./encoder
-import ./numbering { Edge, Numbering }
+import ./numbering { Edge, Exit, Numbering }
 
 pub type CallGraph = call_graph.CallGraph
 pub type FunctionId = call_graph.FunctionId
@@ -36,8 +36,13 @@ pub type Plan {
   graph: CallGraph,
   entries: List<FunctionId>,
   numbering: Numbering,
-  steps: List<Step>,  // There's one for each site.
+  steps: List<SiteSteps>,  // There's one for each site.
 }
+
+type SiteSteps = direct(Step) | indirect(IndirectSteps)
+
+// The expected steps are in order of their callees.
+type IndirectSteps { expected: List<Step>, unexpected: Exit }
 
 // `entries` are the functions where a chain can begin, such as main and those that threads start
 // in. The running integer stays below `max_paths`.
@@ -54,22 +59,47 @@ pub fn Plan.new(
   }
 
   numbered = Numbering.new(edges, entries.map(entry => Int(entry)), max_paths)
-  Plan { graph, entries, steps: steps_by_site(numbered), numbering: numbered }
+  steps = steps_by_site(graph, numbered)
+  Plan { graph, entries, numbering: numbered, steps }
 }
 
+// Each site's edges are together, and an indirect call's last one is for unexpected callees.
 fn edges_by_caller(graph: CallGraph) -> List<List<Edge>> {
   var edges = List.filled(graph.names.size, List<Edge>())
   for id, site in graph.sites {
-    edges[Int(site.caller)].push(Edge { site: id, callee: Int(site.callee) })
+    edit leaving = edges[Int(site.caller)]
+    match site.target {
+      :direct(callee) => leaving.push(Edge { site: id, callee: Int(callee) })
+      :indirect(expected) => {
+        for callee in expected { leaving.push(Edge { site: id, callee: Int(callee) }) }
+        leaving.push(Edge { site: id, callee: none })
+      }
+    }
   }
 
   edges
 }
 
-fn steps_by_site(numbered: Numbering) -> List<Step> {
-  var exits = numbered.nodes.flat_map(node => node.exits)
-  exits.sort_by_int(exit => exit.site)
-  exits.map(exit => Step.of(exit))
+// A function's exits are in the order that `edges_by_caller` gave, so each site takes the next few.
+fn steps_by_site(graph: CallGraph, numbered: Numbering) -> List<SiteSteps> {
+  var steps = List<SiteSteps>(), used = List.filled(graph.names.size, 0)
+  for site in graph.sites {
+    caller = Int(site.caller)
+    exits = numbered.nodes[caller].exits[used[caller]..]
+    match site.target {
+      :direct(callee) => {
+        steps.push(:direct(Step.of(exits[0], callee)))
+        used[caller] += 1
+      }
+      :indirect(callees) => {
+        expected = List.filled_by(callees.size, at => Step.of(exits[at], callees[at]))
+        steps.push(:indirect(IndirectSteps { expected, unexpected: exits[callees.size] }))
+        used[caller] += callees.size + 1
+      }
+    }
+  }
+
+  steps
 }
 
 // Returns an encoder for a thread that's starting in one of the plan's entries.
@@ -80,7 +110,29 @@ pub fn Plan.encoder(self, entry: FunctionId) -> Encoder {
 }
 
 // Returns the step for a direct call. It's always the same, so it can be kept in a `const`.
-pub inline fn Plan.step(self, site: SiteId) -> Step { @steps[Int(site)] }
+pub inline fn Plan.step(self, site: SiteId) -> Step {
+  :direct(step) = @steps[Int(site)] else panic("an indirect call needs step_to")
+  step
+}
+
+// Returns the step for a call that turned out to reach `callee`. An indirect call can reach any of
+// the plan's functions, and a direct one only its own.
+pub inline fn Plan.step_to(self, site: SiteId, callee: FunctionId) -> Step {
+  require @graph.has(callee)
+
+  match @steps[Int(site)] {
+    :direct(step) => if step.callee == callee {
+      step
+    } else {
+      panic("a direct call has one callee")
+    }
+    :indirect(steps) => {
+      at = steps.expected.partition_point(step => step.callee < callee)
+      if steps.expected.get(at) is some(step) and step.callee == callee { return step }
+      Step.of(steps.unexpected, callee)
+    }
+  }
+}
 
 // Returns the chain that one of this plan's encoders is in now.
 pub fn Plan.backtrace(self, running: Encoder) -> Backtrace {

@@ -5,8 +5,8 @@ import ./numbering { Exit, Number }
 // What one call does to an Encoder. Get it from a Plan.
 pub type Step { addend: Number, pub readonly callee: FunctionId, pub readonly starts_segment: Bool }
 
-internal fn Step.of(exit: Exit) -> Step {
-  Step { addend: exit.addend, callee: FunctionId(exit.callee), starts_segment: exit.is_cut }
+internal inline fn Step.of(exit: Exit, callee: FunctionId) -> Step {
+  Step { addend: exit.addend, callee, starts_segment: exit.is_cut }
 }
 
 // A segment that ended at a cut call. Its number includes that call's addend.

@@ -6,18 +6,19 @@
 // of its calls' addends.
 //
 // A recursive call would need an endless range, so it's cut. It owns just one number, and the path
-// ends there. So is a call whose range would make the numbers overflow. A chain that goes on past a
-// cut is a list of paths, which are its segments.
+// ends there. So is a call whose range would make the numbers overflow, and one whose callee isn't
+// known. A chain that goes on past a cut is a list of paths, which are its segments.
 import graph
 
-// Functions and call sites are both numbered from 0.
-internal data Edge { site: Size, callee: Size }
+// Functions and call sites are both numbered from 0. An edge with no callee stands for all the
+// functions that an indirect call isn't expected to reach.
+internal data Edge { site: Size, callee: Size? }
 
 internal type Number = Int where it >= 0
 internal type PathLimit = Int where it >= 1
 
 // An edge, with the addend that it was given.
-internal data Exit { site: Size, callee: Size, addend: Number, is_cut: Bool }
+internal data Exit { site: Size, callee: Size?, addend: Number, is_cut: Bool }
 
 // A function, with its exits in order of their addends.
 internal data Node { path_count: Number, exits: List<Exit> }
@@ -31,7 +32,9 @@ internal fn Numbering.new(edges: [List<Edge>], entries: [Int], max_paths: PathLi
   require edges.all(leaving => leaving.size < max_paths)
 
   calls = graph.Graph.of(edges, (edit out, leaving) => {
-    for edge in leaving { out.add(edge.callee) }
+    for edge in leaving {
+      if edge.callee is some(callee) { out.add(callee) }
+    }
   })
 
   var starts = copy entries
@@ -52,15 +55,20 @@ internal fn Numbering.new(edges: [List<Edge>], entries: [Int], max_paths: PathLi
 // If they don't all fit, it leaves the function with about the square root of the limit. Cutting
 // only what's needed would leave it nearly full, so that each of its callers overflowed in turn.
 fn widest_range(edges: [Edge], nodes: [Node], max_paths: PathLimit) -> Int {
-  needed = 1 + edges.sum(edge => i128(max(nodes[edge.callee].path_count, 1)))
+  needed = 1 + edges.sum(edge => i128(max(paths_below(edge, nodes), 1)))
   if needed <= max_paths { max_paths } else { max(max_paths.isqrt() / edges.size, 1) }
 }
 
-// Callees are numbered before their callers, so one that has no count yet closes a cycle.
+// Returns 0 for an edge that has to be cut. Callees are numbered before their callers, so one that
+// has no count yet closes a cycle.
+fn paths_below(edge: Edge, nodes: [Node]) -> Number {
+  if edge.callee is some(callee) { nodes[callee].path_count } else { 0 }
+}
+
 fn number_exits(edges: [Edge], nodes: [Node], widest: Int) -> Node {
   var exits = List<Exit>(), next: Number = 1
   for edge in edges {
-    below = nodes[edge.callee].path_count
+    below = paths_below(edge, nodes)
     is_cut = below == 0 or below > widest
     exits.push(Exit { site: edge.site, callee: edge.callee, addend: next, is_cut })
     next += if is_cut { 1 } else { below }
@@ -79,7 +87,7 @@ internal fn Numbering.path(self, start: Size, number: Number) -> List<Exit> {
     exit = exits[exits.partition_point(each => each.addend <= left) - 1]
     path.push(exit)
     left -= exit.addend
-    function = exit.callee
+    function = exit.callee else break
   }
 
   path

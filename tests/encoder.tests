@@ -40,6 +40,26 @@ test "each trip around a recursion starts a segment, and the backtrace folds the
   expect backtrace.runs.map(run => (run.calls.size, run.times)) == [(3, 1), (2, 99)]
 }
 
+test "an indirect call starts a segment only if its callee wasn't expected" {
+  var graph = CallGraph.new()
+  main = graph.add_function("main")
+  card = graph.add_function("card")
+  plugin = graph.add_function("plugin")
+  cash = graph.add_function("cash")
+  pay = graph.add_indirect_call(main, [cash, card, cash], "main:1")
+  fallback = graph.add_call(plugin, cash, "plugin:1")
+  plan = Plan.new(graph, [main])
+  expect [main, card, plugin, cash].map(callee => plan.step_to(pay, callee).starts_segment)
+    == [true, false, true, false]
+
+  var encoder = plan.encoder(main)
+  encoder.enter(plan.step_to(pay, plugin))
+  encoder.enter(plan.step_to(fallback, cash))
+  expect encoder.segment_count() == 2
+  expect plan.backtrace(encoder).calls().list()
+    == [Call { site: pay, callee: plugin }, Call { site: fallback, callee: cash }]
+}
+
 test "a limit that's too small for one function's calls is refused" {
   var graph = CallGraph.new()
   main = graph.add_function("main")

@@ -4,21 +4,37 @@ import callchain { Call, CallGraph, Encoder, FunctionId, Plan, SiteId, Step }
 pub const function_count = 5
 
 pub type Function = Int where 0 <= it < function_count
-pub data Site { caller: Function, callee: Function }
+pub type Expected = List<Function> where it.size <= 3
+pub type Target = direct(Function) | indirect(Expected)
+pub data Site { caller: Function, target: Target }
 pub type Sites = List<Site> where it.size <= 14
 pub type Room = tight | roomy
 
-// Functions 0 and 1 are the entries. A tight plan has the least room that's sure to be enough.
+// Functions 0 and 1 are the entries. A tight plan has the least room that's allowed.
 pub data Program { sites: Sites, room: Room, entry: Int } where 0 <= entry <= 1
 
 pub fn plan_of(program: Program) -> Plan {
-  var graph = CallGraph.new()
+  var graph = CallGraph.new(), numbers = [1; function_count]
   for function in 0..function_count { _ = graph.add_function("f{function}") }
   for id, site in program.sites {
-    _ = graph.add_call(FunctionId(site.caller), FunctionId(site.callee), "site {id}")
+    caller = FunctionId(site.caller)
+    match site.target {
+      :direct(callee) => _ = graph.add_call(caller, FunctionId(callee), "site {id}")
+      :indirect(expected) => {
+        _ = graph.add_indirect_call(caller, expected.map(each => FunctionId(each)), "site {id}")
+        numbers[site.caller] += Set.of(expected).size
+      }
+    }
+
+    numbers[site.caller] += 1
   }
 
-  max_paths = if program.room == :tight { program.sites.size + 1 } else { Int.max_value() }
+  max_paths = if program.room == :tight {
+    numbers.sorted()[function_count - 1]
+  } else {
+    Int.max_value()
+  }
+
   Plan.new(graph, [FunctionId(0), FunctionId(1)], max_paths)
 }
 
@@ -35,15 +51,20 @@ pub fn Machine.choices(self) -> List<Call> {
   running = if @stack.last() is some(call) { Int(call.callee) } else { @program.entry }
   var choices = List<Call>()
   for id, site in @program.sites {
-    if site.caller == running {
-      choices.push(Call { site: SiteId(id), callee: FunctionId(site.callee) })
+    if site.caller != running { continue }
+    for callee in 0..function_count {
+      if site.target is :direct(only) and only != callee { continue }
+      choices.push(Call { site: SiteId(id), callee: FunctionId(callee) })
     }
   }
 
   choices
 }
 
-pub fn Machine.step(self, call: Call) -> Step { @plan.step(call.site) }
+pub fn Machine.step(self, call: Call) -> Step {
+  is_direct = @program.sites[Int(call.site)].target is :direct(_)
+  if is_direct { @plan.step(call.site) } else { @plan.step_to(call.site, call.callee) }
+}
 
 pub fn Machine.enter(edit self, call: Call) {
   @encoder.enter(@step(call))
