@@ -16,6 +16,7 @@ pub type FunctionId = call_graph.FunctionId
 pub type SiteId = call_graph.SiteId
 pub type Encoder = encoder.Encoder
 pub type Step = encoder.Step
+pub type Mark = encoder.Mark
 pub type Backtrace = backtrace.Backtrace
 pub type Run = backtrace.Run
 pub type Call = backtrace.Call

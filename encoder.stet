@@ -10,7 +10,7 @@ internal inline fn Step.of(exit: Exit, callee: FunctionId) -> Step {
 }
 
 // A segment that ended at a cut call. Its number includes that call's addend.
-type Closed { number: Number, callee: FunctionId }
+data Closed { number: Number, callee: FunctionId }
 
 // The current call chain of one thread.
 pub type Encoder {
@@ -20,6 +20,8 @@ pub type Encoder {
   // The running integer. It numbers the calls that were made since the current segment began.
   pub readonly number: Number,
 }
+
+Encoder is Equal
 
 internal fn Encoder.at(entry: FunctionId) -> Encoder { Encoder { entry, closed: [], number: 0 } }
 
@@ -40,6 +42,22 @@ pub inline fn Encoder.leave(edit self, step: Step) {
   }
 
   @number -= step.addend
+}
+
+// A frame to unwind to. It's good until that frame returns, on the encoder that made it.
+pub type Mark { closed_count: Size, number: Number }
+
+// Marks the running frame. Call it where a failure would be caught.
+pub inline fn Encoder.mark(self) -> Mark { Mark { closed_count: @closed.size, number: @number } }
+
+// Leaves all the calls that were entered since the mark, in constant time.
+pub inline fn Encoder.unwind(edit self, mark: Mark) {
+  // This catches many marks whose frames have returned, but not all.
+  require mark.closed_count <= @closed.size
+  require mark.number <= (@closed.get(mark.closed_count)?.number else @number)
+
+  @closed.truncate(mark.closed_count)
+  @number = mark.number
 }
 
 pub fn Encoder.segment_count(self) -> Int { @closed.size + 1 }

@@ -1,4 +1,4 @@
-import callchain { Call, CallGraph, FunctionId, Plan, TooManyCalls }
+import callchain { Call, CallGraph, Encoder, FunctionId, Plan, TooManyCalls }
 import ./programs { Machine, Program }
 
 test "a chain with no recursion is one number" {
@@ -68,16 +68,55 @@ test "a limit that's too small for one function's calls is refused" {
   expect Plan.new(graph, [main], 4) succeeds
 }
 
-type Move = call(u8) | call_twice(u8) | leave
+test "unwinding crosses segments, and the surviving frame can call and return again" {
+  var graph = CallGraph.new()
+  main = graph.add_function("main")
+  walk = graph.add_function("walk")
+  start = graph.add_call(main, walk, "main:1")
+  left = graph.add_call(walk, walk, "walk:1")
+  right = graph.add_call(walk, walk, "walk:2")
+  plan = Plan.new(graph, [main])
+
+  var encoder = plan.encoder(main)
+  for site in [start, left] { encoder.enter(plan.step(site)) }
+  mark = encoder.mark()
+  for _ in 0..2 {
+    for site in [left, right, right] { encoder.enter(plan.step(site)) }
+    encoder.unwind(mark)
+    expect plan.backtrace(encoder).calls().map(call => call.site) == [start, left]
+  }
+
+  for site in [left, start] { encoder.leave(plan.step(site)) }
+  expect encoder == plan.encoder(main)
+}
+
+// The number after `unwind` picks the frame that survives.
+type Move = call(u8) | call_twice(u8) | leave | unwind(u8)
 
 test "the encoder agrees with a plain stack" (program: Program, moves: List<Move>) {
   var machine = Machine.new(program)
+
+  // The encoder as it was when each frame on the stack began.
+  var frames: List<Encoder> = [machine.encoder]
   for move in moves {
     match move {
       :call(pick) => machine.pick(pick)
-      :call_twice(pick) => for _ in 0..2 { machine.pick(pick) }
+      :call_twice(pick) => {
+        machine.pick(pick)
+        if machine.stack.size == frames.size { frames.push(machine.encoder) }
+        machine.pick(pick)
+      }
       :leave => machine.leave()
+      :unwind(pick) => {
+        depth = Int(pick) % frames.size
+        machine.encoder.unwind(frames[depth].mark())
+        machine.stack.truncate(depth)
+      }
     }
+
+    if machine.stack.size == frames.size { frames.push(machine.encoder) }
+    frames.truncate(machine.stack.size + 1)
+    expect machine.encoder == frames[machine.stack.size]
 
     backtrace = machine.plan.backtrace(machine.encoder)
     expect backtrace.entry == FunctionId(program.entry)
