@@ -6,10 +6,14 @@
 
 pub module
 
+import leb128
+import xxh
 import ./backtrace
 import ./call_graph
 import ./encoder
 import ./numbering { Edge, Exit, Numbering }
+import ./packing
+import ./spelling { Seed }
 
 pub type CallGraph = call_graph.CallGraph
 pub type FunctionId = call_graph.FunctionId
@@ -21,6 +25,7 @@ pub type Backtrace = backtrace.Backtrace
 pub type Run = backtrace.Run
 pub type Call = backtrace.Call
 pub type Calls = backtrace.Calls
+pub type DecodeError = spelling.DecodeError
 pub type PathLimit = numbering.PathLimit
 
 // A function needs one number for itself, and at least one for each call that it can make.
@@ -38,6 +43,7 @@ pub type Plan {
   entries: List<FunctionId>,
   numbering: Numbering,
   steps: List<SiteSteps>,  // There's one for each site.
+  seed: Seed,
 }
 
 type SiteSteps = direct(Step) | indirect(IndirectSteps)
@@ -61,7 +67,8 @@ pub fn Plan.new(
 
   numbered = Numbering.new(edges, entries.map(entry => Int(entry)), max_paths)
   steps = steps_by_site(graph, numbered)
-  Plan { graph, entries, numbering: numbered, steps }
+  seed = seed_of(graph, entries, numbered)
+  Plan { graph, entries, numbering: numbered, steps, seed }
 }
 
 // Each site's edges are together, and an indirect call's last one is for unexpected callees.
@@ -103,6 +110,27 @@ fn steps_by_site(graph: CallGraph, numbered: Numbering) -> List<SiteSteps> {
   steps
 }
 
+// Hashes all that a code's meaning depends on, including the names that a backtrace shows.
+fn seed_of(graph: CallGraph, entries: [FunctionId], numbered: Numbering) -> Seed {
+  var bytes = List<u8>()
+  for text in graph.names.map(name => name[..]) + graph.sites.map(site => site.label[..]) {
+    leb128.put(edit bytes, u64(text.size))
+    bytes.extend(text)
+  }
+
+  for node in numbered.nodes {
+    leb128.put(edit bytes, u64(node.exits.size))
+    for exit in node.exits {
+      for field in [Int(exit.site), exit.callee else -1, exit.addend, Int(exit.is_cut)] {
+        leb128.put_signed(edit bytes, field)
+      }
+    }
+  }
+
+  for entry in entries { leb128.put(edit bytes, u64(entry)) }
+  Int(xxh.xxh64(bytes) >> (64 - spelling.check_bits))
+}
+
 // Returns an encoder for a thread that's starting in one of the plan's entries.
 pub fn Plan.encoder(self, entry: FunctionId) -> Encoder {
   require @entries.has(entry)
@@ -138,4 +166,16 @@ pub inline fn Plan.step_to(self, site: SiteId, callee: FunctionId) -> Step {
 // Returns the chain that one of this plan's encoders is in now.
 pub fn Plan.backtrace(self, running: Encoder) -> Backtrace {
   Backtrace.of(@numbering, running.segments())
+}
+
+// Returns the code for the chain that one of this plan's encoders is in now, such as "7K2M-Q0X".
+pub fn Plan.code(self, running: Encoder) -> Text {
+  spelling.spell(packing.pack(@numbering, @entries, running.segments()), @seed)
+}
+
+// Expands a code that this build made. It ignores case, spaces and hyphens, and reads the letters
+// O, I and L as digits.
+pub fn Plan.decode(self, code: Str) -> Backtrace fails DecodeError {
+  bits = spelling.unspell(code, @seed)
+  Backtrace.of(@numbering, packing.unpack(@numbering, @entries, bits))
 }

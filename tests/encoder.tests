@@ -93,7 +93,7 @@ test "unwinding crosses segments, and the surviving frame can call and return ag
 // The number after `unwind` picks the frame that survives.
 type Move = call(u8) | call_twice(u8) | leave | unwind(u8)
 
-test "the encoder agrees with a plain stack" (program: Program, moves: List<Move>) {
+test "the encoder and its codes agree with a plain stack" (program: Program, moves: List<Move>) {
   var machine = Machine.new(program)
 
   // The encoder as it was when each frame on the stack began.
@@ -118,7 +118,8 @@ test "the encoder agrees with a plain stack" (program: Program, moves: List<Move
     frames.truncate(machine.stack.size + 1)
     expect machine.encoder == frames[machine.stack.size]
 
-    backtrace = machine.plan.backtrace(machine.encoder)
+    backtrace = machine.plan.decode(machine.plan.code(machine.encoder))
+    expect backtrace == machine.plan.backtrace(machine.encoder)
     expect backtrace.entry == FunctionId(program.entry)
     expect backtrace.calls().list() == machine.stack
   }

@@ -1,0 +1,67 @@
+// These tests forge codes with a correct check, as only a very unlucky or hostile caller would.
+
+// Returns a plan with recursion, an indirect call, and three entries.
+fn sample() -> Plan {
+  var graph = CallGraph.new()
+  main = graph.add_function("main")
+  walk = graph.add_function("walk")
+  hook = graph.add_function("hook")
+  _ = graph.add_call(main, walk, "main:1")
+  _ = graph.add_call(walk, walk, "walk:1")
+  _ = graph.add_indirect_call(walk, [hook], "walk:2")
+  _ = graph.add_call(hook, main, "hook:1")
+  Plan.new(graph, [main, walk, hook])
+}
+
+fn forge(plan: Plan, digits: Str) -> Text {
+  spelling.spell(digits.replace(" ", "").bytes.map(digit => digit == '1'), plan.seed)
+}
+
+fn is_a_chain(plan: Plan, chain: Backtrace) -> Bool {
+  var running = chain.entry
+  for run in chain.runs {
+    for call in if run.times > 1 { run.calls + run.calls } else { run.calls } {
+      site = plan.graph.sites[Int(call.site)]
+      if site.caller != running or not plan.graph.has(call.callee) { return false }
+      if site.target is :direct(callee) and callee != call.callee { return false }
+      running = call.callee
+    }
+  }
+
+  plan.entries.has(chain.entry)
+}
+
+test "every short forged code is refused, or is a chain that the program can make" {
+  plan = sample()
+  var accepted = 0
+  for size in [0, 5, 10, 15] {
+    for number in 0..1 << size {
+      var bits = List<Bool>()
+      spelling.put_bits(edit bits, number, size)
+      chain = plan.decode(spelling.spell(bits, plan.seed)) catch :no_match { continue }
+      expect is_a_chain(plan, chain)
+      accepted += 1
+    }
+  }
+
+  expect accepted > 100
+}
+
+test "and so is any longer one" (bits: List<Bool>) {
+  plan = sample()
+  chain = plan.decode(spelling.spell(bits, plan.seed)) catch :no_match { return }
+  expect is_a_chain(plan, chain)
+}
+
+test "a forged depth takes no memory, and one that no machine could reach is refused" {
+  plan = sample()
+  deepest = plan.decode(forge(plan, "01 001 {"0".repeat(55)} {"1".repeat(56)} 000"))
+  expect deepest.runs.map(run => Int(run.times)) == [(1 << 56) - 1]
+  expect plan.decode(forge(plan, "01 001 {"0".repeat(56)} {"1".repeat(57)} 000")) fails :no_match
+}
+
+test "nothing may follow the last segment" {
+  plan = sample()
+  expect plan.decode(forge(plan, "10 0")) succeeds
+  expect plan.decode(forge(plan, each("10 0 01", "10 0 00 00000"))) fails :no_match
+}

@@ -1,0 +1,102 @@
+import callchain { CallGraph, FunctionId, Plan, SiteId }
+import ./programs { Machine, Program, Room, Site }
+
+// Visits every chain that goes on from this one by up to `depth` calls, while `codes` has room.
+fn visit_chains(edit machine: Machine, depth: Int, edit codes: Set<Text>, max_codes: Int) {
+  if codes.size >= max_codes { return }
+  code = machine.plan.code(machine.encoder)
+  expect not codes.has(code)
+  codes.add(code)
+
+  backtrace = machine.plan.decode(code)
+  expect backtrace.entry == FunctionId(machine.program.entry)
+  expect backtrace.calls().list() == machine.stack
+  if depth == 0 { return }
+  for call in machine.choices() {
+    machine.enter(call)
+    visit_chains(edit machine, depth - 1, edit codes, max_codes)
+    machine.leave()
+  }
+}
+
+test "no two chains share a code, in a program with every kind of call" {
+  sites = [
+    Site { caller: 0, target: :direct(1) },
+    Site { caller: 0, target: :direct(1) },
+    Site { caller: 1, target: :direct(2) },
+    Site { caller: 1, target: :direct(1) },
+    Site { caller: 2, target: :direct(0) },
+    Site { caller: 2, target: :indirect([3]) },
+    Site { caller: 4, target: :indirect([]) },
+  ]
+
+  room = each(Room.all)
+  var codes = Set<Text>()
+  for entry in 0..=1 {
+    var machine = Machine.new(Program { sites, room, entry })
+    visit_chains(edit machine, 6, edit codes, Int.max_value())
+  }
+
+  expect codes.size == 1671  // That is how many chains have up to six calls.
+}
+
+test "no two chains share a code, in any program" (program: Program) {
+  var codes = Set<Text>()
+  for entry in 0..=1 {
+    var machine = Machine.new(Program { ..program, entry })
+    visit_chains(edit machine, 4, edit codes, 100 * (entry + 1))
+  }
+
+  expect codes.size >= 2
+}
+
+// Site 0 is main's call of walk, and site 1 is walk's call of itself.
+fn walker(label: Str = "walk:1") -> Plan {
+  var graph = CallGraph.new()
+  main = graph.add_function("main")
+  walk = graph.add_function("walk")
+  _ = graph.add_call(main, walk, "main:1")
+  _ = graph.add_call(walk, walk, label)
+  Plan.new(graph, [main])
+}
+
+test "a deep recursion has a short code, which still says how deep it was" {
+  plan = walker()
+  var encoder = plan.encoder(FunctionId(0))
+  encoder.enter(plan.step(SiteId(0)))
+  for _ in 0..100_000 { encoder.enter(plan.step(SiteId(1))) }
+
+  code = plan.code(encoder)
+  expect code.replace("-", "").size == 11
+  expect plan.decode(code).calls().count() == 100_001
+}
+
+test "a build in which only a line has moved refuses the code" {
+  code = walker().code(walker().encoder(FunctionId(0)))
+  expect walker().decode(code) succeeds
+  expect walker("walk:2").decode(code) fails :no_match
+}
+
+test "a program with no calls has one code, which is all check" {
+  var graph = CallGraph.new()
+  main = graph.add_function("main")
+  plan = Plan.new(graph, [main])
+  code = plan.code(plan.encoder(main))
+  expect code.size == 3 and plan.decode(code).runs.is_empty()
+}
+
+// Each rung has two calls of the next, and this chain takes the second at every third rung.
+test "a chain in a graph with 2^200 paths takes four segments" {
+  var graph = CallGraph.new(), sites = List<SiteId>()
+  rungs = List.filled_by(201, rung => graph.add_function("rung {rung}"))
+  for rung in 0..200 {
+    pair = ["first", "second"].map(label => graph.add_call(rungs[rung], rungs[rung + 1], label))
+    sites.push(pair[Int(rung % 3 == 0)])
+  }
+
+  plan = Plan.new(graph, [rungs[0]])
+  var encoder = plan.encoder(rungs[0])
+  for site in sites { encoder.enter(plan.step(site)) }
+  expect encoder.segment_count() == 4
+  expect plan.decode(plan.code(encoder)).calls().map(call => call.site) == sites
+}
