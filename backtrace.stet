@@ -1,5 +1,5 @@
 // A call chain that has been expanded into its calls.
-import ./call_graph { FunctionId, SiteId }
+import ./call_graph { CallGraph, FunctionId, SiteId }
 import ./encoder { Segment }
 import ./numbering { Exit, Numbering }
 
@@ -28,6 +28,28 @@ internal fn Backtrace.of(numbering: Numbering, segments: [Segment]) -> Backtrace
 fn callee_of(exit: Exit, segment: Segment) -> FunctionId {
   if exit.callee is some(callee) { return FunctionId(callee) }
   segment.next else panic("a cut call ends its segment")
+}
+
+// The function that was running.
+pub fn Backtrace.innermost(self) -> FunctionId {
+  run = @runs.last() else return @entry
+  run.calls[run.calls.size - 1].callee
+}
+
+internal fn Backtrace.describe(self, graph: CallGraph) -> Text {
+  var text = "in {graph.name(@innermost())}"
+  for run in reverse @runs {
+    for call in reverse run.calls {
+      text.add("\n  from {graph.name(graph.caller(call.site))} at {graph.label(call.site)}")
+    }
+
+    if run.times > 1 {
+      lines = if run.calls.size == 1 { "line" } else { "{run.calls.size} lines" }
+      text.add("\n  (the {lines} above, {run.times} times in all)")
+    }
+  }
+
+  text
 }
 
 // Goes through every call, outermost first, with recursion unfolded.

@@ -51,4 +51,8 @@ fn CallGraph.add_site(edit self, take site: Site) -> SiteId {
   id
 }
 
+pub fn CallGraph.name(self, function: FunctionId) -> Str { @names[Int(function)] }
+pub fn CallGraph.caller(self, site: SiteId) -> FunctionId { @sites[Int(site)].caller }
+pub fn CallGraph.label(self, site: SiteId) -> Str { @sites[Int(site)].label }
+
 internal fn CallGraph.has(self, function: FunctionId) -> Bool { Int(function) < @names.size }

@@ -39,7 +39,7 @@ TooManyCalls is Shown {
 
 // The numbering of one build. It never changes, so threads can share it.
 pub type Plan {
-  graph: CallGraph,
+  pub readonly graph: CallGraph,
   entries: List<FunctionId>,
   numbering: Numbering,
   steps: List<SiteSteps>,  // There's one for each site.
@@ -179,3 +179,6 @@ pub fn Plan.decode(self, code: Str) -> Backtrace fails DecodeError {
   bits = spelling.unspell(code, @seed)
   Backtrace.of(@numbering, packing.unpack(@numbering, @entries, bits))
 }
+
+// Returns a line for each call, innermost first, with recursion folded.
+pub fn Plan.describe(self, chain: Backtrace) -> Text { chain.describe(@graph) }

@@ -69,6 +69,13 @@ test "a deep recursion has a short code, which still says how deep it was" {
   code = plan.code(encoder)
   expect code.replace("-", "").size == 11
   expect plan.decode(code).calls().count() == 100_001
+  expect plan.describe(plan.decode(code)) == """
+    in walk
+      from walk at walk:1
+      (the line above, 99999 times in all)
+      from walk at walk:1
+      from main at main:1
+    """
 }
 
 test "a build in which only a line has moved refuses the code" {
@@ -82,7 +89,7 @@ test "a program with no calls has one code, which is all check" {
   main = graph.add_function("main")
   plan = Plan.new(graph, [main])
   code = plan.code(plan.encoder(main))
-  expect code.size == 3 and plan.decode(code).runs.is_empty()
+  expect code.size == 3 and plan.describe(plan.decode(code)) == "in main"
 }
 
 // Each rung has two calls of the next, and this chain takes the second at every third rung.

@@ -1,0 +1,45 @@
+import system { FakeEnv, FakeLog, FakeStdout }
+
+// Returns the exit code, and what was printed.
+fn run(arguments: List<Text>) -> (Int, Text) {
+  var stdout = FakeStdout.new()
+  code = with Console = edit stdout, Log = FakeLog.new(), Env = FakeEnv { arguments } { main() }
+  (Int(code), stdout.out.utf8_lossy())
+}
+
+// These are written out so that a change to the format, which would strand the codes that
+// customers already have, doesn't go unnoticed.
+test "each customer gets a code" {
+  expect run([]).1.lines() == [
+    "Sorry, Ann. Please call us, and quote AQ5K.",
+    "Sorry, Bo. Please call us, and quote 909Y-JPM.",
+    "Sorry, Cy. Please call us, and quote GJW8.",
+    "Sorry, Di. Please call us, and quote KMKW-F.",
+  ]
+}
+
+test "the desk sees the recursion" {
+  expect run(["9o9y", "jpm"]).1.lines() == [
+    "in refuse",
+    "  from price at price.src:25",
+    "  from unpack at price.src:33",
+    "  from price at price.src:21",
+    "  (the 2 lines above, 39 times in all)",
+    "  from unpack at price.src:33",
+    "  from price at price.src:21",
+    "  from checkout at checkout.src:14",
+    "  from main at main.src:8",
+  ]
+}
+
+test "the desk sees the plug-in, and nothing of the failures that came before" {
+  expect run(["KMKW-F"]).1.lines() == [
+    "in refuse",
+    "  from voucher at voucher.src:7",
+    "  from pay at pay.src:40",
+    "  from checkout at checkout.src:15",
+    "  from main at main.src:8",
+  ]
+}
+
+test "a misheard code is refused" { expect run(["KMKW-G"]) == (1, "") }
