@@ -38,10 +38,11 @@ pub fn CallGraph.add_indirect_call(
   expected: [FunctionId],
   label: Str,
 ) -> SiteId {
-  require @has(caller), expected.all(callee => @has(callee))
+  require @has(caller)
 
   var callees = expected.sorted()
   callees.dedup()
+  if callees.last() is some(last) and not @has(last) { panic("a callee isn't in this graph") }
   @add_site(Site { caller, target: :indirect(callees), label })
 }
 

@@ -42,7 +42,10 @@ internal fn Numbering.new(edges: [List<Edge>], entries: [Int], max_paths: PathLi
 
   // A count of 0 marks a function that hasn't been numbered yet.
   var nodes = List.filled(edges.size, Node { path_count: 0, exits: [] })
-  for function in calls.postorder(starts) {
+
+  // allow(slow-guard): It checks each start once, which costs less than the search.
+  order = calls.postorder(starts)
+  for function in order {
     widest = widest_range(edges[function], nodes, max_paths)
     nodes[function] = number_exits(edges[function], nodes, widest)
   }

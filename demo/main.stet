@@ -60,6 +60,7 @@ fn checkout(edit chain: Encoder, order: Order) {
 
 fn price(edit chain: Encoder, item: Item) fails Refused {
   if item.boxes > 0 {
+    // allow(may-not-terminate): Each trip opens one of the boxes.
     call(edit chain, step(:unpacking), (edit inner) => unpack(edit inner, item))
   } else if not item.is_in_stock {
     call(edit chain, step(:sold_out), (edit inner) => refuse(inner))
