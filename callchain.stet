@@ -112,7 +112,7 @@ fn steps_by_site(graph: CallGraph, numbered: Numbering) -> List<SiteSteps> {
 
 // Hashes all that a code's meaning depends on, including the names that a backtrace shows.
 fn seed_of(graph: CallGraph, entries: [FunctionId], numbered: Numbering) -> Seed {
-  var bytes = List<u8>()
+  var bytes: List<u8> = [packing.format_version]
   for text in graph.names.map(name => name[..]) + graph.sites.map(site => site.label[..]) {
     leb128.put(edit bytes, u64(text.size))
     bytes.extend(text)

@@ -1,6 +1,7 @@
 // These tests forge codes with a correct check, as only a very unlucky or hostile caller would.
 
-// Returns a plan with recursion, an indirect call, and three entries.
+// Returns a plan with recursion, an indirect call and three entries. Only main has enough paths for
+// its codes to use turns.
 fn sample() -> Plan {
   var graph = CallGraph.new()
   main = graph.add_function("main")
@@ -10,6 +11,8 @@ fn sample() -> Plan {
   _ = graph.add_call(walk, walk, "walk:1")
   _ = graph.add_indirect_call(walk, [hook], "walk:2")
   _ = graph.add_call(hook, main, "hook:1")
+  _ = graph.add_call(main, walk, "main:2")
+  _ = graph.add_call(main, walk, "main:3")
   Plan.new(graph, [main, walk, hook])
 }
 
@@ -64,4 +67,11 @@ test "nothing may follow the last segment" {
   plan = sample()
   expect plan.decode(forge(plan, "10 0")) succeeds
   expect plan.decode(forge(plan, each("10 0 01", "10 0 00 00000"))) fails :no_match
+}
+
+test "a path means the same as a number and as turns" {
+  plan = sample()
+  as_number = plan.decode(forge(plan, "00 0 0110"))
+  expect as_number.calls().map(call => Int(call.site)) == [4]
+  expect plan.decode(forge(plan, "00 1 10 00")) == as_number
 }

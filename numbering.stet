@@ -20,6 +20,11 @@ internal type PathLimit = Int where it >= 1
 // An edge, with the addend that it was given.
 internal data Exit { site: Size, callee: Size?, addend: Number, is_cut: Bool }
 
+// The function that a path is in after this exit, unless the exit ends the path.
+internal fn Exit.continues_in(self) -> Size? {
+  if @is_cut { none } else { @callee }
+}
+
 // A function, with its exits in order of their addends.
 internal data Node { path_count: Number, exits: List<Exit> }
 
@@ -80,17 +85,21 @@ fn number_exits(edges: [Edge], nodes: [Node], widest: Int) -> Node {
   Node { path_count: next, exits }
 }
 
+// Returns the position of the exit whose range has this number.
+internal fn Node.exit_owning(self, number: Number) -> Int {
+  @exits.partition_point(exit => exit.addend <= number) - 1
+}
+
 // Returns the path that begins at `start` and has this number.
 internal fn Numbering.path(self, start: Size, number: Number) -> List<Exit> {
   require start < @nodes.size, number < @nodes[start].path_count
 
   var path = List<Exit>(), function = start, left = number
   while left > 0 {
-    exits = @nodes[function].exits
-    exit = exits[exits.partition_point(each => each.addend <= left) - 1]
+    exit = @nodes[function].exits[@nodes[function].exit_owning(left)]
     path.push(exit)
     left -= exit.addend
-    function = exit.callee else break
+    function = exit.continues_in() else break
   }
 
   path

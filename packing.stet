@@ -1,16 +1,24 @@
-// Packs a chain's segments into as few bits as it can, and unpacks them.
+// Packs a chain's segments into a few bits, and unpacks them.
 //
 // Each field is just wide enough for the choices that the fields before it leave. First comes the
 // entry's position in the list of entries. Then each segment has:
-// - its number
+// - its path, as a number or as turns
 // - the callee, if it ends at an unexpected call
 // - how many times it's taken in a row, if it leads back to its own start
 //
 // A segment that doesn't end at a cut call is the last, so no count is needed.
+//
+// A number is as wide as all the paths from its start need, which in a large program is 40 to 63
+// bits even for a path of two calls. So where it's shorter, the path is given as turns: which exit
+// it takes from each function, or that it stops there.
 import ./call_graph { FunctionId }
 import ./encoder { Segment }
-import ./numbering { Exit, Numbering }
+import ./numbering { Exit, Node, Number, Numbering }
 import ./spelling { DecodeError, number_in, put_bits, symbol_bits }
+
+// This goes into each build's seed. Raise it if the format changes, so that old codes are refused
+// and not misread.
+internal const format_version = 1
 
 // A count of repeats is a Size.
 const max_count_width = 56
@@ -21,10 +29,11 @@ internal fn pack(numbering: Numbering, entries: [FunctionId], segments: [Segment
   put_choice(edit bits, entry, entries.size)
   for segment in segments {
     start = Int(segment.start)
-    cut = cut_at_end(numbering.path(start, segment.number))
+    path = numbering.path(start, segment.number)
+    cut = cut_at_end(path)
     if (cut is none) != (segment.next is none) { panic("the encoder's calls aren't a chain") }
 
-    put_choice(edit bits, segment.number, numbering.nodes[start].path_count)
+    put_path(edit bits, numbering, start, path)
     if cut is some(exit) and segment.next is some(next) {
       if exit.callee is none { put_choice(edit bits, Int(next), numbering.nodes.size) }
       if next == segment.start { put_count(edit bits, segment.times) }
@@ -40,7 +49,7 @@ internal fn unpack(numbering: Numbering, entries: [FunctionId], bits: [Bool]) ->
   var reader = Reader { rest: bits }, segments = List<Segment>()
   var start = entries[reader.choice(entries.size)]
   loop {
-    number = reader.choice(numbering.nodes[Int(start)].path_count)
+    number = reader.path_number(numbering, Int(start))
     cut = cut_at_end(numbering.path(Int(start), number)) else {
       if reader.rest.size >= symbol_bits or reader.rest.has(true) { fail DecodeError.no_match }
       segments.push(Segment { start, number, next: none })
@@ -57,6 +66,42 @@ internal fn unpack(numbering: Numbering, entries: [FunctionId], bits: [Bool]) ->
 fn cut_at_end(path: [Exit]) -> Exit? {
   last = try path.last()
   if last.is_cut { last } else { none }
+}
+
+// Where this holds, a bit says whether the path is given as turns. Elsewhere even its first turn
+// would cost about as much as its number.
+fn may_use_turns(start: Node) -> Bool {
+  width_of(start.path_count) > 1 + width_of(turn_count(start))
+}
+
+// Turn 0 stops, and turn n takes exit n - 1.
+fn turn_count(node: Node) -> Int { node.exits.size + 1 }
+
+fn put_path(edit bits: List<Bool>, numbering: Numbering, start: Size, path: [Exit]) {
+  node = numbering.nodes[start]
+  if may_use_turns(node) {
+    turns = turns_of(numbering, start, path)
+    is_shorter = turns.size < width_of(node.path_count)
+    bits.push(is_shorter)
+    if is_shorter {
+      bits.extend(turns)
+      return
+    }
+  }
+
+  put_choice(edit bits, path.sum(exit => Int(exit.addend)), node.path_count)
+}
+
+fn turns_of(numbering: Numbering, start: Size, path: [Exit]) -> List<Bool> {
+  var bits = List<Bool>(), function = start
+  for exit in path {
+    node = numbering.nodes[function]
+    put_choice(edit bits, 1 + node.exit_owning(exit.addend), turn_count(node))
+    function = exit.continues_in() else return bits
+  }
+
+  put_choice(edit bits, 0, turn_count(numbering.nodes[function]))
+  bits
 }
 
 // How many bits it takes to choose one of `options` things.
@@ -89,6 +134,21 @@ fn Reader.choice(edit self, options: Int) -> Int {
   choice = @number(width_of(options))
   if choice >= options { fail DecodeError.no_match }
   choice
+}
+
+fn Reader.path_number(edit self, numbering: Numbering, start: Size) -> Number {
+  has_turns = may_use_turns(numbering.nodes[start]) and @number(1) == 1
+  if not has_turns { return @choice(numbering.nodes[start].path_count) }
+
+  var number = 0, function = start
+  loop {
+    node = numbering.nodes[function]
+    turn = @choice(turn_count(node))
+    if turn == 0 { return number }
+    exit = node.exits[turn - 1]
+    number += exit.addend
+    function = exit.continues_in() else return number
+  }
 }
 
 fn Reader.count(edit self) -> Size {

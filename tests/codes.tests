@@ -1,4 +1,4 @@
-import callchain { CallGraph, FunctionId, Plan, SiteId }
+import callchain { CallGraph, Encoder, FunctionId, Plan, SiteId }
 import ./programs { Machine, Program, Room, Site }
 
 // Visits every chain that goes on from this one by up to `depth` calls, while `codes` has room.
@@ -92,18 +92,34 @@ test "a program with no calls has one code, which is all check" {
   expect code.size == 3 and plan.describe(plan.decode(code)) == "in main"
 }
 
-// Each rung has two calls of the next, and this chain takes the second at every third rung.
-test "a chain in a graph with 2^200 paths takes four segments" {
-  var graph = CallGraph.new(), sites = List<SiteId>()
-  rungs = List.filled_by(201, rung => graph.add_function("rung {rung}"))
-  for rung in 0..200 {
-    pair = ["first", "second"].map(label => graph.add_call(rungs[rung], rungs[rung + 1], label))
-    sites.push(pair[Int(rung % 3 == 0)])
+// Each rung has two calls of the next, which are sites 2 * rung and 2 * rung + 1.
+fn ladder(height: Size) -> Plan {
+  var graph = CallGraph.new()
+  rungs = List.filled_by(height + 1, rung => graph.add_function("rung {rung}"))
+  for rung in 0..height {
+    for label in ["first", "second"] { _ = graph.add_call(rungs[rung], rungs[rung + 1], label) }
   }
 
-  plan = Plan.new(graph, [rungs[0]])
-  var encoder = plan.encoder(rungs[0])
+  Plan.new(graph, [rungs[0]])
+}
+
+// Goes down a ladder by the second call at every third rung, and checks the code there.
+fn descend(plan: Plan, depth: Size) -> Encoder {
+  sites = List.filled_by(depth, rung => SiteId(2 * rung + Int(rung % 3 == 0)))
+  var encoder = plan.encoder(FunctionId(0))
   for site in sites { encoder.enter(plan.step(site)) }
-  expect encoder.segment_count() == 4
   expect plan.decode(plan.code(encoder)).calls().map(call => call.site) == sites
+  encoder
+}
+
+test "a chain in a graph with 2^200 paths takes four segments" {
+  plan = ladder(200)
+  for depth in 0..200 { _ = descend(plan, depth) }
+  expect descend(plan, 200).segment_count() == 4
+}
+
+test "a shallow chain has a short code, and no code of one segment is over 16 characters" {
+  plan = ladder(62)
+  sizes = List.filled_by(63, depth => plan.code(descend(plan, depth)).replace("-", "").size)
+  expect sizes[3] == 5 and sizes.is_sorted() and sizes[62] == 16
 }
