@@ -27,6 +27,8 @@ internal fn Encoder.at(entry: FunctionId) -> Encoder { Encoder { entry, closed: 
 
 // Records a call. The step has to be for a site in the function that's running.
 pub inline fn Encoder.enter(edit self, step: Step) {
+  claim @segment_count() == (old self).segment_count() + Int(step.starts_segment)
+
   @number += step.addend
   if step.starts_segment {
     @closed.push(Closed { number: @number, callee: step.callee })
@@ -81,4 +83,11 @@ internal fn Encoder.segments(self) -> List<Segment> {
 
   segments.push(Segment { start, number: @number, next: none })
   segments
+}
+
+// Whether this is `frame`, or `frame` with more calls entered.
+internal spec fn Encoder.is_within(self, frame: Encoder) -> Bool {
+  @entry == frame.entry
+    and frame.closed.size <= @closed.size
+    and @closed[..frame.closed.size] == frame.closed
 }
