@@ -1,5 +1,6 @@
 // Laws about several calls. This file is only here for its proofs.
 import ./encoder { Encoder, Step }
+import ./numbering { Exit, Number, Numbering, number_of }
 
 // A return undoes its call, whatever kind of call it was.
 pub fn call_and_return(edit chain: Encoder, step: Step) {
@@ -32,4 +33,40 @@ pub fn run_and_unwind(edit chain: Encoder, events: [Event]) {
   }
 
   chain.unwind(mark)
+}
+
+// A path's number is below its start's count of paths, so adding up its addends can't overflow.
+pub proof fn number_fits(numbering: Numbering, start: Size, path: [Exit]) {
+  require start < numbering.nodes.size, numbering.is_path(start, path)
+
+  claim 0 <= number_of(path) < numbering.nodes[start].path_count
+
+  if path.size > 0 and path[0].continues_in() is some(callee) {
+    number_fits(numbering, callee, path[1..])
+  }
+}
+
+// Different paths from one function have different numbers.
+pub proof fn numbers_are_unique(numbering: Numbering, start: Size, a: [Exit], b: [Exit]) {
+  require start < numbering.nodes.size, numbering.is_path(start, a), numbering.is_path(start, b)
+  require number_of(a) == number_of(b)
+
+  claim a == b
+
+  if a.size > 0 and a[0].continues_in() is some(callee) { number_fits(numbering, callee, a[1..]) }
+  if b.size > 0 and b[0].continues_in() is some(callee) { number_fits(numbering, callee, b[1..]) }
+  if a.size > 0 and b.size > 0 {
+    prove a[0] == b[0]
+    if a[0].continues_in() is some(callee) { numbers_are_unique(numbering, callee, a[1..], b[1..]) }
+  }
+}
+
+// Decoding a path's number gives back that path.
+pub proof fn path_is_restored(numbering: Numbering, start: Size, path: [Exit], number: Number) {
+  require start < numbering.nodes.size, numbering.is_path(start, path), number == number_of(path)
+
+  claim number < numbering.nodes[start].path_count and numbering.path(start, number) == path
+
+  number_fits(numbering, start, path)
+  numbers_are_unique(numbering, start, numbering.path(start, number), path)
 }
