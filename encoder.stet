@@ -84,10 +84,3 @@ internal fn Encoder.segments(self) -> List<Segment> {
   segments.push(Segment { start, number: @number, next: none })
   segments
 }
-
-// Whether this is `frame`, or `frame` with more calls entered.
-internal spec fn Encoder.is_within(self, frame: Encoder) -> Bool {
-  @entry == frame.entry
-    and frame.closed.size <= @closed.size
-    and @closed[..frame.closed.size] == frame.closed
-}

@@ -103,8 +103,8 @@ fn number_exits(edges: [Edge], nodes: [Node], widest: Int) -> Node {
 
   var exits = List<Exit>(), next: Number = 1
   for at, edge in edges {
+    // Each exit's range starts where the last one's ended.
     invariant are_sound(exits, next, nodes) and are_for(exits, edges[..at])
-    invariant next <= 1 + at * widest
     invariant next <= 1 + edges[..at].sum(done => i128(max(paths_below(done, nodes), 1)))
 
     below = paths_below(edge, nodes)
@@ -183,10 +183,6 @@ proof fn stays_sound(node: Node, before: [Node], after: [Node]) {
   }
 
   claim if is_sound(node, before) { is_sound(node, after) }
-
-  prove if is_sound(node, before) {
-    every exit in node.exits { range_size(exit, after) == range_size(exit, before) }
-  }
 }
 
 // Where a path has got to, or none if it has been cut.

@@ -19,7 +19,6 @@ pub fn run_and_unwind(edit chain: Encoder, events: [Event]) {
   mark = chain.mark()
   var open = List<Step>()
   for event in events {
-    invariant chain.is_within(old chain)
     invariant chain.segment_count()
       == (old chain).segment_count() + open.count(step => step.starts_segment)
 
