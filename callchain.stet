@@ -133,8 +133,7 @@ fn seed_of(graph: CallGraph, entries: [FunctionId], numbered: Numbering) -> Seed
 
 // Returns an encoder for a thread that's starting in one of the plan's entries.
 pub fn Plan.encoder(self, entry: FunctionId) -> Encoder {
-  require @entries.has(entry)
-
+  if not @entries.has(entry) { panic("a chain has to begin at one of the plan's entries") }
   Encoder.at(entry)
 }
 
