@@ -16,3 +16,15 @@
 5. A code with one misheard character, or two neighbors swapped, is refused. It never shows the
    desk some other backtrace.
 6. Nothing that a customer reads out can crash the decoder.
+
+## Other rules
+- Two plans are the same build if they have the same functions, names, sites, labels and entries,
+  added in the same order, and `max_paths` cuts the same calls.
+- A code isn't secret or signed. Anyone who has the graph can read or forge one.
+- An unexpected callee has to be in the graph. To cover code that isn't, such as a library that
+  calls back, add one function to stand for it, with an indirect call that expects nothing.
+- A call that closes a cycle in the graph always starts a segment, even when its callee isn't
+  already on the stack.
+- Decoding ignores case, spaces, hyphens and dashes, and reads O as 0, and I and L as 1.
+- `Plan.new` fails if a function has `max_paths` or more ways to call, where an indirect call has
+  one for each expected callee and one more.
