@@ -1,0 +1,281 @@
+// The package as it was before it was tuned, which the fast code has to agree with. It shares no
+// code with the package, so don't change it unless the format changes.
+import callchain { Call, DecodeError, FunctionId, Run, SiteId }
+import graph
+import leb128
+import xxh
+
+// A direct site has one callee. An indirect one lists those that it expects, in any order.
+pub data Site { caller: Int, callees: List<Int>, is_indirect: Bool, label: Text }
+pub data Source { names: List<Text>, sites: List<Site>, entries: List<Int>, max_paths: Int }
+
+data Edge { site: Int, callee: Int? }
+data Exit { site: Int, callee: Int?, addend: Int, is_cut: Bool }
+data Node { path_count: Int, exits: List<Exit> }
+
+fn Exit.continues_in(self) -> Int? {
+  if @is_cut { none } else { @callee }
+}
+
+pub type Plan { source: Source, nodes: List<Node>, seed: Int }
+
+pub fn Plan.new(source: Source) -> Plan {
+  var edges = List.filled(source.names.size, List<Edge>())
+  for id, site in source.sites {
+    edit leaving = edges[site.caller]
+    for callee in Set.of(site.callees).keys().sorted() { leaving.push(Edge { site: id, callee }) }
+    if site.is_indirect { leaving.push(Edge { site: id, callee: none }) }
+  }
+
+  calls = graph.Graph.of_lists(edges.map(leaving => leaving.filter_map(edge => edge.callee)))
+  var nodes = List.filled(edges.size, Node { path_count: 0, exits: [] })
+  for function in calls.postorder(source.entries + List.filled_by(edges.size, each => each)) {
+    nodes[function] = number_exits(edges[function], nodes, source.max_paths)
+  }
+
+  Plan { source, seed: seed_of(source, nodes), nodes }
+}
+
+fn paths_below(edge: Edge, nodes: [Node]) -> Int {
+  if edge.callee is some(callee) { nodes[callee].path_count } else { 0 }
+}
+
+fn number_exits(edges: [Edge], nodes: [Node], max_paths: Int) -> Node {
+  needed = 1 + edges.sum(edge => i128(max(paths_below(edge, nodes), 1)))
+  widest = if needed <= max_paths { max_paths } else { max(max_paths.isqrt() / edges.size, 1) }
+  var exits = List<Exit>(), next = 1
+  for edge in edges {
+    below = paths_below(edge, nodes)
+    is_cut = below == 0 or below > widest
+    exits.push(Exit { site: edge.site, callee: edge.callee, addend: next, is_cut })
+    next += if is_cut { 1 } else { below }
+  }
+
+  Node { path_count: next, exits }
+}
+
+fn seed_of(source: Source, nodes: [Node]) -> Int {
+  var bytes: List<u8> = [1]
+  for text in source.names + source.sites.map(site => site.label) {
+    leb128.put(edit bytes, u64(text.size))
+    bytes.extend(text)
+  }
+
+  for node in nodes {
+    leb128.put(edit bytes, u64(node.exits.size))
+    for exit in node.exits {
+      for field in [exit.site, exit.callee else -1, exit.addend, Int(exit.is_cut)] {
+        leb128.put_signed(edit bytes, field)
+      }
+    }
+  }
+
+  for entry in source.entries { leb128.put(edit bytes, u64(entry)) }
+  Int(xxh.xxh64(bytes) >> 49)
+}
+
+fn Node.exit_owning(self, number: Int) -> Int { @exits.count(exit => exit.addend <= number) - 1 }
+
+fn Plan.path(self, start: Int, number: Int) -> List<Exit> {
+  var path = List<Exit>(), function = start, left = number
+  while left > 0 {
+    exit = @nodes[function].exits[@nodes[function].exit_owning(left)]
+    path.push(exit)
+    left -= exit.addend
+    function = exit.continues_in() else break
+  }
+
+  path
+}
+
+// A path from `start`, taken some times in a row. It ends with a call to `next`, unless it's the
+// last of its chain.
+pub data Segment { start: Int, number: Int, next: Int?, times: Int = 1 }
+
+// Returns the segments that these calls make, with each run of equal ones folded into one.
+pub fn Plan.segments(self, entry: Int, calls: [Call]) -> List<Segment> {
+  var segments = List<Segment>(), start = entry, number = 0
+  for call in calls {
+    (site, callee) = (Int(call.site), Int(call.callee))
+    exit = @nodes[@source.sites[site].caller].exits.first_where(exit => {
+      exit.site == site and (exit.callee else callee) == callee
+    }) else panic("a direct call has one callee")
+
+    number += exit.addend
+    if not exit.is_cut { continue }
+
+    segment = Segment { start, number, next: callee }
+    if segments.last() is some(last) and segment == Segment { ..last, times: 1 } {
+      segments[segments.size - 1].times += 1
+    } else {
+      segments.push(segment)
+    }
+
+    (start, number) = (callee, 0)
+  }
+
+  segments + [Segment { start, number, next: none }]
+}
+
+pub fn Plan.runs(self, segments: [Segment]) -> List<Run> {
+  segments.filter_map(segment => {
+    calls = @path(segment.start, segment.number).map(exit => {
+      callee = exit.callee else segment.next else panic("a cut call ends its segment")
+      Call { site: SiteId(exit.site), callee: FunctionId(callee) }
+    })
+
+    if calls.is_empty() { none } else { some(Run { calls, times: segment.times }) }
+  })
+}
+
+pub fn Plan.describe(self, segments: [Segment]) -> Text {
+  runs = @runs(segments)
+  innermost = if runs.last()?.calls.last() is some(call) {
+    Int(call.callee)
+  } else {
+    segments[0].start
+  }
+
+  var text = "in {@source.names[innermost]}"
+  for run in reverse runs {
+    for call in reverse run.calls {
+      site = @source.sites[Int(call.site)]
+      text.add("\n  from {@source.names[site.caller]} at {site.label}")
+    }
+
+    if run.times > 1 {
+      lines = if run.calls.size == 1 { "line" } else { "{run.calls.size} lines" }
+      text.add("\n  (the {lines} above, {run.times} times in all)")
+    }
+  }
+
+  text
+}
+
+fn width_of(options: Int) -> Int { (options - 1).bit_width() }
+
+fn put_bits(edit bits: List<Bool>, number: Int, width: Int) {
+  for place in reverse 0..width { bits.push((number >> place) & 1 == 1) }
+}
+
+fn number_in(bits: [Bool]) -> Int {
+  var number = 0
+  for bit in bits { number = 2 * number + Int(bit) }
+  number
+}
+
+fn Node.turn_count(self) -> Int { @exits.size + 1 }
+fn Node.may_use_turns(self) -> Bool { width_of(@path_count) > 1 + width_of(@turn_count()) }
+
+fn Plan.turns_of(self, start: Int, path: [Exit]) -> List<Bool> {
+  var bits = List<Bool>(), function = start
+  for exit in path {
+    node = @nodes[function]
+    put_bits(edit bits, 1 + node.exit_owning(exit.addend), width_of(node.turn_count()))
+    function = exit.continues_in() else return bits
+  }
+
+  put_bits(edit bits, 0, width_of(@nodes[function].turn_count()))
+  bits
+}
+
+pub fn Plan.pack(self, segments: [Segment]) -> List<Bool> {
+  var bits = List<Bool>()
+  entry = @source.entries.find(segments[0].start) else panic("a chain begins at an entry")
+  put_bits(edit bits, entry, width_of(@source.entries.size))
+  for segment in segments {
+    (node, path) = (@nodes[segment.start], @path(segment.start, segment.number))
+    turns = @turns_of(segment.start, path)
+    has_turns = node.may_use_turns() and turns.size < width_of(node.path_count)
+    if node.may_use_turns() { bits.push(has_turns) }
+    if has_turns {
+      bits.extend(turns)
+    } else {
+      put_bits(edit bits, segment.number, width_of(node.path_count))
+    }
+
+    next = segment.next else break
+    if path[path.size - 1].callee is none { put_bits(edit bits, next, width_of(@nodes.size)) }
+    if next == segment.start { put_bits(edit bits, 0, segment.times.bit_width() - 1) }
+    if next == segment.start {
+      put_bits(edit bits, segment.times, segment.times.bit_width())
+    }
+  }
+
+  bits
+}
+
+type Reader { rest: [Bool] }
+
+fn Reader.number(edit self, width: Int) -> Int {
+  if width > @rest.size { fail DecodeError.no_match }
+  number = number_in(@rest[..width])
+  @rest = @rest[width..]
+  number
+}
+
+fn Reader.choice(edit self, options: Int) -> Int {
+  choice = @number(width_of(options))
+  if choice >= options { fail DecodeError.no_match }
+  choice
+}
+
+fn Reader.path_number(edit self, nodes: [Node], start: Int) -> Int {
+  has_turns = nodes[start].may_use_turns() and @number(1) == 1
+  if not has_turns { return @choice(nodes[start].path_count) }
+
+  var number = 0, function = start
+  loop {
+    turn = @choice(nodes[function].turn_count())
+    if turn == 0 { return number }
+    exit = nodes[function].exits[turn - 1]
+    number += exit.addend
+    function = exit.continues_in() else return number
+  }
+}
+
+fn Reader.count(edit self) -> Int {
+  zeros = @rest.first_items(56).find(true) else fail DecodeError.no_match
+  @rest = @rest[zeros..]
+  @number(zeros + 1)
+}
+
+// Takes the bits that a code spells, without its check.
+pub fn Plan.unpack(self, bits: [Bool]) -> List<Segment> fails DecodeError {
+  var reader = Reader { rest: bits }, segments = List<Segment>()
+  var start = @source.entries[reader.choice(@source.entries.size)]
+  loop {
+    number = reader.path_number(@nodes, start)
+    path = @path(start, number)
+    cut = path.last_items(1).first_where(exit => exit.is_cut) else {
+      if reader.rest.size >= 5 or reader.rest.has(true) { fail DecodeError.no_match }
+      return segments + [Segment { start, number, next: none }]
+    }
+
+    next = cut.callee else reader.choice(@nodes.size)
+    times = if next == start { reader.count() } else { 1 }
+    segments.push(Segment { start, number, next, times })
+    start = next
+  }
+}
+
+pub fn padded(bits: List<Bool>) -> List<Bool> {
+  bits + List.filled(bits.size.round_up(5) - bits.size, false)
+}
+
+pub fn Plan.spell(self, payload: List<Bool>) -> Text {
+  var bits = padded(payload), remainder = @seed
+  for bit in bits {
+    remainder = (remainder << 1) ^ (Int(bit) << 15)
+    if remainder >> 15 == 1 { remainder ^= 0xc599 }
+  }
+
+  put_bits(edit bits, remainder, 15)
+  var code = ""
+  for at in 0..bits.size / 5 {
+    if at > 0 and at % 4 == 0 { code.push('-') }
+    code.push("0123456789ABCDEFGHJKMNPQRSTVWXYZ"[number_in(bits[at * 5..(at + 1) * 5])])
+  }
+
+  code
+}

@@ -1,0 +1,173 @@
+// Compares the package with its plain version, on programs that have wide indirect calls, paths
+// that overflow and deep recursion.
+import callchain { Call, CallGraph, Encoder, FunctionId, Plan, SiteId }
+import random
+import ./plain { Site, Source }
+
+fn any_text(edit rng: random.Rng) -> Text {
+  ["", "f", "caf\u{e9}", "long ".repeat(30)][rng.below(4)] + "{rng.below(9)}".repeat(rng.below(2))
+}
+
+// Most calls go a little way down the list of functions, so that the paths multiply.
+fn any_source(edit rng: random.Rng) -> Source {
+  size = 1 + rng.below([3, 20, 300][rng.below(3)])
+  callers =
+    List.filled_by(size, each => each) + List.filled_by(rng.below(4 * size), _ => rng.below(size))
+  sites = callers.map(caller => {
+    is_indirect = rng.below(5) == 0
+    count = if not is_indirect { 1 } else { rng.below([4, 10, 40][rng.below(3)]) }
+    callees = List.filled_by(count, _ => {
+      min(caller + rng.below([3, 3, 3, 40][rng.below(4)]), size - 1)
+        - if rng.below(30) == 0 { rng.below(caller + 1) } else { 0 }
+    })
+
+    Site { caller, callees, is_indirect, label: any_text(edit rng) }
+  })
+
+  var ways = List.filled(size, 1)
+  for site in sites {
+    ways[site.caller] += Set.of(site.callees).size + Int(site.is_indirect)
+  }
+
+  tightest = ways.max() else 1
+  Source {
+    names: List.filled_by(size, _ => any_text(edit rng)),
+    sites,
+    entries: List.filled_by(1 + rng.below(3), _ => rng.below(size) / 4),
+    max_paths: [tightest, tightest * 1_000, Int.max_value(), Int.max_value()][rng.below(4)],
+  }
+}
+
+fn plan_of(source: Source) -> Plan {
+  var graph = CallGraph.new()
+  for name in source.names { _ = graph.add_function(name) }
+  for site in source.sites {
+    (caller, callees) = (FunctionId(site.caller), site.callees.map(each => FunctionId(each)))
+    if site.is_indirect {
+      _ = graph.add_indirect_call(caller, callees, site.label)
+    } else {
+      _ = graph.add_call(caller, callees[0], site.label)
+    }
+  }
+
+  Plan.new(graph, source.entries.map(entry => FunctionId(entry)), source.max_paths)
+}
+
+// `frames` has the encoder as it was before each of the calls.
+type Pair {
+  source: Source,
+  slow: plain.Plan,
+  fast: Plan,
+  sites_by_caller: Map<Int, List<Int>>,
+  entry: Int,
+  encoder: Encoder,
+  calls: List<Call> = [],
+  frames: List<Encoder> = [],
+}
+
+fn Pair.new(edit rng: random.Rng) -> Pair {
+  source = any_source(edit rng)
+  (fast, entry) = (plan_of(source), source.entries[rng.below(source.entries.size)])
+  sites_by_caller =
+    List.filled_by(source.sites.size, id => id).group_by(id => source.sites[id].caller)
+  encoder = fast.encoder(FunctionId(entry))
+  Pair { slow: plain.Plan.new(source), source, fast, sites_by_caller, entry, encoder }
+}
+
+fn Pair.running(self) -> Int {
+  if @calls.last() is some(call) { Int(call.callee) } else { @entry }
+}
+
+fn Pair.enter(edit self, call: Call) {
+  step = @fast.step_to(call.site, call.callee)
+  expect step.callee == call.callee
+  @frames.push(@encoder)
+  @encoder.enter(step)
+  @calls.push(call)
+}
+
+// Makes any call, and now and then goes around the cycle that it closes many times.
+fn Pair.descend(edit self, edit rng: random.Rng) {
+  id = rng.choice(@sites_by_caller[@running()]) else return
+  site = @source.sites[id]
+  is_stray = site.is_indirect and (site.callees.is_empty() or rng.below(4) == 0)
+  callee = if is_stray {
+    rng.below(@source.names.size)
+  } else {
+    site.callees[rng.below(site.callees.size)]
+  }
+
+  @enter(Call { site: SiteId(id), callee: FunctionId(callee) })
+
+  start = @calls.find_last_where(call => @source.sites[Int(call.site)].caller == callee) else return
+  cycle = copy @calls[start..]
+  if cycle.size <= 3 and rng.below(6) == 0 {
+    for call in cycle.repeat(rng.below([4, 40][rng.below(2)])) { @enter(call) }
+  }
+}
+
+fn Pair.return_to(edit self, depth: Int) {
+  while @calls.size > depth {
+    call = @calls.remove(@calls.size - 1)
+    @encoder.leave(@fast.step_to(call.site, call.callee))
+    expect @encoder == @frames.remove(@calls.size)
+  }
+}
+
+fn Pair.unwind_to(edit self, depth: Int) {
+  frame = @frames.get(depth) else return
+  @encoder.unwind(frame.mark())
+  expect @encoder == frame
+  @calls.truncate(depth)
+  @frames.truncate(depth)
+}
+
+fn Pair.compare(self) {
+  segments = @slow.segments(@entry, @calls)
+  expect @encoder.number == segments[segments.size - 1].number
+  expect @encoder.segment_count() == segments.sum(segment => segment.times)
+
+  code = @fast.code(@encoder)
+  expect code == @slow.spell(@slow.pack(segments))
+  chain = @fast.decode(code)
+  expect chain == @fast.backtrace(@encoder)
+  expect chain.entry == FunctionId(@entry) and chain.runs == @slow.runs(segments)
+  expect chain.calls().list() == @calls
+  expect @fast.describe(chain) == @slow.describe(segments)
+}
+
+test "codes and descriptions are the plain version's" (seed: u32) {
+  set_time_limit(120s)
+  var rng = random.new(seed)
+  var pair = Pair.new(edit rng)
+  for _ in 0..12 {
+    for _ in 0..rng.below([4, 20, 100][rng.below(3)]) { pair.descend(edit rng) }
+    pair.compare()
+    depth = pair.calls.size - rng.below(pair.calls.size + 1) / (1 + rng.below(4))
+    if rng.below(2) == 0 { pair.return_to(depth) } else { pair.unwind_to(depth) }
+    pair.compare()
+  }
+}
+
+test "a forged code is refused or read as the plain version has it" (seed: u32) {
+  set_time_limit(120s)
+  var rng = random.new(seed)
+  var pair = Pair.new(edit rng)
+  for _ in 0..40 {
+    pair.descend(edit rng)
+    var bits = pair.slow.pack(pair.slow.segments(pair.entry, pair.calls))
+    bits.grow_by(rng.below(2) * rng.below(70), false)
+    bits.truncate(max(bits.size - rng.below(2) * rng.below(8), 0))
+    if edit bits.get(rng.below(bits.size + 1)) is some(bit) { bit = not bit }
+
+    code = pair.slow.spell(bits)
+    segments = pair.slow.unpack(plain.padded(bits)) catch _ {
+      expect pair.fast.decode(code) fails :no_match
+      continue
+    }
+
+    chain = pair.fast.decode(code)
+    expect chain.entry == FunctionId(segments[0].start) and chain.runs == pair.slow.runs(segments)
+    expect pair.fast.describe(chain) == pair.slow.describe(segments)
+  }
+}
