@@ -14,6 +14,7 @@ import ./encoder
 import ./numbering { Edge, Exit, Numbering }
 import ./packing
 import ./spelling { Seed }
+import ./texts { Texts }
 
 pub type CallGraph = call_graph.CallGraph
 pub type FunctionId = call_graph.FunctionId
@@ -62,7 +63,7 @@ pub fn Plan.new(
 
   edges = edges_by_caller(graph)
   if edges.find_where(leaving => leaving.size >= max_paths) is some(function) {
-    fail TooManyCalls { function: graph.names[function], max_paths }
+    fail TooManyCalls { function: graph.names.get(function), max_paths }
   }
 
   numbered = Numbering.new(edges, entries.map(entry => Int(entry)), max_paths)
@@ -73,37 +74,26 @@ pub fn Plan.new(
 
 // Each site's edges are together, and an indirect call's last one is for unexpected callees.
 fn edges_by_caller(graph: CallGraph) -> List<List<Edge>> {
-  var edges = List.filled(graph.names.size, List<Edge>())
-  for id, site in graph.sites {
-    edit leaving = edges[Int(site.caller)]
-    match site.target {
-      :direct(callee) => leaving.push(Edge { site: id, callee: Int(callee) })
-      :indirect(expected) => {
-        for callee in expected { leaving.push(Edge { site: id, callee: Int(callee) }) }
-        leaving.push(Edge { site: id, callee: none })
-      }
-    }
-  }
+  var edges = List.filled(graph.names.count(), List<Edge>())
+  graph.each_call((caller, site, callee) => {
+    edges[Int(caller)].push(Edge { site: Int(site), callee: callee.map(id => Size(Int(id))) })
+  })
 
   edges
 }
 
-// A function's exits are in the order that `edges_by_caller` gave, so each site takes the next few.
 fn steps_by_site(graph: CallGraph, numbered: Numbering) -> List<SiteSteps> {
-  var steps = List<SiteSteps>(), used = List.filled(graph.names.size, 0)
-  for site in graph.sites {
-    caller = Int(site.caller)
-    exits = numbered.nodes[caller].exits[used[caller]..]
-    match site.target {
-      :direct(callee) => {
-        steps.push(:direct(Step.of(exits[0], callee)))
-        used[caller] += 1
-      }
-      :indirect(callees) => {
-        expected = List.filled_by(callees.size, at => Step.of(exits[at], callees[at]))
-        steps.push(:indirect(IndirectSteps { expected, unexpected: exits[callees.size] }))
-        used[caller] += callees.size + 1
-      }
+  var steps = List<SiteSteps>(), used = List.filled(graph.names.count(), 0)
+  for id, caller in graph.callers {
+    rest = numbered.nodes[Int(caller)].exits[used[Int(caller)]..]
+    exits = rest[..rest.partition_point(exit => exit.site == id)]
+    used[Int(caller)] += exits.size
+    expected =
+      exits.filter_map(exit => exit.callee.map(callee => Step.of(exit, FunctionId(callee))))
+    if expected.size == exits.size {
+      steps.push(:direct(expected[0]))
+    } else {
+      steps.push(:indirect(IndirectSteps { expected, unexpected: exits[exits.size - 1] }))
     }
   }
 
@@ -113,10 +103,8 @@ fn steps_by_site(graph: CallGraph, numbered: Numbering) -> List<SiteSteps> {
 // Hashes all that a code's meaning depends on, including the names that a backtrace shows.
 fn seed_of(graph: CallGraph, entries: [FunctionId], numbered: Numbering) -> Seed {
   var bytes: List<u8> = [packing.format_version]
-  for text in graph.names.map(name => name[..]) + graph.sites.map(site => site.label[..]) {
-    leb128.put(edit bytes, u64(text.size))
-    bytes.extend(text)
-  }
+  put_texts(edit bytes, graph.names)
+  put_texts(edit bytes, graph.labels)
 
   for node in numbered.nodes {
     leb128.put(edit bytes, u64(node.exits.size))
@@ -129,6 +117,14 @@ fn seed_of(graph: CallGraph, entries: [FunctionId], numbered: Numbering) -> Seed
 
   for entry in entries { leb128.put(edit bytes, u64(entry)) }
   Int(xxh.xxh64(bytes) >> (64 - spelling.check_bits))
+}
+
+fn put_texts(edit bytes: List<u8>, all: Texts<32>) {
+  for at in 0..all.count() {
+    text = all.get(at)
+    leb128.put(edit bytes, u64(text.size))
+    bytes.extend(text)
+  }
 }
 
 // Returns an encoder for a thread that's starting in one of the plan's entries.

@@ -24,9 +24,14 @@ fn is_a_chain(plan: Plan, chain: Backtrace) -> Bool {
   var running = chain.entry
   for run in chain.runs {
     for call in if run.times > 1 { run.calls + run.calls } else { run.calls } {
-      site = plan.graph.sites[Int(call.site)]
-      if site.caller != running or not plan.graph.has(call.callee) { return false }
-      if site.target is :direct(callee) and callee != call.callee { return false }
+      var is_possible = false
+      plan.graph.each_call((caller, site, callee) => {
+        is_possible |= caller == running
+          and site == call.site
+          and (callee else call.callee) == call.callee
+      })
+
+      if not is_possible or not plan.graph.has(call.callee) { return false }
       running = call.callee
     }
   }
