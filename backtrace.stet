@@ -26,7 +26,7 @@ internal fn Backtrace.of(numbering: Numbering, segments: [Segment]) -> Backtrace
 
 // An unexpected callee isn't in the number, but it's where the next segment starts.
 fn callee_of(exit: Exit, segment: Segment) -> FunctionId {
-  if exit.callee is some(callee) { return FunctionId(callee) }
+  if exit.callee() is some(callee) { return FunctionId(callee) }
   segment.next else panic("a cut call ends its segment")
 }
 

@@ -11,7 +11,7 @@ import xxh
 import ./backtrace
 import ./call_graph
 import ./encoder
-import ./numbering { Edge, Exit, Numbering }
+import ./numbering { Edge, Edges, Exit, Function, Numbering }
 import ./packing
 import ./spelling { Seed }
 import ./texts { Texts }
@@ -61,35 +61,50 @@ pub fn Plan.new(
 ) -> Plan fails TooManyCalls {
   require not entries.is_empty(), entries.all(entry => graph.has(entry))
 
-  edges = edges_by_caller(graph)
-  if edges.find_where(leaving => leaving.size >= max_paths) is some(function) {
-    fail TooManyCalls { function: graph.names.get(function), max_paths }
-  }
-
-  numbered = Numbering.new(edges, entries.map(entry => Int(entry)), max_paths)
+  numbered = numbering_of(graph, entries, max_paths)
   steps = steps_by_site(graph, numbered)
   seed = seed_of(graph, entries, numbered)
   Plan { graph, entries, numbering: numbered, steps, seed }
 }
 
+fn numbering_of(graph: CallGraph, entries: [FunctionId], max_paths: PathLimit) -> Numbering
+    fails TooManyCalls {
+  edges = edges_by_caller(graph)
+  for function in 0..edges.function_count() {
+    if edges.leaving(function).size >= max_paths {
+      fail TooManyCalls { function: graph.names.get(function), max_paths }
+    }
+  }
+
+  Numbering.new(edges, entries.map(entry => Int(entry)), max_paths)
+}
+
 // Each site's edges are together, and an indirect call's last one is for unexpected callees.
-fn edges_by_caller(graph: CallGraph) -> List<List<Edge>> {
-  var edges = List.filled(graph.names.count(), List<Edge>())
+fn edges_by_caller(graph: CallGraph) -> Edges {
+  // This is a counting sort. A caller's cursor is in the place after its own, and so ends up as the
+  // start of the next caller's edges.
+  var starts = List.filled(graph.names.count() + 1, u32(0)), total: u32 = 0
+  graph.each_call((caller, _, _) => starts[Int(caller) + 1] += 1)
+  for edit start in starts { total += replace(edit start, total) }
+
+  var all = List.filled(total, Edge { site: 0, callee: none })
   graph.each_call((caller, site, callee) => {
-    edges[Int(caller)].push(Edge { site: Int(site), callee: callee.map(id => Size(Int(id))) })
+    edit cursor = starts[Int(caller) + 1]
+    all[cursor] = Edge { site: u32(site), callee: callee.map(id => Function(u32(id))) }
+    cursor += 1
   })
 
-  edges
+  Edges { all, starts }
 }
 
 fn steps_by_site(graph: CallGraph, numbered: Numbering) -> List<SiteSteps> {
   var steps = List<SiteSteps>(), used = List.filled(graph.names.count(), 0)
   for id, caller in graph.callers {
-    rest = numbered.nodes[Int(caller)].exits[used[Int(caller)]..]
+    rest = numbered.exits_of(numbered.nodes[Int(caller)])[used[Int(caller)]..]
     exits = rest[..rest.partition_point(exit => exit.site == id)]
     used[Int(caller)] += exits.size
     expected =
-      exits.filter_map(exit => exit.callee.map(callee => Step.of(exit, FunctionId(callee))))
+      exits.filter_map(exit => exit.callee().map(callee => Step.of(exit, FunctionId(callee))))
     if expected.size == exits.size {
       steps.push(:direct(expected[0]))
     } else {
@@ -107,9 +122,10 @@ fn seed_of(graph: CallGraph, entries: [FunctionId], numbered: Numbering) -> Seed
   put_texts(edit bytes, graph.labels)
 
   for node in numbered.nodes {
-    leb128.put(edit bytes, u64(node.exits.size))
-    for exit in node.exits {
-      for field in [Int(exit.site), exit.callee else -1, exit.addend, Int(exit.is_cut)] {
+    leb128.put(edit bytes, u64(node.end - node.first))
+    for exit in numbered.exits_of(node) {
+      callee = if exit.callee() is some(function) { Int(function) } else { -1 }
+      for field in [Int(exit.site), callee, exit.addend, Int(exit.is_cut())] {
         leb128.put_signed(edit bytes, field)
       }
     }

@@ -6,7 +6,7 @@ import ./numbering { Exit, Number }
 pub type Step { addend: Number, pub readonly callee: FunctionId, pub readonly starts_segment: Bool }
 
 internal inline fn Step.of(exit: Exit, callee: FunctionId) -> Step {
-  Step { addend: exit.addend, callee, starts_segment: exit.is_cut }
+  Step { addend: exit.addend, callee, starts_segment: exit.is_cut() }
 }
 
 // A segment that ended at a cut call. Its number includes that call's addend.

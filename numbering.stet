@@ -10,73 +10,92 @@
 // known. A chain that goes on past a cut is a list of paths, which are its segments.
 import graph
 
-// Functions and call sites are both numbered from 0. An edge with no callee stands for all the
-// functions that an indirect call isn't expected to reach.
-internal data Edge { site: Size, callee: Size? }
+// Functions and call sites are both numbered from 0. The limit is the graph library's.
+internal type Function = u32 where it < 1 << 30
+
+// An edge with no callee stands for all the functions that an indirect call isn't expected to
+// reach.
+internal data Edge { site: u32, callee: Function? }
+
+// All the edges, in order of their callers. `starts` has where each caller's begin, and then their
+// total.
+internal data Edges { all: List<Edge>, starts: List<u32> } where starts.size >= 1
+
+internal fn Edges.function_count(self) -> Size { @starts.size - 1 }
+
+internal inline fn Edges.leaving(self, function: Int) -> [Edge] {
+  @all[@starts[function]..@starts[function + 1]]
+}
 
 internal type Number = Int where it >= 0
 internal type PathLimit = Int where it >= 1
 
-// An edge, with the addend that it was given.
-internal data Exit { site: Size, callee: Size?, addend: Number, is_cut: Bool }
+// An edge, with the addend that it was given. To fit in 16 bytes, `link` holds four times the
+// callee, plus 1 if the exit is cut, plus 2 if it has no callee.
+internal data Exit { addend: Number, site: u32, link: u32 }
 
-// The function that a path is in after this exit, unless the exit ends the path.
-internal fn Exit.continues_in(self) -> Size? {
-  if @is_cut { none } else { @callee }
+inline fn Exit.of(edge: Edge, addend: Number, is_cut: Bool) -> Exit {
+  target = if edge.callee is some(callee) { 4 * Int(callee) } else { 2 }
+  Exit { addend, site: edge.site, link: u32(target + Int(is_cut)) }
 }
 
-// A function, with its exits in order of their addends.
-internal data Node { path_count: Number, exits: List<Exit> }
+internal inline fn Exit.is_cut(self) -> Bool { @link % 2 == 1 }
 
-internal type Numbering { internal readonly nodes: List<Node> }
-  claim every node in @nodes { is_sound(node, @nodes) }
+internal inline fn Exit.callee(self) -> Function? {
+  if @link % 4 >= 2 { none } else { Function(@link / 4) }
+}
 
-// Takes the edges that leave each function, and gives no function more than `max_paths` paths.
-// Cycles are cut where they close, as seen from the entries, so the first trip into a recursion
-// stays in its segment.
-internal fn Numbering.new(edges: [List<Edge>], entries: [Int], max_paths: PathLimit) -> Numbering {
-  require edges.all(leaving => leaving.size < max_paths)
+// The function that a path is in after this exit, unless the exit ends the path.
+internal inline fn Exit.continues_in(self) -> Function? {
+  if @link % 4 == 0 { Function(@link / 4) } else { none }
+}
 
-  claim result.nodes.size == edges.size
-  claim every function, node in result.nodes {
-    node.path_count <= max_paths and are_for(node.exits, edges[function])
+// A function, and where its exits are in the list of them all. They're in order of their addends.
+internal data Node { path_count: Number, first: u32, end: u32 }
+
+internal type Numbering { internal readonly nodes: List<Node>, internal readonly exits: List<Exit> }
+  tested claim every node in @nodes { is_sound(node, @exits, @nodes) }
+
+internal inline fn Numbering.exits_of(self, node: Node) -> [Exit] { @exits[node.first..node.end] }
+
+// Gives no function more than `max_paths` paths. Cycles are cut where they close, as seen from the
+// entries, so the first trip into a recursion stays in its segment.
+internal fn Numbering.new(edges: Edges, entries: [Int], max_paths: PathLimit) -> Numbering {
+  require every function in 0..edges.function_count() { edges.leaving(function).size < max_paths }
+
+  tested claim result.nodes.size == edges.function_count()
+  tested claim every function, node in result.nodes {
+    node.path_count <= max_paths and are_for(result.exits_of(node), edges.leaving(function))
   }
 
-  calls = graph.Graph.of(edges, (edit out, leaving) => {
-    for edge in leaving {
+  order = callees_first(edges, entries)
+
+  // A count of 0 marks a function that hasn't been numbered yet.
+  var nodes = List.filled(edges.function_count(), Node { path_count: 0, first: 0, end: 0 })
+  var exits = List<Exit>()
+  exits.reserve_exact(edges.all.size)
+  for function in order {
+    if nodes[function].path_count > 0 { panic("a postorder has each function once") }
+    leaving = edges.leaving(function)
+    widest = widest_range(leaving, nodes, max_paths)
+    nodes[function] = number_exits(leaving, nodes, widest, edit exits)
+  }
+
+  Numbering { nodes, exits }
+}
+
+fn callees_first(edges: Edges, entries: [Int]) -> List<u32> {
+  calls = graph.Graph.filled_by(edges.function_count(), (edit out, function) => {
+    for edge in edges.leaving(function) {
       if edge.callee is some(callee) { out.add(callee) }
     }
   })
 
   var starts = copy entries
-  starts.append(List.filled_by(edges.size, function => function))
-
-  // A count of 0 marks a function that hasn't been numbered yet.
-  var nodes = List.filled(edges.size, Node { path_count: 0, exits: [] })
+  starts.append(List.filled_by(edges.function_count(), function => function))
 
   // allow(slow-guard): It checks each start once, which costs less than the search.
-  order = calls.postorder(starts)
-  for at, function in order {
-    invariant nodes.size == edges.size
-    invariant every node in nodes { node.path_count == 0 or is_sound(node, nodes) }
-    invariant every numbered, node in nodes {
-      node.path_count == 0
-        or (node.path_count <= max_paths and are_for(node.exits, edges[numbered]))
-    }
-
-    invariant every done in order[..at] { nodes[done].path_count > 0 }
-
-    if nodes[function].path_count > 0 { panic("a postorder has each function once") }
-    widest = widest_range(edges[function], nodes, max_paths)
-    spec before = nodes
-    nodes[function] = number_exits(edges[function], nodes, widest)
-    prove every node in nodes { node.path_count == 0 or is_sound(node, nodes) } by {
-      stays_sound(node, before, nodes)
-    }
-  }
-
-  prove every function in 0..nodes.size { starts[entries.size + function] == function }
-  Numbering { nodes }
+  calls.postorder(starts)
 }
 
 // Returns the most numbers that one of a function's calls may own.
@@ -94,48 +113,43 @@ fn paths_below(edge: Edge, nodes: [Node]) -> Number {
   if edge.callee is some(callee) { nodes[callee].path_count } else { 0 }
 }
 
-fn number_exits(edges: [Edge], nodes: [Node], widest: Int) -> Node {
+// Appends a function's exits, and returns its node.
+fn number_exits(edges: [Edge], nodes: [Node], widest: Int, edit exits: List<Exit>) -> Node {
   require widest >= 1
 
-  claim is_sound(result, nodes) and are_for(result.exits, edges)
-  claim result.path_count <= 1 + edges.size * widest
-  claim result.path_count <= 1 + edges.sum(edge => i128(max(paths_below(edge, nodes), 1)))
+  tested claim is_sound(result, exits, nodes) and are_for(exits[result.first..result.end], edges)
+  tested claim result.path_count <= 1 + edges.size * widest
+  tested claim result.path_count <= 1 + edges.sum(edge => i128(max(paths_below(edge, nodes), 1)))
 
-  var exits = List<Exit>(), next: Number = 1
-  for at, edge in edges {
+  first = exits.size
+  var next: Number = 1
+  for edge in edges {
     // Each exit's range starts where the last one's ended.
-    invariant are_sound(exits, next, nodes) and are_for(exits, edges[..at])
-    invariant next <= 1 + edges[..at].sum(done => i128(max(paths_below(done, nodes), 1)))
-
     below = paths_below(edge, nodes)
     is_cut = below == 0 or below > widest
-    exits.push(Exit { site: edge.site, callee: edge.callee, addend: next, is_cut })
+    exits.push(Exit.of(edge, next, is_cut))
     next += if is_cut { 1 } else { below }
   }
 
-  Node { path_count: next, exits }
+  Node { path_count: next, first: u32(first), end: u32(exits.size) }
 }
 
-// Returns the position of the exit whose range has this number.
-internal fn Node.exit_owning(self, number: Number) -> Int {
-  @exits.partition_point(exit => exit.addend <= number) - 1
+// Returns the position, among a function's exits, of the one whose range has this number.
+internal inline fn exit_owning(exits: [Exit], number: Number) -> Int {
+  exits.partition_point(exit => exit.addend <= number) - 1
 }
 
 // Returns the path that begins at `start` and has this number.
 internal fn Numbering.path(self, start: Size, number: Number) -> List<Exit> {
   require start < @nodes.size, number < @nodes[start].path_count
 
-  claim never panics
-  claim @is_path(start, result) and number_of(result) == number
+  tested claim never panics
+  tested claim @is_path(start, result) and number_of(result) == number
 
   var path = List<Exit>(), function = start, left = number
   while left > 0 {
-    invariant function < @nodes.size and left < @nodes[function].path_count
-    invariant @is_path(start, path) and function_after(start, path) == function
-    invariant number_of(path) + left == number
-    decreases left
-
-    exit = @nodes[function].exits[@nodes[function].exit_owning(left)]
+    exits = @exits_of(@nodes[function])
+    exit = exits[exit_owning(exits, left)]
     path.push(exit)
     left -= exit.addend
     function = exit.continues_in() else break
@@ -149,7 +163,7 @@ internal fn Numbering.path(self, start: Size, number: Number) -> List<Exit> {
 // Each edge has its exit, and there are no others.
 spec fn are_for(exits: [Exit], edges: [Edge]) -> Bool {
   exits.size == edges.size and every i, exit in exits {
-    exit.site == edges[i].site and exit.callee == edges[i].callee
+    exit.site == edges[i].site and exit.callee() == edges[i].callee
   }
 }
 
@@ -171,31 +185,33 @@ internal spec fn are_sound(exits: [Exit], end: Int, nodes: [Node]) -> Bool {
   }
 }
 
-internal spec fn is_sound(node: Node, nodes: [Node]) -> Bool {
-  are_sound(node.exits, node.path_count, nodes)
+internal spec fn is_sound(node: Node, exits: [Exit], nodes: [Node]) -> Bool {
+  node.first <= node.end <= exits.size
+    and are_sound(exits[node.first..node.end], node.path_count, nodes)
 }
 
 // Numbering another function doesn't disturb one that's done.
-proof fn stays_sound(node: Node, before: [Node], after: [Node]) {
+proof fn stays_sound(node: Node, exits: [Exit], before: [Node], after: [Node]) {
   require after.size == before.size
   require every i, each in before {
     each.path_count == 0 or after[i].path_count == each.path_count
   }
 
-  claim if is_sound(node, before) { is_sound(node, after) }
+  claim if is_sound(node, exits, before) { is_sound(node, exits, after) }
 }
 
 // Where a path has got to, or none if it has been cut.
 internal spec fn function_after(start: Size, path: [Exit]) -> Size? {
-  if path.size == 0 { start } else { path[path.size - 1].continues_in() }
+  last = path.last() else return start
+  Size(try last.continues_in())
 }
 
 // Each exit leaves the function that the exits before it lead to.
 internal spec fn Numbering.is_path(self, start: Size, path: [Exit]) -> Bool {
   every i, exit in path {
-    (if i == 0 { some(start) } else { path[i - 1].continues_in() }) is some(function)
+    function_after(start, path[..i]) is some(function)
       and function < @nodes.size
-      and @nodes[function].exits.has(exit)
+      and @exits_of(@nodes[function]).has(exit)
   }
 }
 

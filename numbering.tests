@@ -5,8 +5,12 @@ fn numbered(
   max_paths: PathLimit = Int.max_value(),
 ) -> Numbering {
   var edges = List.filled(function_count, List<Edge>())
-  for site, (caller, callee) in calls { edges[caller].push(Edge { site, callee }) }
-  Numbering.new(edges, [0], max_paths)
+  for site, (caller, callee) in calls {
+    edges[caller].push(Edge { site: u32(site), callee: Function(u32(callee)) })
+  }
+
+  starts = List.filled_by(function_count + 1, end => u32(edges[..end].sum(leaving => leaving.size)))
+  Numbering.new(Edges { all: edges.flatten(), starts }, [0], max_paths)
 }
 
 fn sites_by_number(numbering: Numbering, start: Size) -> List<List<Int>> {
@@ -16,8 +20,7 @@ fn sites_by_number(numbering: Numbering, start: Size) -> List<List<Int>> {
 }
 
 fn cut_sites(numbering: Numbering) -> List<Int> {
-  exits = numbering.nodes.flat_map(node => node.exits)
-  exits.filter(exit => exit.is_cut).map(exit => Int(exit.site)).sorted()
+  numbering.exits.filter(exit => exit.is_cut()).map(exit => Int(exit.site)).sorted()
 }
 
 test "a diamond's paths are numbered in depth-first order" {
@@ -64,8 +67,8 @@ test "a call to a small helper isn't cut when its caller overflows" {
   expect cut_sites(numbered(65, rungs + [(0, 64)])) == [0, 1]
 }
 
-type Function = Int where 0 <= it < 5
-type Calls = List<(Function, Function)> where it.size <= 14
+type OneOfFive = Int where 0 <= it < 5
+type Calls = List<(OneOfFive, OneOfFive)> where it.size <= 14
 
 // Lists the paths by walking the graph, and knows nothing of addends.
 fn all_paths(calls: Calls, cut: [Int], start: Int) -> List<List<Int>> {
@@ -82,7 +85,7 @@ fn all_paths(calls: Calls, cut: [Int], start: Int) -> List<List<Int>> {
   paths
 }
 
-test "every path has its own number, and no number is wasted" (calls: Calls, start: Function) {
+test "every path has its own number, and no number is wasted" (calls: Calls, start: OneOfFive) {
   max_paths = each(calls.size + 1, 30, Int.max_value())
   numbering = numbered(5, calls.map(((caller, callee)) => (Int(caller), Int(callee))), max_paths)
   expect numbering.nodes[start].path_count <= max_paths

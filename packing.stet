@@ -13,7 +13,7 @@
 // it takes from each function, or that it stops there.
 import ./call_graph { FunctionId }
 import ./encoder { Segment }
-import ./numbering { Exit, Node, Number, Numbering }
+import ./numbering { Exit, Node, Number, Numbering, exit_owning }
 import ./spelling { DecodeError, number_in, put_bits, symbol_bits }
 
 // This goes into each build's seed. Raise it if the format changes, so that old codes are refused
@@ -35,7 +35,7 @@ internal fn pack(numbering: Numbering, entries: [FunctionId], segments: [Segment
 
     put_path(edit bits, numbering, start, path)
     if cut is some(exit) and segment.next is some(next) {
-      if exit.callee is none { put_choice(edit bits, Int(next), numbering.nodes.size) }
+      if exit.callee() is none { put_choice(edit bits, Int(next), numbering.nodes.size) }
       if next == segment.start { put_count(edit bits, segment.times) }
     }
   }
@@ -56,7 +56,7 @@ internal fn unpack(numbering: Numbering, entries: [FunctionId], bits: [Bool]) ->
       return segments
     }
 
-    next = FunctionId(cut.callee else reader.choice(numbering.nodes.size))
+    next = FunctionId(cut.callee() else u32(reader.choice(numbering.nodes.size)))
     times = if next == start { reader.count() } else { 1 }
     segments.push(Segment { start, number, next, times })
     start = next
@@ -65,7 +65,7 @@ internal fn unpack(numbering: Numbering, entries: [FunctionId], bits: [Bool]) ->
 
 fn cut_at_end(path: [Exit]) -> Exit? {
   last = try path.last()
-  if last.is_cut { last } else { none }
+  if last.is_cut() { last } else { none }
 }
 
 // Where this holds, a bit says whether the path is given as turns. Elsewhere even its first turn
@@ -75,7 +75,7 @@ fn may_use_turns(start: Node) -> Bool {
 }
 
 // Turn 0 stops, and turn n takes exit n - 1.
-fn turn_count(node: Node) -> Int { node.exits.size + 1 }
+fn turn_count(node: Node) -> Int { Int(node.end - node.first) + 1 }
 
 fn put_path(edit bits: List<Bool>, numbering: Numbering, start: Size, path: [Exit]) {
   node = numbering.nodes[start]
@@ -96,7 +96,7 @@ fn turns_of(numbering: Numbering, start: Size, path: [Exit]) -> List<Bool> {
   var bits = List<Bool>(), function = start
   for exit in path {
     node = numbering.nodes[function]
-    put_choice(edit bits, 1 + node.exit_owning(exit.addend), turn_count(node))
+    put_choice(edit bits, 1 + exit_owning(numbering.exits_of(node), exit.addend), turn_count(node))
     function = exit.continues_in() else return bits
   }
 
@@ -145,7 +145,7 @@ fn Reader.path_number(edit self, numbering: Numbering, start: Size) -> Number {
     node = numbering.nodes[function]
     turn = @choice(turn_count(node))
     if turn == 0 { return number }
-    exit = node.exits[turn - 1]
+    exit = numbering.exits_of(node)[turn - 1]
     number += exit.addend
     function = exit.continues_in() else return number
   }
