@@ -11,9 +11,10 @@ import xxh
 import ./backtrace
 import ./call_graph
 import ./encoder
-import ./numbering { Edge, Edges, Exit, Function, Numbering }
+import ./numbering { Edge, Edges, Function, Numbering }
 import ./packing
 import ./spelling { Seed }
+import ./steps { Steps }
 import ./texts { Texts }
 
 pub type CallGraph = call_graph.CallGraph
@@ -43,14 +44,9 @@ pub type Plan {
   pub readonly graph: CallGraph,
   entries: List<FunctionId>,
   numbering: Numbering,
-  steps: List<SiteSteps>,  // There's one for each site.
+  steps: Steps,
   seed: Seed,
 }
-
-type SiteSteps = direct(Step) | indirect(IndirectSteps)
-
-// The expected steps are in order of their callees.
-type IndirectSteps { expected: List<Step>, unexpected: Exit }
 
 // `entries` are the functions where a chain can begin, such as main and those that threads start
 // in. The running integer stays below `max_paths`.
@@ -62,9 +58,9 @@ pub fn Plan.new(
   require not entries.is_empty(), entries.all(entry => graph.has(entry))
 
   numbered = numbering_of(graph, entries, max_paths)
-  steps = steps_by_site(graph, numbered)
+  by_site = Steps.of(numbered, graph.callers.size)
   seed = seed_of(graph, entries, numbered)
-  Plan { graph, entries, numbering: numbered, steps, seed }
+  Plan { graph, entries, numbering: numbered, steps: by_site, seed }
 }
 
 fn numbering_of(graph: CallGraph, entries: [FunctionId], max_paths: PathLimit) -> Numbering
@@ -95,24 +91,6 @@ fn edges_by_caller(graph: CallGraph) -> Edges {
   })
 
   Edges { all, starts }
-}
-
-fn steps_by_site(graph: CallGraph, numbered: Numbering) -> List<SiteSteps> {
-  var steps = List<SiteSteps>(), used = List.filled(graph.names.count(), 0)
-  for id, caller in graph.callers {
-    rest = numbered.exits_of(numbered.nodes[Int(caller)])[used[Int(caller)]..]
-    exits = rest[..rest.partition_point(exit => exit.site == id)]
-    used[Int(caller)] += exits.size
-    expected =
-      exits.filter_map(exit => exit.callee().map(callee => Step.of(exit, FunctionId(callee))))
-    if expected.size == exits.size {
-      steps.push(:direct(expected[0]))
-    } else {
-      steps.push(:indirect(IndirectSteps { expected, unexpected: exits[exits.size - 1] }))
-    }
-  }
-
-  steps
 }
 
 // Hashes all that a code's meaning depends on, including the names that a backtrace shows.
@@ -150,28 +128,12 @@ pub fn Plan.encoder(self, entry: FunctionId) -> Encoder {
 }
 
 // Returns the step for a direct call. It's always the same, so it can be kept in a `const`.
-pub inline fn Plan.step(self, site: SiteId) -> Step {
-  :direct(step) = @steps[Int(site)] else panic("an indirect call needs step_to")
-  step
-}
+pub inline fn Plan.step(self, site: SiteId) -> Step { @steps.direct(site) }
 
 // Returns the step for a call that turned out to reach `callee`. An indirect call can reach any of
 // the plan's functions, and a direct one only its own.
 pub inline fn Plan.step_to(self, site: SiteId, callee: FunctionId) -> Step {
-  require @graph.has(callee)
-
-  match @steps[Int(site)] {
-    :direct(step) => if step.callee == callee {
-      step
-    } else {
-      panic("a direct call has one callee")
-    }
-    :indirect(steps) => {
-      at = steps.expected.partition_point(step => step.callee < callee)
-      if steps.expected.get(at) is some(step) and step.callee == callee { return step }
-      Step.of(steps.unexpected, callee)
-    }
-  }
+  @steps.to(@numbering, site, callee)
 }
 
 // Returns the chain that one of this plan's encoders is in now.

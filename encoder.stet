@@ -5,6 +5,10 @@ import ./numbering { Exit, Number }
 // What one call does to an Encoder. Get it from a Plan.
 pub type Step { addend: Number, pub readonly callee: FunctionId, pub readonly starts_segment: Bool }
 
+internal inline fn Step.expected(addend: Number, callee: FunctionId, is_cut: Bool) -> Step {
+  Step { addend, callee, starts_segment: is_cut }
+}
+
 internal inline fn Step.of(exit: Exit, callee: FunctionId) -> Step {
   Step { addend: exit.addend, callee, starts_segment: exit.is_cut() }
 }
