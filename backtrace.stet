@@ -1,6 +1,6 @@
 // A call chain that has been expanded into its calls.
 import ./call_graph { CallGraph, FunctionId, SiteId }
-import ./encoder { Segment }
+import ./segments { Segment }
 import ./numbering { Exit, Numbering }
 
 pub data Call { site: SiteId, callee: FunctionId }

@@ -13,6 +13,7 @@ import ./call_graph
 import ./encoder
 import ./numbering { Edge, Edges, Function, Numbering }
 import ./packing
+import ./segments { segments_of }
 import ./spelling { Seed }
 import ./steps { Steps }
 import ./texts { Texts }
@@ -138,12 +139,12 @@ pub inline fn Plan.step_to(self, site: SiteId, callee: FunctionId) -> Step {
 
 // Returns the chain that one of this plan's encoders is in now.
 pub fn Plan.backtrace(self, running: Encoder) -> Backtrace {
-  Backtrace.of(@numbering, running.segments())
+  Backtrace.of(@numbering, segments_of(running, @numbering))
 }
 
 // Returns the code for the chain that one of this plan's encoders is in now, such as "7K2M-Q0X".
 pub fn Plan.code(self, running: Encoder) -> Text {
-  spelling.spell(packing.pack(@numbering, @entries, running.segments()), @seed)
+  spelling.spell(packing.pack(@numbering, @entries, segments_of(running, @numbering)), @seed)
 }
 
 // Expands a code that this build made. It ignores case, spaces and hyphens, and reads the letters

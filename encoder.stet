@@ -1,90 +1,207 @@
 // The part that runs at every call and return.
+//
+// A processor can't predict which calls start a segment, so `enter` and `leave` don't branch on it.
+// Each segment has a level in an array, and a call moves up by its step's lift, which is 0 or 1.
+// For a constant step, that all folds away and leaves the addition.
+import hint
 import ./call_graph { FunctionId }
-import ./numbering { Exit, Number }
+import ./numbering { Number }
+
+const top_level = 63
+
+type Level = Int where 0 <= it <= top_level
+
+// This is past the top from any level, so one test finds both kinds of rare call.
+const unexpected_lift = top_level + 1
 
 // What one call does to an Encoder. Get it from a Plan.
-pub type Step { addend: Number, pub readonly callee: FunctionId, pub readonly starts_segment: Bool }
+pub type Step {
+  addend: Number,
+  pub readonly callee: FunctionId,
+  pub readonly starts_segment: Bool,
+  lift: u8,
+}
+  tested claim if @starts_segment { @lift is 1 | encoder.unexpected_lift } else { @lift == 0 }
 
 internal inline fn Step.expected(addend: Number, callee: FunctionId, is_cut: Bool) -> Step {
-  Step { addend, callee, starts_segment: is_cut }
+  Step { addend, callee, starts_segment: is_cut, lift: u8(Int(is_cut)) }
 }
 
-internal inline fn Step.of(exit: Exit, callee: FunctionId) -> Step {
-  Step { addend: exit.addend, callee, starts_segment: exit.is_cut() }
+internal inline fn Step.unexpected(addend: Number, callee: FunctionId) -> Step {
+  Step { addend, callee, starts_segment: true, lift: unexpected_lift }
 }
 
-// A segment that ended at a cut call. Its number includes that call's addend.
-data Closed { number: Number, callee: FunctionId }
+// Segments in a row that have the same number. `end` counts them and the deep ones before them.
+data Streak { number: Number, end: Size }
 
-// The current call chain of one thread.
+// The current call chain of one thread. A segment that ended at a cut call is closed, and its
+// number includes that call's addend. Each chain has just one form here, so that `==` compares
+// chains.
 pub type Encoder {
-  internal readonly entry: FunctionId,
-  closed: List<Closed>,
-
   // The running integer. It numbers the calls that were made since the current segment began.
-  pub readonly number: Number,
-}
+  pub readonly number: Number = 0,
+
+  // The closed segments' numbers are below `level`, the running one is at it, and above it are 0s.
+  level: Level = 0,
+  numbers: [Number; top_level + 1] = [0; top_level + 1],
+
+  // The segments that were closed at the top level. While there are any, `floor` is the top too.
+  deep: List<Streak> = [],
+  floor: Level = 0,
+
+  // A number says where its segment's last call went, unless that callee is one of these.
+  internal readonly unexpected: List<FunctionId> = [],
+  internal readonly entry: FunctionId,
+} where floor <= level
+  tested claim @numbers[@level] == @number
+  tested claim every above in @level + 1..=top_level { @numbers[above] == 0 }
+  tested claim @floor == if @deep.is_empty() { 0 } else { top_level }
+  tested claim every at, streak in @deep {
+    streak.end > end_before(@deep, at) and (at == 0 or streak.number != @deep[at - 1].number)
+  }
 
 Encoder is Equal
 
-internal fn Encoder.at(entry: FunctionId) -> Encoder { Encoder { entry, closed: [], number: 0 } }
+internal fn Encoder.at(entry: FunctionId) -> Encoder { Encoder { entry } }
 
 // Records a call. The step has to be for a site in the function that's running.
 pub inline fn Encoder.enter(edit self, step: Step) {
-  claim @segment_count() == (old self).segment_count() + Int(step.starts_segment)
+  tested claim @segment_count() == (old self).segment_count() + Int(step.starts_segment)
 
-  @number += step.addend
-  if step.starts_segment {
-    @closed.push(Closed { number: @number, callee: step.callee })
-    @number = 0
+  number = @number + step.addend
+  level = @level + step.lift
+  if level > top_level {
+    hint.cold_path()
+    return @close_segment(number, step.lift, step.callee)
   }
+
+  @numbers[@level] = number
+  @level = level
+  @number = @numbers[level]
+}
+
+fn Encoder.close_segment(edit self, number: Number, lift: u8, callee: FunctionId) {
+  hint.no_inline()
+  if lift == unexpected_lift { @unexpected.push(callee) }
+  if @level < top_level {
+    @numbers[@level] = number
+    @level += 1
+  } else {
+    if edit @deep.last() is some(last) and last.number == number {
+      last.end += 1
+    } else {
+      @deep.push(Streak { number, end: end_before(@deep, @deep.size) + 1 })
+    }
+
+    @floor = top_level
+    @numbers[top_level] = 0
+  }
+
+  @number = 0
 }
 
 // Records the return of the latest call, and takes the step that `enter` was given for it.
 pub inline fn Encoder.leave(edit self, step: Step) {
-  if step.starts_segment {
-    segment = @closed.pop() else panic("leave was given a step that wasn't entered")
-    @number = segment.number
+  level = @level - step.lift
+  if level < @floor {
+    hint.cold_path()
+    return @reopen_segment(step.addend, step.lift)
   }
 
-  @number -= step.addend
+  number = @numbers[level] - step.addend
+  @numbers[@level] = 0
+  @numbers[level] = number
+  @level = level
+  @number = number
 }
 
+fn Encoder.reopen_segment(edit self, addend: Number, lift: u8) {
+  hint.no_inline()
+  if @level == 0 or (lift == unexpected_lift and @unexpected.pop() is none) {
+    panic("leave was given a step that wasn't entered")
+  }
+
+  if edit @deep.last() is some(last) {
+    @number = last.number - addend
+    last.end -= 1
+    if end_before(@deep, @deep.size) == end_before(@deep, @deep.size - 1) { @deep.pop() }
+    if @deep.is_empty() { @floor = 0 }
+  } else {
+    @numbers[@level] = 0
+    @level -= 1
+    @number = @numbers[@level] - addend
+  }
+
+  @numbers[@level] = @number
+}
+
+inline fn end_before(streaks: [Streak], at: Int) -> Size {
+  if at == 0 { 0 } else { streaks[at - 1].end }
+}
+
+inline fn Encoder.deep_count(self) -> Size { end_before(@deep, @deep.size) }
+
 // A frame to unwind to. It's good until that frame returns, on the encoder that made it.
-pub type Mark { closed_count: Size, number: Number }
+pub type Mark { number: Number, closed_count: Size, streak_count: Size, unexpected_count: Size }
+  tested claim (@streak_count > 0) == (@closed_count > top_level)
 
 // Marks the running frame. Call it where a failure would be caught.
-pub inline fn Encoder.mark(self) -> Mark { Mark { closed_count: @closed.size, number: @number } }
+pub inline fn Encoder.mark(self) -> Mark {
+  Mark {
+    number: @number,
+    closed_count: @level + @deep_count(),
+    streak_count: @deep.size,
+    unexpected_count: @unexpected.size,
+  }
+}
 
 // Leaves all the calls that were entered since the mark, in constant time.
-pub inline fn Encoder.unwind(edit self, mark: Mark) {
-  // This catches many marks whose frames have returned, but not all.
-  require mark.closed_count <= @closed.size
-  require mark.number <= (@closed.get(mark.closed_count)?.number else @number)
+pub fn Encoder.unwind(edit self, mark: Mark) {
+  hint.no_inline()
+  level = min(mark.closed_count, top_level)
+  deep_count = mark.closed_count - level
+  if not @may_be_below(mark) { panic("unwind was given a mark whose frame has returned") }
 
-  @closed.truncate(mark.closed_count)
+  @deep.truncate(mark.streak_count)
+  if edit @deep.last() is some(last) { last.end = deep_count } else { @floor = 0 }
+  @unexpected.truncate(mark.unexpected_count)
+  @numbers[level..@level + 1].fill(0)
+  @numbers[level] = mark.number
+  @level = level
   @number = mark.number
 }
 
-pub fn Encoder.segment_count(self) -> Int { @closed.size + 1 }
+// This catches many marks whose frames have returned, but not all.
+fn Encoder.may_be_below(self, mark: Mark) -> Bool {
+  if mark.closed_count >= @segment_count() or mark.streak_count > @deep.size { return false }
+  if mark.unexpected_count > @unexpected.size { return false }
+  if mark.closed_count < top_level { return mark.number <= @numbers[mark.closed_count] }
 
-// A path from `start`, taken some times in a row. It ends with a call to `next`, unless it's the
-// last of its chain.
-internal data Segment { start: FunctionId, number: Number, next: FunctionId?, times: Size = 1 }
+  // The mark's last streak may have grown since, and then it has the mark's own segment too.
+  (deep_count, at) = (mark.closed_count - top_level, mark.streak_count)
+  end = end_before(@deep, at)
+  if deep_count > end or (at > 0 and deep_count <= end_before(@deep, at - 1)) { return false }
+  mark.number <= (@deep.get(if deep_count < end { at - 1 } else { at })?.number else @number)
+}
 
-// Returns the chain, outermost first, with each run of equal segments folded into one.
-internal fn Encoder.segments(self) -> List<Segment> {
-  var segments = List<Segment>(), start = @entry
-  for at, closed in @closed {
-    if at > 0 and closed == @closed[at - 1] and segments[segments.size - 1].start == start {
-      segments[segments.size - 1].times += 1
-    } else {
-      segments.push(Segment { start, number: closed.number, next: closed.callee })
+pub fn Encoder.segment_count(self) -> Int { @level + @deep_count() + 1 }
+
+// Visits the closed segments' numbers, outermost first, with how many in a row have each one.
+internal inline fn Encoder.each_closed(self, visit: fn(Number, Size)) {
+  var at = 0, streaks = @deep[..], end = 0
+  while at < @level {
+    number = @numbers[at]
+    var times = 0
+    while at < @level and @numbers[at] == number { (at, times) = (at + 1, times + 1) }
+    if at == @level and streaks.first() is some(first) and first.number == number {
+      (times, end, streaks) = (times + first.end, first.end, streaks[1..])
     }
 
-    start = closed.callee
+    visit(number, times)
   }
 
-  segments.push(Segment { start, number: @number, next: none })
-  segments
+  for streak in streaks {
+    visit(streak.number, streak.end - end)
+    end = streak.end
+  }
 }

@@ -12,7 +12,7 @@
 // bits even for a path of two calls. So where it's shorter, the path is given as turns: which exit
 // it takes from each function, or that it stops there.
 import ./call_graph { FunctionId }
-import ./encoder { Segment }
+import ./segments { Segment, cut_at_end }
 import ./numbering { Exit, Node, Number, Numbering, exit_owning }
 import ./spelling { DecodeError, number_in, put_bits, symbol_bits }
 
@@ -61,11 +61,6 @@ internal fn unpack(numbering: Numbering, entries: [FunctionId], bits: [Bool]) ->
     segments.push(Segment { start, number, next, times })
     start = next
   }
-}
-
-fn cut_at_end(path: [Exit]) -> Exit? {
-  last = try path.last()
-  if last.is_cut() { last } else { none }
 }
 
 // Where this holds, a bit says whether the path is given as turns. Elsewhere even its first turn

@@ -82,7 +82,9 @@ internal inline fn Steps.to(self, numbering: Numbering, site: SiteId, callee: Fu
   }
 
   hint.cold_path()
-  Step.of(numbering.exits[@search(numbering, site, callee)], callee)
+  exit = numbering.exits[@search(numbering, site, callee)]
+  if exit.callee() is none { return Step.unexpected(exit.addend, callee) }
+  Step.expected(exit.addend, callee, exit.is_cut())
 }
 
 // Returns the position of an indirect call's exit, where the tags don't give it.

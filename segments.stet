@@ -1,0 +1,46 @@
+// Works out the segments of an encoder's chain, from the numbers that it keeps.
+import ./call_graph { FunctionId }
+import ./encoder { Encoder }
+import ./numbering { Exit, Number, Numbering }
+
+// A path from `start`, taken some times in a row. It ends with a call to `next`, unless it's the
+// last of its chain.
+internal data Segment { start: FunctionId, number: Number, next: FunctionId?, times: Size = 1 }
+
+// Returns the chain, outermost first, with each run of equal segments folded into one.
+internal fn segments_of(running: Encoder, numbering: Numbering) -> List<Segment> {
+  var segments = List<Segment>(), start = running.entry, unexpected = running.unexpected[..]
+  running.each_closed((number, count) => {
+    // Equal numbers are the same path only if they have the same start.
+    var left = count
+    while left > 0 {
+      cut = cut_at_end(numbering.path(Int(start), number)) else not_a_chain()
+      next = if cut.callee() is some(callee) {
+        FunctionId(callee)
+      } else {
+        unexpected.first() else not_a_chain()
+      }
+
+      var times = if next == start { left } else { 1 }
+      if cut.callee() is none {
+        callees = unexpected.first_items(times)
+        times = callees.find_where(callee => callee != next) else callees.size
+        unexpected = unexpected[times..]
+      }
+
+      segments.push(Segment { start, number, next, times })
+      (start, left) = (next, left - times)
+    }
+  })
+
+  if not unexpected.is_empty() { not_a_chain() }
+  segments.push(Segment { start, number: running.number, next: none })
+  segments
+}
+
+fn not_a_chain() -> never { panic("the encoder's calls aren't a chain") }
+
+internal fn cut_at_end(path: [Exit]) -> Exit? {
+  last = try path.last()
+  if last.is_cut() { last } else { none }
+}
