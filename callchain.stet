@@ -150,8 +150,8 @@ pub fn Plan.code(self, running: Encoder) -> Text {
 // Expands a code that this build made. It ignores case, spaces and hyphens, and reads the letters
 // O, I and L as digits.
 pub fn Plan.decode(self, code: Str) -> Backtrace fails DecodeError {
-  bits = spelling.unspell(code, @seed)
-  Backtrace.of(@numbering, packing.unpack(@numbering, @entries, bits))
+  symbols = spelling.unspell(code, @seed)
+  Backtrace.of(@numbering, packing.unpack(@numbering, @entries, symbols))
 }
 
 // Returns a line for each call, innermost first, with recursion folded.

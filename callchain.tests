@@ -1,4 +1,5 @@
 // These tests forge codes with a correct check, as only a very unlucky or hostile caller would.
+import ./bits { bits_in, writer_of }
 
 // Returns a plan with recursion, an indirect call and three entries. Only main has enough paths for
 // its codes to use turns.
@@ -17,7 +18,7 @@ fn sample() -> Plan {
 }
 
 fn forge(plan: Plan, digits: Str) -> Text {
-  spelling.spell(digits.replace(" ", "").bytes.map(digit => digit == '1'), plan.seed)
+  spelling.spell(writer_of(digits.replace(" ", "").bytes.map(digit => digit == '1')), plan.seed)
 }
 
 fn is_a_chain(plan: Plan, chain: Backtrace) -> Bool {
@@ -44,9 +45,8 @@ test "every short forged code is refused, or is a chain that the program can mak
   var accepted = 0
   for size in [0, 5, 10, 15] {
     for number in 0..1 << size {
-      var bits = List<Bool>()
-      spelling.put_bits(edit bits, number, size)
-      chain = plan.decode(spelling.spell(bits, plan.seed)) catch :no_match { continue }
+      code = spelling.spell(writer_of(bits_in(number, size)), plan.seed)
+      chain = plan.decode(code) catch :no_match { continue }
       expect is_a_chain(plan, chain)
       accepted += 1
     }
@@ -55,9 +55,9 @@ test "every short forged code is refused, or is a chain that the program can mak
   expect accepted > 100
 }
 
-test "and so is any longer one" (bits: List<Bool>) {
+test "and so is any longer one" (forged: List<Bool>) {
   plan = sample()
-  chain = plan.decode(spelling.spell(bits, plan.seed)) catch :no_match { return }
+  chain = plan.decode(spelling.spell(writer_of(forged), plan.seed)) catch :no_match { return }
   expect is_a_chain(plan, chain)
 }
 

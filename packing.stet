@@ -11,10 +11,11 @@
 // A number is as wide as all the paths from its start need, which in a large program is 40 to 63
 // bits even for a path of two calls. So where it's shorter, the path is given as turns: which exit
 // it takes from each function, or that it stops there.
+import ./bits { Reader, Symbol, Writer }
 import ./call_graph { FunctionId }
 import ./segments { Segment, cut_at_end }
 import ./numbering { Exit, Node, Number, Numbering, exit_owning }
-import ./spelling { DecodeError, number_in, put_bits, symbol_bits }
+import ./spelling { DecodeError }
 
 // This goes into each build's seed. Raise it if the format changes, so that old codes are refused
 // and not misread.
@@ -23,41 +24,41 @@ internal const format_version = 1
 // A count of repeats is a Size.
 const max_count_width = 56
 
-internal fn pack(numbering: Numbering, entries: [FunctionId], segments: [Segment]) -> List<Bool> {
-  var bits = List<Bool>()
+internal fn pack(numbering: Numbering, entries: [FunctionId], segments: [Segment]) -> Writer {
+  var out = Writer.new()
   entry = entries.find(segments[0].start) else panic("the encoder is from another plan")
-  put_choice(edit bits, entry, entries.size)
+  put_choice(edit out, entry, entries.size)
   for segment in segments {
     start = Int(segment.start)
     path = numbering.path(start, segment.number)
     cut = cut_at_end(path)
     if (cut is none) != (segment.next is none) { panic("the encoder's calls aren't a chain") }
 
-    put_path(edit bits, numbering, start, path)
+    put_path(edit out, numbering, segment, path)
     if cut is some(exit) and segment.next is some(next) {
-      if exit.callee() is none { put_choice(edit bits, Int(next), numbering.nodes.size) }
-      if next == segment.start { put_count(edit bits, segment.times) }
+      if exit.callee() is none { put_choice(edit out, Int(next), numbering.nodes.size) }
+      if next == segment.start { put_count(edit out, segment.times) }
     }
   }
 
-  bits
+  out
 }
 
 // The bits may have up to a character's worth of padding.
-internal fn unpack(numbering: Numbering, entries: [FunctionId], bits: [Bool]) -> List<Segment>
+internal fn unpack(numbering: Numbering, entries: [FunctionId], symbols: [Symbol]) -> List<Segment>
     fails DecodeError {
-  var reader = Reader { rest: bits }, segments = List<Segment>()
-  var start = entries[reader.choice(entries.size)]
+  var reader = Reader.new(symbols), segments = List<Segment>()
+  var start = entries[read_choice(edit reader, entries.size)]
   loop {
-    number = reader.path_number(numbering, Int(start))
+    number = read_path_number(edit reader, numbering, Int(start))
     cut = cut_at_end(numbering.path(Int(start), number)) else {
-      if reader.rest.size >= symbol_bits or reader.rest.has(true) { fail DecodeError.no_match }
+      if not reader.is_at_end() { fail DecodeError.no_match }
       segments.push(Segment { start, number, next: none })
       return segments
     }
 
-    next = FunctionId(cut.callee() else u32(reader.choice(numbering.nodes.size)))
-    times = if next == start { reader.count() } else { 1 }
+    next = FunctionId(cut.callee() else u32(read_choice(edit reader, numbering.nodes.size)))
+    times = if next == start { read_count(edit reader) } else { 1 }
     segments.push(Segment { start, number, next, times })
     start = next
   }
@@ -72,73 +73,71 @@ fn may_use_turns(start: Node) -> Bool {
 // Turn 0 stops, and turn n takes exit n - 1.
 fn turn_count(node: Node) -> Int { Int(node.end - node.first) + 1 }
 
-fn put_path(edit bits: List<Bool>, numbering: Numbering, start: Size, path: [Exit]) {
-  node = numbering.nodes[start]
+fn put_path(edit out: Writer, numbering: Numbering, segment: Segment, path: [Exit]) {
+  node = numbering.nodes[Int(segment.start)]
   if may_use_turns(node) {
-    turns = turns_of(numbering, start, path)
-    is_shorter = turns.size < width_of(node.path_count)
-    bits.push(is_shorter)
-    if is_shorter {
-      bits.extend(turns)
-      return
-    }
+    turns = turns_of(numbering, node, path)
+    out.put(Int(turns is not none), 1)
+    if turns is some((number, width)) { return out.put(number, width) }
   }
 
-  put_choice(edit bits, path.sum(exit => Int(exit.addend)), node.path_count)
+  put_choice(edit out, segment.number, node.path_count)
 }
 
-fn turns_of(numbering: Numbering, start: Size, path: [Exit]) -> List<Bool> {
-  var bits = List<Bool>(), function = start
-  for exit in path {
-    node = numbering.nodes[function]
-    put_choice(edit bits, 1 + exit_owning(numbering.exits_of(node), exit.addend), turn_count(node))
-    function = exit.continues_in() else return bits
+// Returns the turns as one field and its width, unless the path's number is as short.
+fn turns_of(numbering: Numbering, start: Node, path: [Exit]) -> (Int, Int)? {
+  var turns = 0, width = 0, node = start
+  for at in 0..=path.size {
+    turn_width = width_of(turn_count(node))
+    width += turn_width
+    if width >= width_of(start.path_count) { return none }
+
+    turns <<= turn_width
+    exit = path.get(at) else break
+    turns |= 1 + exit_owning(numbering.exits_of(node), exit.addend)
+    node = numbering.nodes[exit.continues_in() else break]
   }
 
-  put_choice(edit bits, 0, turn_count(numbering.nodes[function]))
-  bits
+  (turns, width)
 }
 
 // How many bits it takes to choose one of `options` things.
 fn width_of(options: Int) -> Int { (options - 1).bit_width() }
 
-fn put_choice(edit bits: List<Bool>, choice: Int, options: Int) {
+fn put_choice(edit out: Writer, choice: Int, options: Int) {
   require 0 <= choice < options
 
-  put_bits(edit bits, choice, width_of(options))
+  out.put(choice, width_of(options))
 }
 
 // This is Elias's gamma code, in which 1 takes one bit and a million takes 39.
-fn put_count(edit bits: List<Bool>, count: Size) {
+fn put_count(edit out: Writer, count: Size) {
   require count >= 1
 
-  bits.grow_by(count.bit_width() - 1, false)
-  put_bits(edit bits, count, count.bit_width())
+  out.put(0, count.bit_width() - 1)
+  out.put(count, count.bit_width())
 }
 
-type Reader { rest: [Bool] }
-
-fn Reader.number(edit self, width: Int) -> Int {
-  if width > @rest.size { fail DecodeError.no_match }
-  number = number_in(@rest[..width])
-  @rest = @rest[width..]
-  number
+inline fn read_field(edit reader: Reader, width: Int) -> Int {
+  reader.read(width) else fail DecodeError.no_match
 }
 
-fn Reader.choice(edit self, options: Int) -> Int {
-  choice = @number(width_of(options))
+inline fn read_choice(edit reader: Reader, options: Int) -> Int {
+  choice = read_field(edit reader, width_of(options))
   if choice >= options { fail DecodeError.no_match }
   choice
 }
 
-fn Reader.path_number(edit self, numbering: Numbering, start: Size) -> Number {
-  has_turns = may_use_turns(numbering.nodes[start]) and @number(1) == 1
-  if not has_turns { return @choice(numbering.nodes[start].path_count) }
+fn read_path_number(edit reader: Reader, numbering: Numbering, start: Size) -> Number {
+  has_turns = may_use_turns(numbering.nodes[start]) and read_field(edit reader, 1) == 1
+  if not has_turns {
+    return read_choice(edit reader, numbering.nodes[start].path_count)
+  }
 
   var number = 0, function = start
   loop {
     node = numbering.nodes[function]
-    turn = @choice(turn_count(node))
+    turn = read_choice(edit reader, turn_count(node))
     if turn == 0 { return number }
     exit = numbering.exits_of(node)[turn - 1]
     number += exit.addend
@@ -146,8 +145,10 @@ fn Reader.path_number(edit self, numbering: Numbering, start: Size) -> Number {
   }
 }
 
-fn Reader.count(edit self) -> Size {
-  zeros = @rest.first_items(max_count_width).find(true) else fail DecodeError.no_match
-  @rest = @rest[zeros..]
-  @number(zeros + 1)
+fn read_count(edit reader: Reader) -> Size {
+  for zeros in 0..max_count_width {
+    if read_field(edit reader, 1) == 1 { return (1 << zeros) | read_field(edit reader, zeros) }
+  }
+
+  fail DecodeError.no_match
 }

@@ -3,11 +3,12 @@
 // Each character is five bits, in Crockford's base 32. The last three are a CRC of the rest, which
 // catches every mistake that's confined to three characters in a row. It starts from a seed that
 // stands for the build, so it catches most codes from other builds too.
+import ./bits { Symbol, Writer, low_symbol, symbol_bits }
 
 const alphabet = "0123456789ABCDEFGHJKMNPQRSTVWXYZ"
 const group_size = 4
-internal const symbol_bits = 5
-internal const check_bits = 15
+const check_size = 3
+internal const check_bits = check_size * symbol_bits
 
 // CRC-15/CAN's polynomial, with its highest term.
 const polynomial = 0xc599
@@ -27,58 +28,58 @@ DecodeError is Shown {
   }
 }
 
-// Appends the low `width` bits of a number, highest first.
-internal fn put_bits(edit bits: List<Bool>, number: Int, width: Int) {
-  require 0 <= width <= 63
+// Pads the bits with zeros, to fill the last character before the check.
+internal fn spell(take written: Writer, seed: Seed) -> Text {
+  var symbols = written.into_symbols()
+  check = checksum(symbols, seed)
+  for place in reverse 0..check_size { symbols.push(low_symbol(check >> (place * symbol_bits))) }
 
-  for place in reverse 0..width { bits.push((number >> place) & 1 == 1) }
+  var code = List.filled(symbols.size + (symbols.size - 1) / group_size, Ascii('-'))
+  for at, symbol in symbols { code[at + at / group_size] = letters[symbol] }
+  Text.of(code)
 }
 
-internal fn number_in(bits: [Bool]) -> Int {
-  require bits.size <= 63
+// Returns the symbols that were spelled, without their check.
+internal fn unspell(code: Str, seed: Seed) -> List<Symbol> fails DecodeError {
+  var symbols = List<Symbol>()
+  symbols.reserve_exact(code.size)
+  for c in code.chars {
+    if symbol_by_ascii.get(Int(c)) is some(some(symbol)) {
+      symbols.push(symbol)
+    } else if not is_separator(c) {
+      fail DecodeError.bad_character(c)
+    }
+  }
 
-  var number = 0
-  for bit in bits { number = 2 * number + Int(bit) }
-  number
+  // A CRC is 0 just when what it has read ends with its own check.
+  if symbols.size < check_size or checksum(symbols, seed) != 0 { fail DecodeError.no_match }
+  symbols.truncate(symbols.size - check_size)
+  symbols
 }
 
-fn checksum(bits: [Bool], seed: Seed) -> Int {
-  var remainder: Int = seed
-  for bit in bits {
-    remainder = (remainder << 1) ^ (Int(bit) << check_bits)
-    if remainder >> check_bits == 1 { remainder ^= polynomial }
+fn checksum(symbols: [Symbol], seed: Seed) -> Seed {
+  var remainder = seed
+  for symbol in symbols {
+    leaving = Int(symbol) ^ (remainder >> (check_bits - symbol_bits))
+    remainder = ((remainder << symbol_bits) % (1 << check_bits)) ^ remainders[leaving]
   }
 
   remainder
 }
 
-// Pads the bits with zeros, to fill the last character before the check.
-internal fn spell(take bits: List<Bool>, seed: Seed) -> Text {
-  bits.grow_to(bits.size.round_up(symbol_bits), false)
-  put_bits(edit bits, checksum(bits, seed), check_bits)
-
-  var code = ""
-  for at in 0..bits.size / symbol_bits {
-    if at > 0 and at % group_size == 0 { code.push('-') }
-    code.push(alphabet[number_in(bits[at * symbol_bits..(at + 1) * symbol_bits])])
+// What each symbol leaves when it's divided a bit at a time.
+const remainders: List<Seed> = List.filled_by(alphabet.size, symbol => {
+  var remainder = symbol << (check_bits - symbol_bits)
+  for _ in 0..symbol_bits {
+    remainder <<= 1
+    if remainder >> check_bits == 1 { remainder ^= polynomial }
   }
 
-  code
-}
+  remainder
+})
 
-// Returns the bits that were spelled, with their padding.
-internal fn unspell(code: Str, seed: Seed) -> List<Bool> fails DecodeError {
-  var bits = List<Bool>()
-  for c in code.chars {
-    if is_separator(c) { continue }
-    put_bits(edit bits, symbol_of(c) else fail DecodeError.bad_character(c), symbol_bits)
-  }
-
-  if bits.size < check_bits { fail DecodeError.no_match }
-  check = bits.split_off(bits.size - check_bits)
-  if number_in(check) != checksum(bits, seed) { fail DecodeError.no_match }
-  bits
-}
+const letters: List<Ascii> = alphabet.bytes.map(byte => Ascii(byte))
+const symbol_by_ascii: List<Symbol?> = List.filled_by(128, byte => symbol_of(u8(byte)))
 
 // Mail and ticket programs turn hyphens into dashes, and spaces into ones that don't break.
 fn is_separator(c: Char) -> Bool {
@@ -86,10 +87,10 @@ fn is_separator(c: Char) -> Bool {
 }
 
 // The alphabet leaves out O, I and L, since people take them for digits.
-fn symbol_of(c: Char) -> Int? {
-  match (try u8.of(Int(c))).upper_ascii() {
+fn symbol_of(typed: u8) -> Symbol? {
+  match typed.upper_ascii() {
     'O' => 0
     'I' | 'L' => 1
-    byte => alphabet.bytes.find(byte)
+    byte => Symbol(try alphabet.bytes.find(byte))
   }
 }

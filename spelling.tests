@@ -1,24 +1,27 @@
-fn bits_of(bytes: [u8]) -> List<Bool> {
-  var bits = List<Bool>()
-  for byte in bytes { put_bits(edit bits, byte, 8) }
-  bits
+import ./bits { bits_in, writer_of }
+
+fn bits_of(bytes: [u8]) -> List<Bool> { bytes.flat_map(byte => bits_in(byte, 8)) }
+
+fn bits_spelled(code: Str, seed: Seed) -> List<Bool> {
+  unspell(code, seed).flat_map(symbol => bits_in(symbol, symbol_bits))
 }
 
-// This is the check value in the catalog of CRCs.
-expect checksum(bits_of("123456789"), 0) == 0x059e
+// This is the check value in the catalog of CRCs. Zeros in front fill the symbols, and don't change
+// it.
+expect checksum(writer_of(bits_in(0, 3) + bits_of("123456789")).into_symbols(), 0) == 0x059e
 
-test "bits are read back, with their padding" (bits: List<Bool>, seed: Seed) {
-  padding = List.filled(bits.size.round_up(5) - bits.size, false)
-  expect unspell(spell(bits, seed), seed) == bits + padding
+test "bits are read back, with their padding" (sent: List<Bool>, seed: Seed) {
+  padding = List.filled(sent.size.round_up(5) - sent.size, false)
+  expect bits_spelled(spell(writer_of(sent), seed), seed) == sent + padding
 }
 
 test "case, separators and letters that look like digits don't matter" {
-  bits = bits_of([0x00, 0x42, 0xaf, 0x80, 0x1f])
-  code = spell(bits, 7)
+  sent = bits_of([0x00, 0x42, 0xaf, 0x80, 0x1f])
+  code = spell(writer_of(sent), 7)
   expect code.starts_with("011A-Z00Z-")
 
   for typed in ["oIlaz00z", " 0 1 1 A\tZ00Z\n", "011A\u{2013}Z00Z\u{a0}"] {
-    expect unspell(typed + code[10..].lower_ascii(), 7) == bits
+    expect bits_spelled(typed + code[10..].lower_ascii(), 7) == sent
   }
 }
 
@@ -33,7 +36,7 @@ test "other characters are named, and a code that's too short is refused" {
 type Payload = List<u8> where it.size <= 12
 
 test "one wrong character, or two that are swapped, is caught" (payload: Payload, seed: Seed) {
-  code = spell(bits_of(payload), seed).replace("-", "").into_bytes()
+  code = spell(writer_of(bits_of(payload)), seed).replace("-", "").into_bytes()
   for at in 0..code.size {
     for wrong in alphabet.bytes {
       var typed = copy code
@@ -49,6 +52,8 @@ test "one wrong character, or two that are swapped, is caught" (payload: Payload
   }
 }
 
-test "a code is refused under any other seed" (bits: List<Bool>, seed: Seed, other: Seed) {
-  if other != seed { expect unspell(spell(bits, seed), other) fails :no_match }
+test "a code is refused under any other seed" (sent: List<Bool>, seed: Seed, other: Seed) {
+  if other != seed {
+    expect unspell(spell(writer_of(sent), seed), other) fails :no_match
+  }
 }
