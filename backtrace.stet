@@ -1,7 +1,6 @@
 // A call chain that has been expanded into its calls.
 import ./call_graph { CallGraph, FunctionId, SiteId }
-import ./segments { Segment }
-import ./numbering { Exit, Numbering }
+import ./numbering { Exit }
 
 pub data Call { site: SiteId, callee: FunctionId }
 
@@ -13,21 +12,19 @@ pub type Backtrace { pub readonly entry: FunctionId, pub readonly runs: List<Run
 
 Backtrace is Equal
 
-internal fn Backtrace.of(numbering: Numbering, segments: [Segment]) -> Backtrace {
-  var runs = List<Run>()
-  for segment in segments {
-    path = numbering.path(Int(segment.start), segment.number)
-    calls = path.map(exit => Call { site: SiteId(exit.site), callee: callee_of(exit, segment) })
-    if not calls.is_empty() { runs.push(Run { calls, times: segment.times }) }
-  }
+internal fn Backtrace.at(entry: FunctionId) -> Backtrace { Backtrace { entry, runs: [] } }
 
-  Backtrace { entry: segments[0].start, runs }
+// Adds the calls of the next segment inward.
+internal fn Backtrace.add(edit self, path: [Exit], next: FunctionId?, times: Size) {
+  if path.is_empty() { return }
+  calls = path.map(exit => Call { site: SiteId(exit.site), callee: callee_of(exit, next) })
+  @runs.push(Run { calls, times })
 }
 
 // An unexpected callee isn't in the number, but it's where the next segment starts.
-fn callee_of(exit: Exit, segment: Segment) -> FunctionId {
+inline fn callee_of(exit: Exit, next: FunctionId?) -> FunctionId {
   if exit.callee() is some(callee) { return FunctionId(callee) }
-  segment.next else panic("a cut call ends its segment")
+  next else panic("a cut call ends its segment")
 }
 
 // The function that was running.

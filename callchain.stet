@@ -13,7 +13,7 @@ import ./call_graph
 import ./encoder
 import ./numbering { Edge, Edges, Function, Numbering }
 import ./packing
-import ./segments { segments_of }
+import ./segments { each_segment }
 import ./spelling { Seed }
 import ./steps { Steps }
 import ./texts { Texts }
@@ -139,19 +139,20 @@ pub inline fn Plan.step_to(self, site: SiteId, callee: FunctionId) -> Step {
 
 // Returns the chain that one of this plan's encoders is in now.
 pub fn Plan.backtrace(self, running: Encoder) -> Backtrace {
-  Backtrace.of(@numbering, segments_of(running, @numbering))
+  var chain = Backtrace.at(running.entry)
+  each_segment(running, @numbering, (segment, path) => chain.add(path, segment.next, segment.times))
+  chain
 }
 
 // Returns the code for the chain that one of this plan's encoders is in now, such as "7K2M-Q0X".
 pub fn Plan.code(self, running: Encoder) -> Text {
-  spelling.spell(packing.pack(@numbering, @entries, segments_of(running, @numbering)), @seed)
+  spelling.spell(packing.pack(@numbering, @entries, running), @seed)
 }
 
 // Expands a code that this build made. It ignores case, spaces and hyphens, and reads the letters
 // O, I and L as digits.
 pub fn Plan.decode(self, code: Str) -> Backtrace fails DecodeError {
-  symbols = spelling.unspell(code, @seed)
-  Backtrace.of(@numbering, packing.unpack(@numbering, @entries, symbols))
+  packing.unpack(@numbering, @entries, spelling.unspell(code, @seed))
 }
 
 // Returns a line for each call, innermost first, with recursion folded.

@@ -139,14 +139,20 @@ internal inline fn exit_owning(exits: [Exit], number: Number) -> Int {
   exits.partition_point(exit => exit.addend <= number) - 1
 }
 
-// Returns the path that begins at `start` and has this number.
-internal fn Numbering.path(self, start: Size, number: Number) -> List<Exit> {
+// Returns the path that begins at `start` and has this number. It reuses `spare`'s memory.
+internal fn Numbering.path(
+  self,
+  start: Size,
+  number: Number,
+  take spare: List<Exit> = [],
+) -> List<Exit> {
   require start < @nodes.size, number < @nodes[start].path_count
 
   tested claim never panics
   tested claim @is_path(start, result) and number_of(result) == number
 
-  var path = List<Exit>(), function = start, left = number
+  var path = take spare, function = start, left = number
+  path.clear()
   while left > 0 {
     exits = @exits_of(@nodes[function])
     exit = exits[exit_owning(exits, left)]

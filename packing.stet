@@ -11,10 +11,12 @@
 // A number is as wide as all the paths from its start need, which in a large program is 40 to 63
 // bits even for a path of two calls. So where it's shorter, the path is given as turns: which exit
 // it takes from each function, or that it stops there.
+import ./backtrace { Backtrace }
 import ./bits { Reader, Symbol, Writer }
 import ./call_graph { FunctionId }
-import ./segments { Segment, cut_at_end }
-import ./numbering { Exit, Node, Number, Numbering, exit_owning }
+import ./encoder { Encoder }
+import ./segments { Segment, cut_at_end, each_segment }
+import ./numbering { Exit, Node, Numbering, exit_owning }
 import ./spelling { DecodeError }
 
 // This goes into each build's seed. Raise it if the format changes, so that old codes are refused
@@ -24,44 +26,37 @@ internal const format_version = 1
 // A count of repeats is a Size.
 const max_count_width = 56
 
-internal fn pack(numbering: Numbering, entries: [FunctionId], segments: [Segment]) -> Writer {
+internal fn pack(numbering: Numbering, entries: [FunctionId], running: Encoder) -> Writer {
   var out = Writer.new()
-  entry = entries.find(segments[0].start) else panic("the encoder is from another plan")
+  entry = entries.find(running.entry) else panic("the encoder is from another plan")
   put_choice(edit out, entry, entries.size)
-  for segment in segments {
-    start = Int(segment.start)
-    path = numbering.path(start, segment.number)
-    cut = cut_at_end(path)
-    if (cut is none) != (segment.next is none) { panic("the encoder's calls aren't a chain") }
-
+  each_segment(running, numbering, (segment, path) => {
     put_path(edit out, numbering, segment, path)
-    if cut is some(exit) and segment.next is some(next) {
-      if exit.callee() is none { put_choice(edit out, Int(next), numbering.nodes.size) }
+    if cut_at_end(path) is some(cut) and segment.next is some(next) {
+      if cut.callee() is none { put_choice(edit out, Int(next), numbering.nodes.size) }
       if next == segment.start { put_count(edit out, segment.times) }
     }
-  }
+  })
 
   out
 }
 
-// The bits may have up to a character's worth of padding.
-internal fn unpack(numbering: Numbering, entries: [FunctionId], symbols: [Symbol]) -> List<Segment>
+internal fn unpack(numbering: Numbering, entries: [FunctionId], symbols: [Symbol]) -> Backtrace
     fails DecodeError {
-  var reader = Reader.new(symbols), segments = List<Segment>()
+  var reader = Reader.new(symbols), path = List<Exit>()
   var start = entries[read_choice(edit reader, entries.size)]
+  var chain = Backtrace.at(start)
   loop {
-    number = read_path_number(edit reader, numbering, Int(start))
-    cut = cut_at_end(numbering.path(Int(start), number)) else {
-      if not reader.is_at_end() { fail DecodeError.no_match }
-      segments.push(Segment { start, number, next: none })
-      return segments
-    }
-
+    path = read_path(edit reader, numbering, Int(start), take path)
+    cut = cut_at_end(path) else break
     next = FunctionId(cut.callee() else u32(read_choice(edit reader, numbering.nodes.size)))
-    times = if next == start { read_count(edit reader) } else { 1 }
-    segments.push(Segment { start, number, next, times })
+    chain.add(path, next, if next == start { read_count(edit reader) } else { 1 })
     start = next
   }
+
+  if not reader.is_at_end() { fail DecodeError.no_match }
+  chain.add(path, none, 1)
+  chain
 }
 
 // Where this holds, a bit says whether the path is given as turns. Elsewhere even its first turn
@@ -128,20 +123,27 @@ inline fn read_choice(edit reader: Reader, options: Int) -> Int {
   choice
 }
 
-fn read_path_number(edit reader: Reader, numbering: Numbering, start: Size) -> Number {
-  has_turns = may_use_turns(numbering.nodes[start]) and read_field(edit reader, 1) == 1
+// It reuses `spare`'s memory.
+fn read_path(
+  edit reader: Reader,
+  numbering: Numbering,
+  start: Size,
+  take spare: List<Exit>,
+) -> List<Exit> {
+  var node = numbering.nodes[start]
+  has_turns = may_use_turns(node) and read_field(edit reader, 1) == 1
   if not has_turns {
-    return read_choice(edit reader, numbering.nodes[start].path_count)
+    return numbering.path(start, read_choice(edit reader, node.path_count), spare)
   }
 
-  var number = 0, function = start
+  var path = take spare
+  path.clear()
   loop {
-    node = numbering.nodes[function]
     turn = read_choice(edit reader, turn_count(node))
-    if turn == 0 { return number }
+    if turn == 0 { return path }
     exit = numbering.exits_of(node)[turn - 1]
-    number += exit.addend
-    function = exit.continues_in() else return number
+    path.push(exit)
+    node = numbering.nodes[exit.continues_in() else return path]
   }
 }
 

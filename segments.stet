@@ -7,14 +7,20 @@ import ./numbering { Exit, Number, Numbering }
 // last of its chain.
 internal data Segment { start: FunctionId, number: Number, next: FunctionId?, times: Size = 1 }
 
-// Returns the chain, outermost first, with each run of equal segments folded into one.
-internal fn segments_of(running: Encoder, numbering: Numbering) -> List<Segment> {
-  var segments = List<Segment>(), start = running.entry, unexpected = running.unexpected[..]
+// Visits the chain's segments and their paths, outermost first, with each run of equal segments
+// folded into one.
+internal inline fn each_segment(
+  running: Encoder,
+  numbering: Numbering,
+  visit: fn(Segment, [Exit]),
+) {
+  var start = running.entry, unexpected = running.unexpected[..], path = List<Exit>()
   running.each_closed((number, count) => {
     // Equal numbers are the same path only if they have the same start.
     var left = count
     while left > 0 {
-      cut = cut_at_end(numbering.path(Int(start), number)) else not_a_chain()
+      path = numbering.path(Int(start), number, path.take())
+      cut = cut_at_end(path) else not_a_chain()
       next = if cut.callee() is some(callee) {
         FunctionId(callee)
       } else {
@@ -28,19 +34,19 @@ internal fn segments_of(running: Encoder, numbering: Numbering) -> List<Segment>
         unexpected = unexpected[times..]
       }
 
-      segments.push(Segment { start, number, next, times })
+      visit(Segment { start, number, next, times }, path)
       (start, left) = (next, left - times)
     }
   })
 
-  if not unexpected.is_empty() { not_a_chain() }
-  segments.push(Segment { start, number: running.number, next: none })
-  segments
+  path = numbering.path(Int(start), running.number, path.take())
+  if cut_at_end(path) is not none or not unexpected.is_empty() { not_a_chain() }
+  visit(Segment { start, number: running.number, next: none }, path)
 }
 
 fn not_a_chain() -> never { panic("the encoder's calls aren't a chain") }
 
-internal fn cut_at_end(path: [Exit]) -> Exit? {
+internal inline fn cut_at_end(path: [Exit]) -> Exit? {
   last = try path.last()
   if last.is_cut() { last } else { none }
 }
