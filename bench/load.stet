@@ -13,8 +13,8 @@ const sites_per_function = 6
 const layer_size = 1_600
 const last_layer = function_count / layer_size - 1
 
-// Every 32nd function is busy, and calls only other busy ones.
-const busy_stride = 32
+// One function in each group is busy, and calls only other busy ones.
+const group_size = 32
 
 const calls_per_script = 1_000_000
 const scripts_per_recursion = 200
@@ -30,11 +30,19 @@ BadArguments is Shown {
 data Program { graph: CallGraph, busy_sites: List<BusySite>, recursive: SiteId }
 data BusySite { id: SiteId, is_indirect: Bool, callees: List<FunctionId> }
 
+// Its place varies, since evenly spaced ones would crowd into a few of the cache's sets.
+fn busy_in_group_of(function: Int) -> Int {
+  group = function / group_size
+  group * group_size + Int((u32(group) *% 0x9e37_79b1) >> 16) % group_size
+}
+
+fn is_busy(function: Int) -> Bool { function == busy_in_group_of(function) }
+
 // Picks a function in the next layer down, or now and then in the one above.
 fn pick_callee(caller: Int, edit rng: random.Rng) -> FunctionId {
   layer = caller / layer_size + if rng.below(100) == 0 { -1 } else { 1 }
-  stride = if caller % busy_stride == 0 { busy_stride } else { 1 }
-  FunctionId(layer.clamp(0, last_layer) * layer_size + rng.below(layer_size / stride) * stride)
+  callee = layer.clamp(0, last_layer) * layer_size + rng.below(layer_size)
+  FunctionId(if is_busy(caller) { busy_in_group_of(callee) } else { callee })
 }
 
 // One site in ten is indirect, and one in five is a function's call of itself.
@@ -55,7 +63,7 @@ fn invent(edit rng: random.Rng) -> Program {
         graph.add_call(caller, callees[0], label)
       }
 
-      if function % busy_stride == 0 { busy_sites.push(BusySite { id, is_indirect, callees }) }
+      if is_busy(function) { busy_sites.push(BusySite { id, is_indirect, callees }) }
     }
   }
 
@@ -78,7 +86,7 @@ type Writer { events: List<Event> = [], stack: List<FunctionId>, calls: Int = 0 
 // One indirect call in a hundred reaches a callee that it probably doesn't expect.
 fn Writer.call(edit self, program: Program, edit rng: random.Rng) {
   running = Int(@stack[@stack.size - 1])
-  first_site = running / busy_stride * sites_per_function
+  first_site = running / group_size * sites_per_function
   site = program.busy_sites[first_site + rng.below(sites_per_function)]
   callee = if site.is_indirect and rng.below(100) == 0 {
     pick_callee(running, edit rng)

@@ -3,4 +3,4 @@
 # was tuned, so it shows that the codes and their descriptions haven't changed.
 set -e
 stet build bench/load.stet -o tmp/bench-load
-test "$(tmp/bench-load 20)" = "1916 codes, with digest c11b8d055d8f03a8"
+test "$(tmp/bench-load 20)" = "1900 codes, with digest 7720d3ada6ccf482"
