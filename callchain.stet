@@ -6,9 +6,8 @@
 
 pub module
 
-import leb128
-import xxh
 import ./backtrace
+import ./build_seed { seed_of }
 import ./call_graph
 import ./encoder
 import ./numbering { Edge, Edges, Function, Numbering }
@@ -16,7 +15,6 @@ import ./packing
 import ./segments { each_segment }
 import ./spelling { Seed }
 import ./steps { Steps }
-import ./texts { Texts }
 
 pub type CallGraph = call_graph.CallGraph
 pub type FunctionId = call_graph.FunctionId
@@ -92,34 +90,6 @@ fn edges_by_caller(graph: CallGraph) -> Edges {
   })
 
   Edges { all, starts }
-}
-
-// Hashes all that a code's meaning depends on, including the names that a backtrace shows.
-fn seed_of(graph: CallGraph, entries: [FunctionId], numbered: Numbering) -> Seed {
-  var bytes: List<u8> = [packing.format_version]
-  put_texts(edit bytes, graph.names)
-  put_texts(edit bytes, graph.labels)
-
-  for node in numbered.nodes {
-    leb128.put(edit bytes, u64(node.end - node.first))
-    for exit in numbered.exits_of(node) {
-      callee = if exit.callee() is some(function) { Int(function) } else { -1 }
-      for field in [Int(exit.site), callee, exit.addend, Int(exit.is_cut())] {
-        leb128.put_signed(edit bytes, field)
-      }
-    }
-  }
-
-  for entry in entries { leb128.put(edit bytes, u64(entry)) }
-  Int(xxh.xxh64(bytes) >> (64 - spelling.check_bits))
-}
-
-fn put_texts(edit bytes: List<u8>, all: Texts<32>) {
-  for at in 0..all.count() {
-    text = all.get(at)
-    leb128.put(edit bytes, u64(text.size))
-    bytes.extend(text)
-  }
 }
 
 // Returns an encoder for a thread that's starting in one of the plan's entries.
