@@ -87,12 +87,7 @@ fn Encoder.close_segment(edit self, number: Number, lift: u8, callee: FunctionId
     @numbers[@level] = number
     @level += 1
   } else {
-    if edit @deep.last() is some(last) and last.number == number {
-      last.end += 1
-    } else {
-      @deep.push(Streak { number, end: end_before(@deep, @deep.size) + 1 })
-    }
-
+    push_deep(edit @deep, number)
     @floor = top_level
     @numbers[top_level] = 0
   }
@@ -121,10 +116,8 @@ fn Encoder.reopen_segment(edit self, addend: Number, lift: u8) {
     panic("leave was given a step that wasn't entered")
   }
 
-  if edit @deep.last() is some(last) {
-    @number = last.number - addend
-    last.end -= 1
-    if end_before(@deep, @deep.size) == end_before(@deep, @deep.size - 1) { @deep.pop() }
+  if not @deep.is_empty() {
+    @number = pop_deep(edit @deep) - addend
     if @deep.is_empty() { @floor = 0 }
   } else {
     @numbers[@level] = 0
@@ -133,6 +126,23 @@ fn Encoder.reopen_segment(edit self, addend: Number, lift: u8) {
   }
 
   @numbers[@level] = @number
+}
+
+// These two don't branch on whether a streak goes on, since that's unpredictable in a tree walk.
+inline fn push_deep(edit streaks: List<Streak>, number: Number) {
+  streak = Streak { number, end: end_before(streaks, streaks.size) + 1 }
+  at = streaks.size - if streaks.last() is some(last) { Int(last.number == number) } else { 0 }
+  streaks.push(streak)
+  streaks[at] = streak
+  streaks.truncate(at + 1)
+}
+
+inline fn pop_deep(edit streaks: List<Streak>) -> Number {
+  at = streaks.size - 1
+  Streak { number, end } = streaks[at]
+  streaks[at].end = end - 1
+  streaks.truncate(at + Int(end - 1 > end_before(streaks, at)))
+  number
 }
 
 inline fn end_before(streaks: [Streak], at: Int) -> Size {

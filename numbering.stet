@@ -45,6 +45,10 @@ internal inline fn Exit.callee(self) -> Function? {
   if @link % 4 >= 2 { none } else { Function(@link / 4) }
 }
 
+// These two are for searches, where each compiles to one comparison.
+internal inline fn Exit.leads_to(self, callee: u32) -> Bool { @link / 2 == 2 * Int(callee) }
+internal inline fn Exit.is_before(self, callee: u32) -> Bool { @link < 4 * Int(callee) }
+
 // The function that a path is in after this exit, unless the exit ends the path.
 internal inline fn Exit.continues_in(self) -> Function? {
   if @link % 4 == 0 { Function(@link / 4) } else { none }

@@ -78,7 +78,7 @@ internal inline fn Steps.to(self, numbering: Numbering, site: SiteId, callee: Fu
 
   if steps is :narrow(tags, first) {
     exit = numbering.exits[Int(first) + place_of(tag_of(u32(callee)), tags)]
-    if exit.callee() == u32(callee) { return Step.expected(exit.addend, callee, exit.is_cut()) }
+    if exit.leads_to(u32(callee)) { return Step.expected(exit.addend, callee, exit.is_cut()) }
   }
 
   hint.cold_path()
@@ -102,8 +102,8 @@ fn Steps.search(self, numbering: Numbering, site: SiteId, callee: FunctionId) ->
     }
     :wide(first, count) => {
       exits = numbering.exits[first..][..count]
-      at = exits.partition_point(exit => exit.callee() is some(other) and other < wanted)
-      Int(first) + if at < exits.size and exits[at].callee() == wanted { at } else { exits.size }
+      at = exits.partition_point(exit => exit.is_before(wanted))
+      Int(first) + if at < exits.size and exits[at].leads_to(wanted) { at } else { exits.size }
     }
   }
 }
