@@ -21,7 +21,7 @@ pub type Step {
   pub readonly starts_segment: Bool,
   lift: u8,
 }
-  tested claim if @starts_segment { @lift is 1 | encoder.unexpected_lift } else { @lift == 0 }
+  claim if @starts_segment { @lift is 1 | encoder.unexpected_lift } else { @lift == 0 }
 
 internal inline fn Step.expected(addend: Number, callee: FunctionId, is_cut: Bool) -> Step {
   Step { addend, callee, starts_segment: is_cut, lift: u8(Int(is_cut)) }
@@ -53,10 +53,10 @@ pub type Encoder {
   internal readonly unexpected: List<FunctionId> = [],
   internal readonly entry: FunctionId,
 } where floor <= level
-  tested claim @numbers[@level] == @number
-  tested claim every above in @level + 1..=top_level { @numbers[above] == 0 }
-  tested claim @floor == if @deep.is_empty() { 0 } else { top_level }
-  tested claim every at, streak in @deep {
+  claim @numbers[@level] == @number
+  claim every above in @level + 1..=top_level { @numbers[above] == 0 }
+  claim @floor == if @deep.is_empty() { 0 } else { top_level }
+  claim every at, streak in @deep {
     streak.end > end_before(@deep, at) and (at == 0 or streak.number != @deep[at - 1].number)
   }
 
@@ -66,7 +66,7 @@ internal fn Encoder.at(entry: FunctionId) -> Encoder { Encoder { entry } }
 
 // Records a call. The step has to be for a site in the function that's running.
 pub inline fn Encoder.enter(edit self, step: Step) {
-  tested claim @segment_count() == (old self).segment_count() + Int(step.starts_segment)
+  claim @segment_count() == (old self).segment_count() + Int(step.starts_segment)
 
   number = @number + step.addend
   level = @level + step.lift
@@ -153,7 +153,7 @@ inline fn Encoder.deep_count(self) -> Size { end_before(@deep, @deep.size) }
 
 // A frame to unwind to. It's good until that frame returns, on the encoder that made it.
 pub type Mark { number: Number, closed_count: Size, streak_count: Size, unexpected_count: Size }
-  tested claim (@streak_count > 0) == (@closed_count > top_level)
+  claim (@streak_count > 0) == (@closed_count > top_level)
 
 // Marks the running frame. Call it where a failure would be caught.
 pub inline fn Encoder.mark(self) -> Mark {
@@ -214,4 +214,22 @@ internal inline fn Encoder.each_closed(self, visit: fn(Number, Size)) {
     visit(streak.number, streak.end - end)
     end = streak.end
   }
+}
+
+// The laws in proved.stet are written in terms of these definitions.
+
+internal spec fn Step.is_unexpected(self) -> Bool { @lift == unexpected_lift }
+
+// All that `outer` had closed is still here, though its last streak may have grown.
+internal spec fn Encoder.goes_on_from(self, outer: Encoder) -> Bool {
+  @level >= outer.level
+    and (every level in 0..outer.level { @numbers[level] == outer.numbers[level] })
+    and @unexpected.size >= outer.unexpected.size
+    and (every at, callee in outer.unexpected { @unexpected[at] == callee })
+    and @deep.size >= outer.deep.size
+    and every at, streak in outer.deep {
+      @deep[at].number == streak.number
+        and @deep[at].end >= streak.end
+        and (at + 1 == outer.deep.size or @deep[at].end == streak.end)
+    }
 }

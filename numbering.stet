@@ -58,7 +58,7 @@ internal inline fn Exit.continues_in(self) -> Function? {
 internal data Node { path_count: Number, first: u32, end: u32 }
 
 internal type Numbering { internal readonly nodes: List<Node>, internal readonly exits: List<Exit> }
-  tested claim every node in @nodes { is_sound(node, @exits, @nodes) }
+  claim every node in @nodes { is_sound(node, @exits, @nodes) }
 
 internal inline fn Numbering.exits_of(self, node: Node) -> [Exit] { @exits[node.first..node.end] }
 
@@ -67,8 +67,8 @@ internal inline fn Numbering.exits_of(self, node: Node) -> [Exit] { @exits[node.
 internal fn Numbering.new(edges: Edges, entries: [Int], max_paths: PathLimit) -> Numbering {
   require every function in 0..edges.function_count() { edges.leaving(function).size < max_paths }
 
-  tested claim result.nodes.size == edges.function_count()
-  tested claim every function, node in result.nodes {
+  claim result.nodes.size == edges.function_count()
+  claim every function, node in result.nodes {
     node.path_count <= max_paths and are_for(result.exits_of(node), edges.leaving(function))
   }
 
@@ -78,17 +78,35 @@ internal fn Numbering.new(edges: Edges, entries: [Int], max_paths: PathLimit) ->
   var nodes = List.filled(edges.function_count(), Node { path_count: 0, first: 0, end: 0 })
   var exits = List<Exit>()
   exits.reserve_exact(edges.all.size)
-  for function in order {
+  for at, function in order {
+    invariant nodes.size == edges.function_count()
+    invariant every node in nodes { node.path_count == 0 or is_sound(node, exits, nodes) }
+    invariant every numbered, node in nodes {
+      node.path_count == 0
+        or (node.path_count <= max_paths
+          and are_for(exits[node.first..node.end], edges.leaving(numbered)))
+    }
+
+    invariant every done in order[..at] { nodes[done].path_count > 0 }
+
     if nodes[function].path_count > 0 { panic("a postorder has each function once") }
     leaving = edges.leaving(function)
     widest = widest_range(leaving, nodes, max_paths)
+    spec before = nodes
     nodes[function] = number_exits(leaving, nodes, widest, edit exits)
+    prove every node in nodes { node.path_count == 0 or is_sound(node, exits, nodes) } by {
+      stays_sound(node, exits, before, nodes)
+    }
   }
 
   Numbering { nodes, exits }
 }
 
 fn callees_first(edges: Edges, entries: [Int]) -> List<u32> {
+  claim every function in 0..edges.function_count() {
+    any each in result { each == function }
+  }
+
   calls = graph.Graph.filled_by(edges.function_count(), (edit out, function) => {
     for edge in edges.leaving(function) {
       if edge.callee is some(callee) { out.add(callee) }
@@ -97,6 +115,7 @@ fn callees_first(edges: Edges, entries: [Int]) -> List<u32> {
 
   var starts = copy entries
   starts.append(List.filled_by(edges.function_count(), function => function))
+  prove every function in 0..edges.function_count() { starts[entries.size + function] == function }
 
   // allow(slow-guard): It checks each start once, which costs less than the search.
   calls.postorder(starts)
@@ -121,14 +140,19 @@ fn paths_below(edge: Edge, nodes: [Node]) -> Number {
 fn number_exits(edges: [Edge], nodes: [Node], widest: Int, edit exits: List<Exit>) -> Node {
   require widest >= 1
 
-  tested claim is_sound(result, exits, nodes) and are_for(exits[result.first..result.end], edges)
-  tested claim result.path_count <= 1 + edges.size * widest
-  tested claim result.path_count <= 1 + edges.sum(edge => i128(max(paths_below(edge, nodes), 1)))
+  claim is_sound(result, exits, nodes) and are_for(exits[result.first..result.end], edges)
+  claim exits.size >= (old exits).size and exits[..(old exits).size] == old exits
+  claim result.path_count <= 1 + edges.size * widest
+  claim result.path_count <= 1 + edges.sum(edge => i128(max(paths_below(edge, nodes), 1)))
 
   first = exits.size
   var next: Number = 1
-  for edge in edges {
+  for at, edge in edges {
     // Each exit's range starts where the last one's ended.
+    invariant exits.size == first + at and exits[..first] == old exits
+    invariant are_sound(exits[first..], next, nodes) and are_for(exits[first..], edges[..at])
+    invariant next <= 1 + edges[..at].sum(done => i128(max(paths_below(done, nodes), 1)))
+
     below = paths_below(edge, nodes)
     is_cut = below == 0 or below > widest
     exits.push(Exit.of(edge, next, is_cut))
@@ -152,12 +176,17 @@ internal fn Numbering.path(
 ) -> List<Exit> {
   require start < @nodes.size, number < @nodes[start].path_count
 
-  tested claim never panics
-  tested claim @is_path(start, result) and number_of(result) == number
+  claim never panics
+  claim @is_path(start, result) and number_of(result) == number
 
   var path = take spare, function = start, left = number
   path.clear()
   while left > 0 {
+    invariant function < @nodes.size and left < @nodes[function].path_count
+    invariant @is_path(start, path) and function_after(start, path) == function
+    invariant number_of(path) + left == number
+    decreases left
+
     exits = @exits_of(@nodes[function])
     exit = exits[exit_owning(exits, left)]
     path.push(exit)

@@ -4,7 +4,7 @@ import ./numbering { Exit, Number, Numbering, number_of }
 
 // A return undoes its call, whatever kind of call it was.
 pub fn call_and_return(edit chain: Encoder, step: Step) {
-  tested claim chain == old chain
+  claim chain == old chain
 
   chain.enter(step)
   chain.leave(step)
@@ -14,11 +14,17 @@ pub type Event = call(Step) | return_from_latest
 
 // Marks a frame, makes any calls and returns below it, and unwinds from wherever they end.
 pub fn run_and_unwind(edit chain: Encoder, events: [Event]) {
-  tested claim chain == old chain
+  claim chain == old chain
 
   mark = chain.mark()
   var open = List<Step>()
   for event in events {
+    invariant chain.segment_count()
+      == (old chain).segment_count() + open.count(step => step.starts_segment)
+    invariant chain.unexpected.size
+      == (old chain).unexpected.size + open.count(step => step.is_unexpected())
+    invariant chain.goes_on_from(old chain)
+
     match event {
       :call(step) => {
         chain.enter(step)
