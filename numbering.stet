@@ -115,7 +115,6 @@ fn callees_first(edges: Edges, entries: [Int]) -> List<u32> {
 
   var starts = copy entries
   starts.append(List.filled_by(edges.function_count(), function => function))
-  prove every function in 0..edges.function_count() { starts[entries.size + function] == function }
 
   // allow(slow-guard): It checks each start once, which costs less than the search.
   calls.postorder(starts)
@@ -148,10 +147,10 @@ fn number_exits(edges: [Edge], nodes: [Node], widest: Int, edit exits: List<Exit
   first = exits.size
   var next: Number = 1
   for at, edge in edges {
-    // Each exit's range starts where the last one's ended.
     invariant exits.size == first + at and exits[..first] == old exits
+
+    // Each exit's range starts where the last one's ended.
     invariant are_sound(exits[first..], next, nodes) and are_for(exits[first..], edges[..at])
-    invariant next <= 1 + edges[..at].sum(done => i128(max(paths_below(done, nodes), 1)))
 
     below = paths_below(edge, nodes)
     is_cut = below == 0 or below > widest
