@@ -2,7 +2,7 @@
 //
 // A processor can't predict which calls start a segment, so `enter` and `leave` don't branch on it.
 // Each segment has a level in an array, and a call moves up by its step's lift, which is 0 or 1.
-// For a constant step, that all folds away and leaves the addition.
+// For a constant step that starts no segment, the lift and its test fold away.
 import hint
 import ./call_graph { FunctionId }
 import ./numbering { Number }

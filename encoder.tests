@@ -90,3 +90,11 @@ test "a mark whose frame has returned is caught at any depth" {
     ..,
   }
 }
+
+test "so is one whose streaks aren't there any more" {
+  sim.allow_panics(1)
+  (returned, entered) = ([cut_call, other_cut_call], [other_cut_call, cut_call])
+  expect tasks.isolated(
+    () => unwind_too_late(top_level + 1, returned, entered)
+  ) fails tasks.StopReport { .. }
+}

@@ -42,6 +42,8 @@ type Misuse =
   | unknown_callee
   | start_outside_an_entry
   | call_from_the_wrong_function
+  | wrong_return_from_an_unexpected_call
+  | unexpected_return
 
 fn commit(misuse: Misuse) -> Text {
   plan = plan_of(program)
@@ -63,6 +65,12 @@ fn commit(misuse: Misuse) -> Text {
     :unknown_callee => _ = plan.step_to(SiteId(2), FunctionId(5))
     :start_outside_an_entry => _ = plan.encoder(FunctionId(2))
     :call_from_the_wrong_function => encoder.enter(recursive)
+    :wrong_return_from_an_unexpected_call | :unexpected_return => {
+      stray = plan.step_to(SiteId(2), FunctionId(1))
+      encoder.enter(direct)
+      encoder.enter(if misuse == :unexpected_return { recursive } else { stray })
+      encoder.leave(if misuse == :unexpected_return { stray } else { recursive })
+    }
   }
 
   plan.code(encoder)
