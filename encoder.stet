@@ -2,8 +2,8 @@
 //
 // A processor can't predict which calls start a segment, so `enter` and `leave` don't branch on it.
 // Each segment has a level in an array, and a call moves up by its step's lift, which is 0 or 1.
-// For a constant step that starts no segment, the lift and its test fold away.
-import hint
+// The tests of `lift > 0` change no answer. They let the compiler drop the rare path altogether for
+// a constant step that starts no segment.
 import ./call_graph { FunctionId }
 import ./numbering { Number }
 
@@ -70,18 +70,16 @@ pub inline fn Encoder.enter(edit self, step: Step) {
 
   number = @number + step.addend
   level = @level + step.lift
-  if level > top_level {
-    hint.cold_path()
-    return @close_segment(number, step.lift, step.callee)
-  }
+  if level > top_level and step.lift > 0 { return @close_segment(number, step.lift, step.callee) }
 
   @numbers[@level] = number
   @level = level
   @number = @numbers[level]
 }
 
-fn Encoder.close_segment(edit self, number: Number, lift: u8, callee: FunctionId) {
-  hint.no_inline()
+// This and `reopen_segment` have no vector code. They say `simd` since such a function is never
+// inlined, and inlining the rare paths slows the common ones by 5 to 15%.
+simd fn Encoder.close_segment(edit self, number: Number, lift: u8, callee: FunctionId) {
   if lift == unexpected_lift { @unexpected.push(callee) }
   if @level < top_level {
     @numbers[@level] = number
@@ -98,10 +96,7 @@ fn Encoder.close_segment(edit self, number: Number, lift: u8, callee: FunctionId
 // Records the return of the latest call, and takes the step that `enter` was given for it.
 pub inline fn Encoder.leave(edit self, step: Step) {
   level = @level - step.lift
-  if level < @floor {
-    hint.cold_path()
-    return @reopen_segment(step.addend, step.lift)
-  }
+  if level < @floor and step.lift > 0 { return @reopen_segment(step.addend, step.lift) }
 
   number = @numbers[level] - step.addend
   @numbers[@level] = 0
@@ -110,8 +105,7 @@ pub inline fn Encoder.leave(edit self, step: Step) {
   @number = number
 }
 
-fn Encoder.reopen_segment(edit self, addend: Number, lift: u8) {
-  hint.no_inline()
+simd fn Encoder.reopen_segment(edit self, addend: Number, lift: u8) {
   if @level == 0 or (lift == unexpected_lift and @unexpected.pop() is none) {
     panic("leave was given a step that wasn't entered")
   }
@@ -167,7 +161,6 @@ pub inline fn Encoder.mark(self) -> Mark {
 
 // Leaves all the calls that were entered since the mark, in constant time.
 pub fn Encoder.unwind(edit self, mark: Mark) {
-  hint.no_inline()
   level = min(mark.closed_count, top_level)
   deep_count = mark.closed_count - level
   if not @may_be_below(mark) { panic("unwind was given a mark whose frame has returned") }

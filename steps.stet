@@ -1,6 +1,5 @@
 // Finds the step for a call. A site takes 16 bytes here, so that a program's busy ones stay in the
 // cache.
-import hint
 import ./call_graph { FunctionId, SiteId }
 import ./encoder { Step }
 import ./numbering { Exit, Number, Numbering }
@@ -81,15 +80,14 @@ internal inline fn Steps.to(self, numbering: Numbering, site: SiteId, callee: Fu
     if exit.leads_to(u32(callee)) { return Step.expected(exit.addend, callee, exit.is_cut()) }
   }
 
-  hint.cold_path()
   exit = numbering.exits[@search(numbering, site, callee)]
   if exit.callee() is none { return Step.unexpected(exit.addend, callee) }
   Step.expected(exit.addend, callee, exit.is_cut())
 }
 
 // Returns the position of an indirect call's exit, where the tags don't give it.
-fn Steps.search(self, numbering: Numbering, site: SiteId, callee: FunctionId) -> Int {
-  hint.no_inline()
+// It says `simd` only to keep it from being inlined into every indirect call.
+simd fn Steps.search(self, numbering: Numbering, site: SiteId, callee: FunctionId) -> Int {
   if Int(callee) >= numbering.nodes.size { panic("a callee isn't in this plan") }
 
   wanted = u32(callee)

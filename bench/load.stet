@@ -4,7 +4,6 @@
 // The argument is how many millions of calls it makes. It prints a digest of the codes and their
 // descriptions, and logs how long each part took.
 import callchain { CallGraph, Encoder, FunctionId, Plan, SiteId, Step }
-import hint
 import random
 import xxh
 
@@ -131,7 +130,6 @@ fn write_script(program: Program, edit rng: random.Rng) -> List<Event> {
 
 // One marked frame in a hundred sees a failure, which is one call in ten thousand.
 fn play(plan: Plan, script: [Event], edit codes: List<Text>, edit rng: random.Rng) {
-  hint.no_inline()  // This gives it a line of its own in a profile.
   var encoder = plan.encoder(FunctionId(0)), open = List<Step>(), mark = encoder.mark()
   for event in script {
     match event {
