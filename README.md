@@ -55,11 +55,11 @@ The encoder trusts its caller: enter a step only from the function that has its 
 demo/main.stet is a small shop whose plan is a `const`, so that each direct call adds a constant. Build it with `stet build demo/main.stet -o tmp/demo`. Then `tmp/demo` shows some customers' codes, and `tmp/demo 4G4Z-8T0` expands one.
 
 ## How it works
-Each call site owns a range of numbers, with one for each path that goes on from it. A call adds the start of that range, and its return subtracts it. A recursive call, an unexpected indirect call, or one whose range wouldn't fit also saves the integer and starts a new segment from 0, which takes 12 bytes until it returns. An indirect call finds its step by a binary search of its expected callees.
+Each call site owns a range of numbers, with one for each path that goes on from it. A call adds the start of that range, and its return subtracts it. A recursive call, an unexpected indirect call, or one whose range wouldn't fit also saves the integer and starts a new segment from 0. A processor can't predict which calls those are, so the encoder handles both kinds without a branch. It takes about 600 bytes, which hold the first 64 segments. Each one after those takes 16 bytes until it returns, or nothing if it repeats the one before, and an unexpected callee takes 4 more. An indirect call finds its step by a hash of its callee, or by a binary search if it expects more than eight.
 
 A code packs the segments, with repeats counted, in Crockford's base 32. Its last three characters are a check, which also depends on the build. A chain of one segment from a single entry never takes over 16 characters, not counting hyphens.
 
-bench/main.stet invents a program with as many functions as you ask for. With 100,000 functions and 600,000 call sites, planning takes under 0.2 s, and a call and its return take 1 to 3 ns. The codes have these lengths:
+bench/main.stet invents a program with as many functions as you ask for. With 100,000 functions and 600,000 call sites, planning takes about 50 ms, and the plan with its graph takes about 45 MB. The codes have these lengths:
 
 | Chain | Characters, typically | At most |
 |-|-:|-:|
@@ -71,6 +71,14 @@ bench/main.stet invents a program with as many functions as you ask for. With 10
 
 Recursion that doesn't repeat itself, such as a walk down a tree, takes about a character for every two calls.
 
+## Speed
+bench/load.stet runs a program of that size through a thousand million calls, mostly 10 to 50 deep, and then expands the codes of its 100,000 failures. That takes 10 s and 72 MB. With an encoder that does nothing, the benchmark still takes about 8 s to choose its calls and look up their steps. A code takes about 1 microsecond to make, and under 2 to decode and describe.
+
+| A call and its return, in a tight loop | Takes |
+|-|-:|
+| Within the first 64 segments | under 2 ns |
+| One that starts a segment after those, or reaches an unexpected callee | 5 to 9 ns |
+
 ## What's proved
 These hold for any graph, whenever the calls return without a panic.
 - Within a segment, different paths have different numbers, each number is below `max_paths`, and decoding a path's number gives back that path. The numbering leaves out none of the calls that it's given.
@@ -79,7 +87,8 @@ These hold for any graph, whenever the calls return without a panic.
 - A call adds a segment exactly when its step says so.
 
 ## What's only tested
-- That whole chains have different codes, and decode to every call in order. This covers getting from the graph to the steps, joining segments, and packing and spelling them. Generated programs are compared with a plain stack, as are the benchmark's.
+- That whole chains have different codes, and decode to every call in order. This covers getting from the graph to the steps, joining segments, finding where each one starts, and packing and spelling them. Generated programs are compared with a plain stack, as are the benchmark's.
+- That codes and descriptions are the same as those of the plain version in tests/plain.tests, which is the package before it was tuned.
 - That only recursion, unexpected callees and overflow start segments, and that correct use doesn't panic.
 - That a code with one wrong character, or two neighbors swapped, is refused. Any other wrong code, or one from another build, passes the check about once in 32,768 tries.
 - That decoding doesn't panic on a forged code, and gives only chains that the program can make.
