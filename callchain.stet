@@ -44,7 +44,7 @@ pub type Plan {
   entries: List<FunctionId>,
   numbering: Numbering,
   steps: Steps,
-  seed: Seed,
+  internal readonly seed: Seed,
 }
 
 // `entries` are the functions where a chain can begin, such as main and those that threads start

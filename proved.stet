@@ -1,6 +1,8 @@
 // Laws about several calls. This file is only here for its proofs.
+import ./callchain { Plan }
 import ./encoder { Encoder, Step }
 import ./numbering { Exit, Number, Numbering, number_of }
+import ./spelling { is_slip, slip_changes_crc, symbols_in }
 
 // A return undoes its call, whatever kind of call it was.
 pub fn call_and_return(edit chain: Encoder, step: Step) {
@@ -71,4 +73,13 @@ pub proof fn path_is_restored(numbering: Numbering, start: Size, path: [Exit], n
 
   number_fits(numbering, start, path)
   numbers_are_unique(numbering, start, numbering.path(start, number), path)
+}
+
+// A code of any length is refused if one of its symbols is wrong, or two neighbors are swapped.
+pub proof fn slip_is_refused(plan: Plan, said: Str, heard: Str, at: Int) {
+  require is_slip(symbols_in(said), symbols_in(heard), at)
+
+  claim if plan.decode(said) succeeds { plan.decode(heard) fails }
+
+  slip_changes_crc(symbols_in(said), symbols_in(heard), at, plan.seed)
 }

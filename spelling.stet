@@ -3,7 +3,9 @@
 // Each character is five bits, in Crockford's base 32. The last three are a CRC of the rest, which
 // catches every mistake that's confined to three characters in a row. It starts from a seed that
 // stands for the build, so it catches most codes from other builds too.
-import ./bits { Symbol, Writer, low_symbol, symbol_bits }
+part proofs/spelling
+
+import ./bits { Symbol, Writer, bits_of, is_padded, low_symbol, symbol_bits }
 
 const alphabet = "0123456789ABCDEFGHJKMNPQRSTVWXYZ"
 const group_size = 4
@@ -30,20 +32,46 @@ DecodeError is Shown {
 
 // Pads the bits with zeros, to fill the last character before the check.
 internal fn spell(take written: Writer, seed: Seed) -> Text {
+  claim never panics
+  claim is_accepted(result, seed) and is_padded(bits_of(payload_of(result)), written.bits())
+
   var symbols = written.into_symbols()
+  spec payload = symbols
   check = checksum(symbols, seed)
   for place in reverse 0..check_size { symbols.push(low_symbol(check >> (place * symbol_bits))) }
+  prove symbols == payload + check_symbols(check)
+  proof check_leaves_nothing(payload, seed)
+  in_groups(symbols)
+}
+
+fn in_groups(symbols: [Symbol]) -> Text {
+  claim never panics
+  claim is_legible(result) and symbols_in(result) == symbols
 
   var code = List.filled(symbols.size + (symbols.size - 1) / group_size, Ascii('-'))
-  for at, symbol in symbols { code[at + at / group_size] = letters[symbol] }
+  for at, symbol in symbols {
+    invariant code.size == symbols.size + (symbols.size - 1) / group_size
+    invariant every place, byte in code { byte == byte_at(symbols[..at], place) }
+
+    code[at + at / group_size] = letters[symbol]
+  }
+
+  proof groups_are_read(symbols, code)
   Text.of(code)
 }
 
 // Returns the symbols that were spelled, without their check.
 internal fn unspell(code: Str, seed: Seed) -> List<Symbol> fails DecodeError {
+  claim never panics
+  claim succeeds == is_accepted(code, seed)
+  claim if succeeds { result == payload_of(code) }
+
   var symbols = List<Symbol>()
   symbols.reserve_exact(code.size)
   for c in code.chars {
+    invariant symbols + symbols_in(_rest) == symbols_in(code)
+    invariant is_legible(_rest) == is_legible(code)
+
     if symbol_by_ascii.get(Int(c)) is some(some(symbol)) {
       symbols.push(symbol)
     } else if not is_separator(c) {
@@ -58,13 +86,20 @@ internal fn unspell(code: Str, seed: Seed) -> List<Symbol> fails DecodeError {
 }
 
 fn checksum(symbols: [Symbol], seed: Seed) -> Seed {
-  var remainder = seed
-  for symbol in symbols {
-    leaving = Int(symbol) ^ (remainder >> (check_bits - symbol_bits))
-    remainder = ((remainder << symbol_bits) % (1 << check_bits)) ^ remainders[leaving]
-  }
+  claim never panics
+  claim result == crc(symbols, seed)
 
+  var remainder = seed
+  for symbol in symbols { remainder = divide(remainder, symbol) }
   remainder
+}
+
+inline fn divide(remainder: Seed, symbol: Symbol) -> Seed {
+  claim never panics
+  claim result == divided(remainder, symbol)
+
+  leaving = Int(symbol) ^ (remainder >> (check_bits - symbol_bits))
+  ((remainder << symbol_bits) % (1 << check_bits)) ^ remainders[leaving]
 }
 
 // What each symbol leaves when it's divided a bit at a time.
@@ -93,4 +128,63 @@ fn symbol_of(typed: u8) -> Symbol? {
     'I' | 'L' => 1
     byte => Symbol(try alphabet.bytes.find(byte))
   }
+}
+
+// The claims above are written in terms of these definitions.
+
+// The symbols that a code's characters stand for, including its check.
+internal spec fn symbols_in(code: [u8]) -> [Symbol] {
+  utf8_chars(code).flat_map(point => symbols_for(point))
+}
+
+spec fn symbols_for(point: Int) -> [Symbol] {
+  if 0 <= point < symbol_by_ascii.size and symbol_by_ascii[point] is some(symbol) {
+    [symbol]
+  } else {
+    []
+  }
+}
+
+spec fn is_legible(code: [u8]) -> Bool {
+  every point in utf8_chars(code) { is_allowed(point) }
+}
+
+spec fn is_allowed(point: Int) -> Bool {
+  symbols_for(point).size > 0
+    or (0 <= point <= u32.max_value() and Char.of(u32(point)) is some(c) and is_separator(c))
+}
+
+internal spec fn is_accepted(code: [u8], seed: Seed) -> Bool {
+  is_legible(code) and symbols_in(code).size >= check_size and crc(symbols_in(code), seed) == 0
+}
+
+internal spec fn payload_of(code: [u8]) -> [Symbol] {
+  symbols_in(code)[..max(symbols_in(code).size - check_size, 0)]
+}
+
+// The CRC, a bit at a time and with no table.
+spec fn crc(symbols: [Symbol], seed: Seed) -> Seed {
+  last = symbols.last() else return seed
+  divided(crc(symbols[..symbols.size - 1], seed), last)
+}
+
+spec fn divided(remainder: Seed, symbol: Symbol) -> Seed {
+  opaque
+  doubled(
+    doubled(doubled(doubled(doubled(remainder ^ (Int(symbol) << (check_bits - symbol_bits))))))
+  )
+}
+
+spec fn doubled(remainder: Seed) -> Seed {
+  if remainder >> (check_bits - 1) == 1 { (remainder << 1) ^ polynomial } else { remainder << 1 }
+}
+
+// Whether `heard` is `said` with one symbol wrong, or with two different neighbors swapped.
+internal spec fn is_slip(said: [Symbol], heard: [Symbol], at: Int) -> Bool {
+  0 <= at < said.size
+    and heard.size == said.size
+    and heard[at] != said[at]
+    and (heard == said.with_item_at(at, heard[at])
+      or (at + 1 < said.size
+        and heard == said.with_item_at(at, said[at + 1]).with_item_at(at + 1, said[at])))
 }

@@ -1,6 +1,7 @@
+import random
 import ./bits { bits_in, writer_of }
 
-fn bits_of(bytes: [u8]) -> List<Bool> { bytes.flat_map(byte => bits_in(byte, 8)) }
+fn bits_in_bytes(bytes: [u8]) -> List<Bool> { bytes.flat_map(byte => bits_in(byte, 8)) }
 
 fn bits_spelled(code: Str, seed: Seed) -> List<Bool> {
   unspell(code, seed).flat_map(symbol => bits_in(symbol, symbol_bits))
@@ -8,7 +9,7 @@ fn bits_spelled(code: Str, seed: Seed) -> List<Bool> {
 
 // This is the check value in the catalog of CRCs. Zeros in front fill the symbols, and don't change
 // it.
-expect checksum(writer_of(bits_in(0, 3) + bits_of("123456789")).into_symbols(), 0) == 0x059e
+expect checksum(writer_of(bits_in(0, 3) + bits_in_bytes("123456789")).into_symbols(), 0) == 0x059e
 
 test "bits are read back, with their padding" (sent: List<Bool>, seed: Seed) {
   padding = List.filled(sent.size.round_up(5) - sent.size, false)
@@ -16,7 +17,7 @@ test "bits are read back, with their padding" (sent: List<Bool>, seed: Seed) {
 }
 
 test "case, separators and letters that look like digits don't matter" {
-  sent = bits_of([0x00, 0x42, 0xaf, 0x80, 0x1f])
+  sent = bits_in_bytes([0x00, 0x42, 0xaf, 0x80, 0x1f])
   code = spell(writer_of(sent), 7)
   expect code.starts_with("011A-Z00Z-")
 
@@ -36,7 +37,7 @@ test "other characters are named, and a code that's too short is refused" {
 type Payload = List<u8> where it.size <= 12
 
 test "one wrong character, or two that are swapped, is caught" (payload: Payload, seed: Seed) {
-  code = spell(writer_of(bits_of(payload)), seed).replace("-", "").into_bytes()
+  code = spell(writer_of(bits_in_bytes(payload)), seed).replace("-", "").into_bytes()
   for at in 0..code.size {
     for wrong in alphabet.bytes {
       var typed = copy code
@@ -48,6 +49,36 @@ test "one wrong character, or two that are swapped, is caught" (payload: Payload
       var typed = copy code
       typed.swap(at, other)
       if typed != code { expect unspell(typed.utf8_lossy(), seed) fails :no_match }
+    }
+  }
+}
+
+test "so is a slip in a code of hundreds of characters, even across a hyphen" {
+  var rng = random.new(1)
+  code = spell(writer_of(List.filled_by(each(300, 2_001), _ => rng.below(2) == 1)), 7).into_bytes()
+  places = List.filled_by(code.size, at => at).filter(at => code[at] != '-')
+  for nth, at in places {
+    var misheard = copy code, swapped = copy code
+    misheard[at] = rng.choice(alphabet.bytes.filter(letter => letter != code[at])) else '?'
+    expect unspell(misheard.utf8_lossy(), 7) fails :no_match
+
+    swapped.swap(at, places[max(nth - 1, 0)])
+    if swapped != code { expect unspell(swapped.utf8_lossy(), 7) fails :no_match }
+  }
+}
+
+// The claims share their table of characters with the code, so this says what's in it.
+test "each character is a symbol, a separator or a mistake" {
+  for point in 0..0x2100 {
+    c = Char.of(u32(point)) else continue
+    typed = "{c}".upper_ascii().replace("O", "0").replace("I", "1").replace("L", "1")
+    if "0123456789ABCDEFGHJKMNPQRSTVWXYZ".find_bytes(typed) is some(symbol) {
+      code = spell(writer_of(bits_in(symbol, symbol_bits)), 0)
+      expect unspell("{c}{code[1..]}", 0) == [Symbol(symbol)]
+    } else if c.is_space() or point is 0x2d | 0xa0 | 0x2010..=0x2015 {
+      expect unspell("0{c}00", 0) == []
+    } else {
+      expect unspell("0{c}00", 0) fails :bad_character(c)
     }
   }
 }
