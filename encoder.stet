@@ -4,6 +4,8 @@
 // Each segment has a level in an array, and a call moves up by its step's lift, which is 0 or 1.
 // The tests of `lift > 0` change no answer. They let the compiler drop the rare path altogether for
 // a constant step that starts no segment.
+part proofs/encoder
+
 import ./call_graph { FunctionId }
 import ./numbering { Number }
 
@@ -16,7 +18,7 @@ const unexpected_lift = top_level + 1
 
 // What one call does to an Encoder. Get it from a Plan.
 pub type Step {
-  addend: Number,
+  internal readonly addend: Number,
   pub readonly callee: FunctionId,
   pub readonly starts_segment: Bool,
   lift: u8,
@@ -56,17 +58,20 @@ pub type Encoder {
   claim @numbers[@level] == @number
   claim every above in @level + 1..=top_level { @numbers[above] == 0 }
   claim @floor == if @deep.is_empty() { 0 } else { top_level }
-  claim every at, streak in @deep {
-    streak.end > end_before(@deep, at) and (at == 0 or streak.number != @deep[at - 1].number)
-  }
+  claim are_folded(@deep)
 
 Encoder is Equal
 
-internal fn Encoder.at(entry: FunctionId) -> Encoder { Encoder { entry } }
+internal fn Encoder.at(entry: FunctionId) -> Encoder {
+  claim result.state() == State { entry }
+
+  Encoder { entry }
+}
 
 // Records a call. The step has to be for a site in the function that's running.
 pub inline fn Encoder.enter(edit self, step: Step) {
   claim @segment_count() == (old self).segment_count() + Int(step.starts_segment)
+  claim @state() == (old self).state().after(step)
 
   number = @number + step.addend
   level = @level + step.lift
@@ -80,6 +85,8 @@ pub inline fn Encoder.enter(edit self, step: Step) {
 // This and `reopen_segment` have no vector code. They say `simd` since such a function is never
 // inlined, and inlining the rare paths slows the common ones by 5 to 15%.
 simd fn Encoder.close_segment(edit self, number: Number, lift: u8, callee: FunctionId) {
+  claim @closed() == (old self).closed() + [number]
+
   if lift == unexpected_lift { @unexpected.push(callee) }
   if @level < top_level {
     @numbers[@level] = number
@@ -95,6 +102,13 @@ simd fn Encoder.close_segment(edit self, number: Number, lift: u8, callee: Funct
 
 // Records the return of the latest call, and takes the step that `enter` was given for it.
 pub inline fn Encoder.leave(edit self, step: Step) {
+  // The running integer, or the one that was put aside for the call, goes down by the addend.
+  claim if step.starts_segment {
+    @closed() + [@number + step.addend] == (old self).closed()
+  } else {
+    @closed() == (old self).closed() and @number == old @number - step.addend
+  }
+
   level = @level - step.lift
   if level < @floor and step.lift > 0 { return @reopen_segment(step.addend, step.lift) }
 
@@ -106,6 +120,8 @@ pub inline fn Encoder.leave(edit self, step: Step) {
 }
 
 simd fn Encoder.reopen_segment(edit self, addend: Number, lift: u8) {
+  claim @closed() + [@number + addend] == (old self).closed()
+
   if @level == 0 or (lift == unexpected_lift and @unexpected.pop() is none) {
     panic("leave was given a step that wasn't entered")
   }
@@ -124,6 +140,10 @@ simd fn Encoder.reopen_segment(edit self, addend: Number, lift: u8) {
 
 // These two don't branch on whether a streak goes on, since that's unpredictable in a tree walk.
 inline fn push_deep(edit streaks: List<Streak>, number: Number) {
+  proved require are_folded(streaks)
+
+  claim unfolded(streaks) == unfolded(old streaks) + [number]
+
   streak = Streak { number, end: end_before(streaks, streaks.size) + 1 }
   at = streaks.size - if streaks.last() is some(last) { Int(last.number == number) } else { 0 }
   streaks.push(streak)
@@ -132,6 +152,10 @@ inline fn push_deep(edit streaks: List<Streak>, number: Number) {
 }
 
 inline fn pop_deep(edit streaks: List<Streak>) -> Number {
+  proved require are_folded(streaks)
+
+  claim unfolded(streaks) + [result] == unfolded(old streaks)
+
   at = streaks.size - 1
   Streak { number, end } = streaks[at]
   streaks[at].end = end - 1
@@ -189,27 +213,99 @@ fn Encoder.may_be_below(self, mark: Mark) -> Bool {
 
 pub fn Encoder.segment_count(self) -> Int { @level + @deep_count() + 1 }
 
-// Visits the closed segments' numbers, outermost first, with how many in a row have each one.
-internal inline fn Encoder.each_closed(self, visit: fn(Number, Size)) {
-  var at = 0, streaks = @deep[..], end = 0
-  while at < @level {
-    number = @numbers[at]
-    var times = 0
-    while at < @level and @numbers[at] == number { (at, times) = (at + 1, times + 1) }
-    if at == @level and streaks.first() is some(first) and first.number == number {
-      (times, end, streaks) = (times + first.end, first.end, streaks[1..])
-    }
+// Goes through the closed segments' numbers, outermost first, with how many in a row have each one.
+internal inline fn Encoder.each_closed(self) -> ClosedSegments {
+  claim result.remaining() == @closed()
 
-    visit(number, times)
+  ClosedSegments { shallow: @numbers[..@level], deep: @deep }
+}
+
+// `at` is the next streak.
+internal type ClosedSegments { shallow: [Number], deep: [Streak], at: Size = 0 }
+  claim @at <= @deep.size and are_folded(@deep)
+
+internal inline fn ClosedSegments.next(edit self) -> (Number, Size)? {
+  claim if result is some((number, times)) {
+    times >= 1 and (old self).remaining() == copies(Int(number), times) + @remaining()
+  } else {
+    (old self).remaining() == [] and @remaining() == []
   }
 
-  for streak in streaks {
-    visit(streak.number, streak.end - end)
-    end = streak.end
+  number = @shallow.first() else (try @deep.get(@at)).number
+  var times: Size = @shallow.find_where(other => other != number) else @shallow.size
+  @shallow = @shallow[times..]
+  if @shallow.is_empty() and @deep.get(@at) is some(streak) and streak.number == number {
+    proof streak_is_unfolded(@deep, @at)
+    times += streak.end - end_before(@deep, @at)
+    @at += 1
+  }
+
+  (number, times)
+}
+
+// The claims above and the laws in proved.stet are written in terms of these definitions.
+
+// What an encoder stands for, with no levels or streaks.
+internal spec data State {
+  entry: FunctionId,
+  closed: List<Int> = [],
+  unexpected: List<FunctionId> = [],
+  number: Int = 0,
+}
+
+// A call makes one addition. If it starts a segment, the sum is put aside.
+internal spec fn State.after(self, step: Step) -> State {
+  number = @number + step.addend
+  if not step.starts_segment { return State { ..self, number } }
+
+  unexpected = if step.is_unexpected() { @unexpected + [step.callee] } else { @unexpected }
+  State { entry: @entry, closed: @closed + [number], unexpected }
+}
+
+// This is true of any state that some calls lead to from `outer`.
+internal spec fn State.is_below(self, outer: State) -> Bool {
+  @entry == outer.entry
+    and outer.closed.is_prefix_of(@closed)
+    and outer.unexpected.is_prefix_of(@unexpected)
+    and outer.number <= (@closed.get(outer.closed.size) else @number)
+}
+
+internal spec fn Encoder.state(self) -> State {
+  State { entry: @entry, closed: @closed(), unexpected: @unexpected, number: @number }
+}
+
+// The closed segments' numbers, outermost first.
+internal spec fn Encoder.closed(self) -> [Int] { @numbers[..@level] + unfolded(@deep) }
+
+internal spec fn ClosedSegments.remaining(self) -> [Int] {
+  @shallow + unfolded(@deep)[end_before(@deep, @at)..]
+}
+
+spec fn are_folded(streaks: [Streak]) -> Bool {
+  every at, streak in streaks {
+    if at == 0 {
+      streak.end > 0
+    } else {
+      streak.end > streaks[at - 1].end and streak.number != streaks[at - 1].number
+    }
   }
 }
 
-// The laws in proved.stet are written in terms of these definitions.
+spec fn unfolded(streaks: [Streak]) -> [Int] {
+  claim if are_folded(streaks) { result.size == (streaks.last()?.end else 0) }
+
+  last = streaks.last() else return []
+  before = unfolded(streaks[..streaks.size - 1])
+  before + copies(Int(last.number), last.end - before.size)
+}
+
+internal spec fn copies<T: Exact>(item: T, count: Int) -> [T] {
+  decreases count
+
+  claim result.size == max(count, 0) and every each in result { identical(each, item) }
+
+  if count <= 0 { [] } else { [item] + copies(item, count - 1) }
+}
 
 internal spec fn Step.is_unexpected(self) -> Bool { @lift == unexpected_lift }
 

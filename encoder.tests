@@ -10,11 +10,11 @@ fn Plain.after(self, step: Step) -> Plain {
 }
 
 fn Encoder.as_plain(self) -> Plain {
-  var closed = List<Int>()
-  @each_closed((number, times) => {
+  var closed = List<Int>(), rest = @each_closed()
+  while rest.next() is some((number, times)) {
     expect closed.last() != number
     closed.grow_by(times, number)
-  })
+  }
 
   Plain { closed, number: @number }
 }

@@ -1,6 +1,6 @@
 // Laws about several calls. This file is only here for its proofs.
 import ./callchain { Plan }
-import ./encoder { Encoder, Step }
+import ./encoder { Encoder, Step, mark_is_accepted, state_decides }
 import ./numbering { Exit, Number, Numbering, number_of }
 import ./spelling { is_slip, slip_changes_crc, symbols_in }
 
@@ -37,6 +37,28 @@ pub fn run_and_unwind(edit chain: Encoder, events: [Event]) {
   }
 
   chain.unwind(mark)
+}
+
+// A return is accepted whenever its call is the latest one that's open.
+pub fn return_to(edit chain: Encoder, caller: Encoder, step: Step) {
+  proved require chain.state() == caller.state().after(step)
+
+  claim never panics
+  claim chain == caller
+
+  chain.leave(step)
+  proof state_decides(chain, caller)
+}
+
+// A mark is accepted whenever its frame is still running.
+pub fn unwind_to(edit chain: Encoder, survivor: Encoder) {
+  proved require chain.state().is_below(survivor.state()), chain.closed().size < 1 << 56
+
+  claim never panics
+  claim chain == survivor
+
+  proof mark_is_accepted(chain, survivor)
+  chain.unwind(survivor.mark())
 }
 
 // A path's number is below its start's count of paths, so adding up its addends can't overflow.

@@ -15,7 +15,8 @@ internal inline fn each_segment(
   visit: fn(Segment, [Exit]),
 ) {
   var start = running.entry, unexpected = running.unexpected[..], path = List<Exit>()
-  running.each_closed((number, count) => {
+  var closed = running.each_closed()
+  while closed.next() is some((number, count)) {
     // Equal numbers are the same path only if they have the same start.
     var left = count
     while left > 0 {
@@ -37,7 +38,7 @@ internal inline fn each_segment(
       visit(Segment { start, number, next, times }, path)
       (start, left) = (next, left - times)
     }
-  })
+  }
 
   path = numbering.path(Int(start), running.number, path.take())
   if cut_at_end(path) is not none or not unexpected.is_empty() { not_a_chain() }
