@@ -46,6 +46,7 @@ pub type Plan {
   steps: Steps,
   internal readonly seed: Seed,
 }
+  claim packing.are_entries(@entries, @numbering)
 
 // `entries` are the functions where a chain can begin, such as main and those that threads start
 // in. The running integer stays below `max_paths`.
@@ -122,6 +123,10 @@ pub fn Plan.code(self, running: Encoder) -> Text {
 // Expands a code that this build made. It ignores case, spaces and hyphens, and reads the letters
 // O, I and L as digits.
 pub fn Plan.decode(self, code: Str) -> Backtrace fails DecodeError {
+  // Nothing that a customer reads out can crash the decoder, or hang it.
+  claim never panics
+  claim terminates
+
   packing.unpack(@numbering, @entries, spelling.unspell(code, @seed))
 }
 

@@ -59,6 +59,8 @@ internal data Node { path_count: Number, first: u32, end: u32 }
 
 internal type Numbering { internal readonly nodes: List<Node>, internal readonly exits: List<Exit> }
   claim every node in @nodes { is_sound(node, @exits, @nodes) }
+  claim every exit in @exits { exit.is_among(@nodes.size) }
+  claim @nodes.size <= 1 << 30
 
 internal inline fn Numbering.exits_of(self, node: Node) -> [Exit] { @exits[node.first..node.end] }
 
@@ -87,6 +89,7 @@ internal fn Numbering.new(edges: Edges, entries: [Int], max_paths: PathLimit) ->
           and are_for(exits[node.first..node.end], edges.leaving(numbered)))
     }
 
+    invariant every exit in exits { exit.is_among(nodes.size) }
     invariant every done in order[..at] { nodes[done].path_count > 0 }
 
     if nodes[function].path_count > 0 { panic("a postorder has each function once") }
@@ -103,6 +106,7 @@ internal fn Numbering.new(edges: Edges, entries: [Int], max_paths: PathLimit) ->
 }
 
 fn callees_first(edges: Edges, entries: [Int]) -> List<u32> {
+  claim edges.function_count() <= 1 << 30
   claim every function in 0..edges.function_count() {
     any each in result { each == function }
   }
@@ -141,6 +145,7 @@ fn number_exits(edges: [Edge], nodes: [Node], widest: Int, edit exits: List<Exit
 
   claim is_sound(result, exits, nodes) and are_for(exits[result.first..result.end], edges)
   claim exits.size >= (old exits).size and exits[..(old exits).size] == old exits
+  claim every exit in exits[(old exits).size..] { exit.is_among(nodes.size) }
   claim result.path_count <= 1 + edges.size * widest
   claim result.path_count <= 1 + edges.sum(edge => i128(max(paths_below(edge, nodes), 1)))
 
@@ -203,6 +208,11 @@ spec fn are_for(exits: [Exit], edges: [Edge]) -> Bool {
   exits.size == edges.size and every i, exit in exits {
     exit.site == edges[i].site and exit.callee() == edges[i].callee
   }
+}
+
+// It leads to one of this many functions, or else it's cut.
+internal spec fn Exit.is_among(self, function_count: Int) -> Bool {
+  if @callee() is some(callee) { callee < function_count } else { @is_cut() }
 }
 
 // How many numbers an exit owns. It's 0 if the exit leads to a function that isn't numbered.

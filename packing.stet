@@ -12,11 +12,11 @@
 // bits even for a path of two calls. So where it's shorter, the path is given as turns: which exit
 // it takes from each function, or that it stops there.
 import ./backtrace { Backtrace }
-import ./bits { Reader, Symbol, Writer }
+import ./bits { Reader, Symbol, Writer, field }
 import ./call_graph { FunctionId }
 import ./encoder { Encoder }
 import ./segments { Segment, cut_at_end, each_segment }
-import ./numbering { Exit, Node, Numbering, exit_owning }
+import ./numbering { Exit, Node, Numbering, exit_owning, function_after }
 import ./spelling { DecodeError }
 
 // This goes into each build's seed. Raise it if the format changes, so that old codes are refused
@@ -43,10 +43,18 @@ internal fn pack(numbering: Numbering, entries: [FunctionId], running: Encoder) 
 
 internal fn unpack(numbering: Numbering, entries: [FunctionId], symbols: [Symbol]) -> Backtrace
     fails DecodeError {
+  proved require are_entries(entries, numbering)
+
+  claim never panics
+  claim terminates
+
   var reader = Reader.new(symbols), path = List<Exit>()
   var start = entries[read_choice(edit reader, entries.size)]
   var chain = Backtrace.at(start)
   loop {
+    invariant Int(start) < numbering.nodes.size
+    decreases reader.bits().size
+
     path = read_path(edit reader, numbering, Int(start), take path)
     cut = cut_at_end(path) else break
     next = FunctionId(cut.callee() else u32(read_choice(edit reader, numbering.nodes.size)))
@@ -118,6 +126,13 @@ inline fn read_field(edit reader: Reader, width: Int) -> Int {
 }
 
 inline fn read_choice(edit reader: Reader, options: Int) -> Int {
+  proved require options >= 1
+
+  claim never panics
+  claim if succeeds {
+    0 <= result < options and (old reader).bits() == choice_bits(result, options) + reader.bits()
+  }
+
   choice = read_field(edit reader, width_of(options))
   if choice >= options { fail DecodeError.no_match }
   choice
@@ -130,6 +145,15 @@ fn read_path(
   start: Size,
   take spare: List<Exit>,
 ) -> List<Exit> {
+  proved require start < numbering.nodes.size
+
+  claim never panics
+  claim terminates
+  claim if succeeds {
+    numbering.is_path(start, result)
+      and reader.bits().size + Int(result.size > 0) <= (old reader).bits().size
+  }
+
   var node = numbering.nodes[start]
   has_turns = may_use_turns(node) and read_field(edit reader, 1) == 1
   if not has_turns {
@@ -139,6 +163,11 @@ fn read_path(
   var path = take spare
   path.clear()
   loop {
+    invariant numbering.is_path(start, path) and reader.bits().size < (old reader).bits().size
+    invariant function_after(start, path) is some(function)
+      and numbering.nodes.get(function) == node
+    decreases reader.bits().size
+
     turn = read_choice(edit reader, turn_count(node))
     if turn == 0 { return path }
     exit = numbering.exits_of(node)[turn - 1]
@@ -148,9 +177,24 @@ fn read_path(
 }
 
 fn read_count(edit reader: Reader) -> Size {
+  claim never panics
+  claim if succeeds {
+    result >= 1 and reader.bits().size <= (old reader).bits().size
+  }
+
   for zeros in 0..max_count_width {
     if read_field(edit reader, 1) == 1 { return (1 << zeros) | read_field(edit reader, zeros) }
   }
 
   fail DecodeError.no_match
+}
+
+// The claims above are written in terms of these definitions.
+
+internal spec fn are_entries(entries: [FunctionId], numbering: Numbering) -> Bool {
+  entries.size > 0 and every entry in entries { Int(entry) < numbering.nodes.size }
+}
+
+spec fn choice_bits(choice: Int, options: Int) -> [Bool] {
+  field(choice, width_of(max(options, 1)))
 }
