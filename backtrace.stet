@@ -16,8 +16,12 @@ internal fn Backtrace.at(entry: FunctionId) -> Backtrace { Backtrace { entry, ru
 
 // Adds the calls of the next segment inward.
 internal fn Backtrace.add(edit self, path: [Exit], next: FunctionId?, times: Size) {
+  claim @entry == old @entry
+  claim @unfolded() == (old self).unfolded() + repeated(calls_of(path, next), times)
+
   if path.is_empty() { return }
   calls = path.map(exit => Call { site: SiteId(exit.site), callee: callee_of(exit, next) })
+  prove calls == calls_of(path, next)
   @runs.push(Run { calls, times })
 }
 
@@ -50,12 +54,20 @@ internal fn Backtrace.describe(self, graph: CallGraph) -> Text {
 }
 
 // Goes through every call, outermost first, with recursion unfolded.
-pub fn Backtrace.calls(self) -> Calls { Calls { runs: @runs } }
+pub fn Backtrace.calls(self) -> Calls {
+  claim result.remaining() == @unfolded()
+
+  Calls { runs: @runs }
+}
 
 pub type Calls { runs: [Run], repeat: Size = 0, at: Size = 0 }
+  claim if @runs.first() is some(run) { @repeat < run.times and @at < run.calls.size }
 
 pub Calls is Iterator {
   fn next(edit self) -> Call? {
+    claim never panics
+    claim (old self).remaining() == if result is some(call) { [call] + @remaining() } else { [] }
+
     run = try @runs.first()
     call = run.calls[@at]
     @at += 1
@@ -63,4 +75,38 @@ pub Calls is Iterator {
     if @repeat == run.times { (@repeat, @runs) = (0, @runs[1..]) }
     call
   }
+}
+
+// The claims above are written in terms of these definitions.
+
+// Every call, outermost first.
+internal spec fn Backtrace.unfolded(self) -> [Call] { calls_in_runs(@runs) }
+
+internal spec fn Calls.remaining(self) -> [Call] {
+  run = @runs.first() else return []
+  run.calls[@at..] + repeated(run.calls, run.times - @repeat - 1) + calls_in_runs(@runs[1..])
+}
+
+spec fn calls_in_runs(runs: [Run]) -> [Call] {
+  runs.flat_map(run => repeated(run.calls, run.times))
+}
+
+internal spec fn repeated(calls: [Call], times: Int) -> [Call] {
+  decreases times
+
+  claim if calls.is_empty() { result.is_empty() }
+
+  if times <= 0 { [] } else { calls + repeated(calls, times - 1) }
+}
+
+// A path's calls. Only its last can be unexpected, and then there's a `next`.
+internal spec fn calls_of(path: [Exit], next: FunctionId?) -> [Call] {
+  path.map(exit => Call {
+    site: SiteId(exit.site),
+    callee: if exit.callee() is some(callee) {
+      FunctionId(callee)
+    } else {
+      next else FunctionId(0)
+    },
+  })
 }

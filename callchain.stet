@@ -12,7 +12,7 @@ import ./call_graph
 import ./encoder
 import ./numbering { Edge, Edges, Function, Numbering }
 import ./packing
-import ./segments { each_segment }
+import ./segments { Segments, calls_in, is_chain }
 import ./spelling { Seed }
 import ./steps { Steps }
 
@@ -110,9 +110,23 @@ pub inline fn Plan.step_to(self, site: SiteId, callee: FunctionId) -> Step {
 
 // Returns the chain that one of this plan's encoders is in now.
 pub fn Plan.backtrace(self, running: Encoder) -> Backtrace {
-  var chain = Backtrace.at(running.entry)
-  each_segment(running, @numbering, (segment, path) => chain.add(path, segment.next, segment.times))
-  chain
+  claim if is_chain(@numbering, running.state()) {
+    result.entry == running.entry and result.unfolded() == calls_in(@numbering, running.state())
+  }
+
+  var chain = Backtrace.at(running.entry), rest = Segments.of(running)
+  loop {
+    invariant chain.entry == running.entry
+    invariant if is_chain(@numbering, running.state()) {
+      is_chain(@numbering, rest.state())
+        and chain.unfolded() + calls_in(@numbering, rest.state())
+          == calls_in(@numbering, running.state())
+    }
+
+    segment = rest.advance(@numbering)
+    chain.add(rest.path, segment.next, segment.times)
+    if segment.next is none { return chain }
+  }
 }
 
 // Returns the code for the chain that one of this plan's encoders is in now, such as "7K2M-Q0X".

@@ -182,6 +182,7 @@ internal fn Numbering.path(
 
   claim never panics
   claim @is_path(start, result) and number_of(result) == number
+  claim result == @path_of(start, number)
 
   var path = take spare, function = start, left = number
   path.clear()
@@ -189,6 +190,7 @@ internal fn Numbering.path(
     invariant function < @nodes.size and left < @nodes[function].path_count
     invariant @is_path(start, path) and function_after(start, path) == function
     invariant number_of(path) + left == number
+    invariant path + @path_of(function, left) == @path_of(start, number)
     decreases left
 
     exits = @exits_of(@nodes[function])
@@ -264,3 +266,18 @@ internal spec fn Numbering.is_path(self, start: Size, path: [Exit]) -> Bool {
 }
 
 internal spec fn number_of(path: [Exit]) -> Int { path.sum(exit => exit.addend) }
+
+internal spec fn Numbering.has_path(self, start: Int, number: Int) -> Bool {
+  0 <= start < @nodes.size and 0 <= number < @nodes[start].path_count
+}
+
+// What `path` returns, in a form that other definitions can use.
+internal spec fn Numbering.path_of(self, start: Int, number: Int) -> [Exit] {
+  decreases number
+
+  if number == 0 or not @has_path(start, number) { return [] }
+  exits = @exits_of(@nodes[start])
+  exit = exits[exit_owning(exits, number)]
+  callee = exit.continues_in() else return [exit]
+  [exit] + @path_of(callee, number - exit.addend)
+}

@@ -15,7 +15,7 @@ import ./backtrace { Backtrace }
 import ./bits { Reader, Symbol, Writer, field }
 import ./call_graph { FunctionId }
 import ./encoder { Encoder }
-import ./segments { Segment, cut_at_end, each_segment }
+import ./segments { Segment, cut_at_end, Segments }
 import ./numbering { Exit, Node, Numbering, exit_owning, function_after }
 import ./spelling { DecodeError }
 
@@ -27,18 +27,14 @@ internal const format_version = 1
 const max_count_width = 56
 
 internal fn pack(numbering: Numbering, entries: [FunctionId], running: Encoder) -> Writer {
-  var out = Writer.new()
+  var out = Writer.new(), rest = Segments.of(running)
   entry = entries.find(running.entry) else panic("the encoder is from another plan")
   put_choice(edit out, entry, entries.size)
-  each_segment(running, numbering, (segment, path) => {
-    put_path(edit out, numbering, segment, path)
-    if cut_at_end(path) is some(cut) and segment.next is some(next) {
-      if cut.callee() is none { put_choice(edit out, Int(next), numbering.nodes.size) }
-      if next == segment.start { put_count(edit out, segment.times) }
-    }
-  })
-
-  out
+  loop {
+    segment = rest.advance(numbering)
+    put_segment(edit out, numbering, segment, rest.path)
+    if segment.next is none { return out }
+  }
 }
 
 internal fn unpack(numbering: Numbering, entries: [FunctionId], symbols: [Symbol]) -> Backtrace
@@ -75,6 +71,14 @@ fn may_use_turns(start: Node) -> Bool {
 
 // Turn 0 stops, and turn n takes exit n - 1.
 fn turn_count(node: Node) -> Int { Int(node.end - node.first) + 1 }
+
+inline fn put_segment(edit out: Writer, numbering: Numbering, segment: Segment, path: [Exit]) {
+  put_path(edit out, numbering, segment, path)
+  if cut_at_end(path) is some(cut) and segment.next is some(next) {
+    if cut.callee() is none { put_choice(edit out, Int(next), numbering.nodes.size) }
+    if next == segment.start { put_count(edit out, segment.times) }
+  }
+}
 
 fn put_path(edit out: Writer, numbering: Numbering, segment: Segment, path: [Exit]) {
   node = numbering.nodes[Int(segment.start)]
