@@ -11,12 +11,12 @@
 // A number is as wide as all the paths from its start need, which in a large program is 40 to 63
 // bits even for a path of two calls. So where it's shorter, the path is given as turns: which exit
 // it takes from each function, or that it stops there.
-import ./backtrace { Backtrace }
-import ./bits { Reader, Symbol, Writer, field }
+import ./backtrace { Backtrace, Call }
+import ./bits { Reader, Symbol, Writer, field, fields_differ, fields_join, fits }
 import ./call_graph { FunctionId }
 import ./encoder { Encoder }
-import ./segments { Segment, cut_at_end, Segments }
-import ./numbering { Exit, Node, Numbering, exit_owning, function_after }
+import ./segments { Segment, cut_at_end, Segments, calls_in, ends_unexpectedly, is_chain }
+import ./numbering { Exit, Node, Numbering, exit_owning, function_after, number_of }
 import ./spelling { DecodeError }
 
 // This goes into each build's seed. Raise it if the format changes, so that old codes are refused
@@ -27,14 +27,44 @@ internal const format_version = 1
 const max_count_width = 56
 
 internal fn pack(numbering: Numbering, entries: [FunctionId], running: Encoder) -> Writer {
+  spec calls = calls_in(numbering, running.state())
+  claim if can_be_packed(numbering, running) {
+    any packed: Packed {
+      packed.is_whole(numbering, entries)
+        and packed.entry == running.entry
+        and packed.calls(numbering) == calls
+        and packed.bits(numbering, entries) == result.bits()
+    }
+  }
+
   var out = Writer.new(), rest = Segments.of(running)
   entry = entries.find(running.entry) else panic("the encoder is from another plan")
   put_choice(edit out, entry, entries.size)
+  spec var done = Packed { entry: running.entry, segments: [] }
   loop {
+    invariant done.entry == running.entry
+    invariant if can_be_packed(numbering, running) {
+      is_chain(numbering, rest.state())
+        and rest.state().closed.size <= running.closed().size
+        and done.is_joined(numbering)
+        and done.start_of(done.segments.size) == rest.state().entry
+        and done.calls(numbering) + calls_in(numbering, rest.state()) == calls
+        and done.bits(numbering, entries) == out.bits()
+    }
+
     segment = rest.advance(numbering)
+    spec done = Packed { ..done, segments: done.segments + [segment] }
     put_segment(edit out, numbering, segment, rest.path)
-    if segment.next is none { return out }
+    if segment.next is none { break }
   }
+
+  prove if can_be_packed(numbering, running) {
+    done.is_whole(numbering, entries)
+      and done.calls(numbering) == calls
+      and done.bits(numbering, entries) == out.bits()
+  }
+
+  out
 }
 
 internal fn unpack(numbering: Numbering, entries: [FunctionId], symbols: [Symbol]) -> Backtrace
@@ -73,6 +103,10 @@ fn may_use_turns(start: Node) -> Bool {
 fn turn_count(node: Node) -> Int { Int(node.end - node.first) + 1 }
 
 inline fn put_segment(edit out: Writer, numbering: Numbering, segment: Segment, path: [Exit]) {
+  claim if segment.is_valid(numbering) and path == segment.path(numbering) {
+    out.bits() == (old out).bits() + segment_bits(numbering, segment)
+  }
+
   put_path(edit out, numbering, segment, path)
   if cut_at_end(path) is some(cut) and segment.next is some(next) {
     if cut.callee() is none { put_choice(edit out, Int(next), numbering.nodes.size) }
@@ -81,6 +115,10 @@ inline fn put_segment(edit out: Writer, numbering: Numbering, segment: Segment, 
 }
 
 fn put_path(edit out: Writer, numbering: Numbering, segment: Segment, path: [Exit]) {
+  claim if segment.is_valid(numbering) and path == segment.path(numbering) {
+    out.bits() == (old out).bits() + path_bits(numbering, Int(segment.start), segment.number)
+  }
+
   node = numbering.nodes[Int(segment.start)]
   if may_use_turns(node) {
     turns = turns_of(numbering, node, path)
@@ -93,19 +131,35 @@ fn put_path(edit out: Writer, numbering: Numbering, segment: Segment, path: [Exi
 
 // Returns the turns as one field and its width, unless the path's number is as short.
 fn turns_of(numbering: Numbering, start: Node, path: [Exit]) -> (Int, Int)? {
+  spec all = turn_bits(numbering, start, path)
+  claim if result is some((turns, width)) {
+    fits(turns, width) and field(turns, width) == all and all.size < width_of(start.path_count)
+  } else {
+    all.size >= width_of(start.path_count)
+  }
+
   var turns = 0, width = 0, node = start
   for at in 0..=path.size {
+    invariant at <= path.size and fits(turns, width)
+    invariant field(turns, width) + turn_bits(numbering, node, path[at..]) == all
+
     turn_width = width_of(turn_count(node))
     width += turn_width
     if width >= width_of(start.path_count) { return none }
 
-    turns <<= turn_width
+    turn = first_turn(numbering, node, path[at..])
+    proof fields_join(turns, width - turn_width, turn, turn_width)
+    turns = (turns << turn_width) | turn
     exit = path.get(at) else break
-    turns |= 1 + exit_owning(numbering.exits_of(node), exit.addend)
     node = numbering.nodes[exit.continues_in() else break]
   }
 
   (turns, width)
+}
+
+inline fn first_turn(numbering: Numbering, node: Node, path: [Exit]) -> Int {
+  exit = path.first() else return 0
+  1 + exit_owning(numbering.exits_of(node), exit.addend)
 }
 
 // How many bits it takes to choose one of `options` things.
@@ -114,12 +168,16 @@ fn width_of(options: Int) -> Int { (options - 1).bit_width() }
 fn put_choice(edit out: Writer, choice: Int, options: Int) {
   require 0 <= choice < options
 
+  claim out.bits() == (old out).bits() + choice_bits(choice, options)
+
   out.put(choice, width_of(options))
 }
 
 // This is Elias's gamma code, in which 1 takes one bit and a million takes 39.
 fn put_count(edit out: Writer, count: Size) {
   require count >= 1
+
+  claim out.bits() == (old out).bits() + count_bits(count)
 
   out.put(0, count.bit_width() - 1)
   out.put(count, count.bit_width())
@@ -201,4 +259,73 @@ internal spec fn are_entries(entries: [FunctionId], numbering: Numbering) -> Boo
 
 spec fn choice_bits(choice: Int, options: Int) -> [Bool] {
   field(choice, width_of(max(options, 1)))
+}
+
+spec fn count_bits(count: Int) -> [Bool] {
+  require count >= 0
+
+  field(0, count.bit_width() - 1) + field(count, count.bit_width())
+}
+
+spec fn turn_bits(numbering: Numbering, node: Node, path: [Exit]) -> [Bool] {
+  decreases path.size
+
+  has_exits = node.first <= node.end <= numbering.exits.size
+  if path.is_empty() or not has_exits { return choice_bits(0, turn_count(node)) }
+
+  exit = path[0]
+  turn = choice_bits(1 + exit_owning(numbering.exits_of(node), exit.addend), turn_count(node))
+  callee = exit.continues_in() else return turn
+  next = numbering.nodes.get(callee) else return turn
+  turn + turn_bits(numbering, next, path[1..])
+}
+
+spec fn path_bits(numbering: Numbering, start: Int, number: Int) -> [Bool] {
+  node = numbering.nodes.get(start) else return []
+  as_number = choice_bits(number, node.path_count)
+  if not may_use_turns(node) { return as_number }
+
+  as_turns = turn_bits(numbering, node, numbering.path_of(start, number))
+  if as_turns.size < as_number.size { field(1, 1) + as_turns } else { field(0, 1) + as_number }
+}
+
+spec fn segment_bits(numbering: Numbering, segment: Segment) -> [Bool] {
+  path = path_bits(numbering, Int(segment.start), segment.number)
+  next = segment.next else return path
+  is_unexpected = ends_unexpectedly(segment.path(numbering))
+  callee = if is_unexpected { choice_bits(Int(next), numbering.nodes.size) } else { [] }
+  path + callee + if next == segment.start { count_bits(segment.times) } else { [] }
+}
+
+// A whole chain, as it's packed.
+internal spec data Packed { entry: FunctionId, segments: List<Segment> }
+
+internal spec fn Packed.calls(self, numbering: Numbering) -> [Call] {
+  @segments.flat_map(segment => segment.calls(numbering))
+}
+
+internal spec fn Packed.bits(self, numbering: Numbering, entries: [FunctionId]) -> [Bool] {
+  choice_bits(entries.find(@entry) else 0, entries.size)
+    + @segments.flat_map(segment => segment_bits(numbering, segment))
+}
+
+// Where the segment at this position has to start, or none if the chain has ended.
+spec fn Packed.start_of(self, at: Int) -> FunctionId? {
+  if @segments.get(at - 1) is some(before) { before.next } else { some(@entry) }
+}
+
+spec fn Packed.is_joined(self, numbering: Numbering) -> Bool {
+  every at, segment in @segments {
+    segment.is_valid(numbering)
+      and @start_of(at) == segment.start
+      and fits(segment.times, max_count_width)
+  }
+}
+
+internal spec fn Packed.is_whole(self, numbering: Numbering, entries: [FunctionId]) -> Bool {
+  entries.has(@entry) and @is_joined(numbering) and @start_of(@segments.size) is none
+}
+
+internal spec fn can_be_packed(numbering: Numbering, running: Encoder) -> Bool {
+  is_chain(numbering, running.state()) and fits(running.closed().size, max_count_width)
 }
