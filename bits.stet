@@ -163,6 +163,8 @@ internal spec fn Writer.bits(self) -> [Bool] { bits_of(@symbols) + field(@waitin
 // All that's left to read.
 internal spec fn Reader.bits(self) -> [Bool] { field(@waiting, @waiting_width) + bits_of(@rest) }
 
+internal spec fn Reader.has_next(self, bits: [Bool]) -> Bool { bits.is_prefix_of(@bits()) }
+
 // Whether `all` is these bits, and then too few zeros to fill a symbol.
 internal spec fn is_padded(all: [Bool], bits: [Bool]) -> Bool {
   all.size < bits.size + symbol_bits and all == bits + field(0, all.size - bits.size)

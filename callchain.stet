@@ -131,6 +131,11 @@ pub fn Plan.backtrace(self, running: Encoder) -> Backtrace {
 
 // Returns the code for the chain that one of this plan's encoders is in now, such as "7K2M-Q0X".
 pub fn Plan.code(self, running: Encoder) -> Text {
+  claim if packing.can_be_packed(@numbering, running) {
+    chain = @decode(result)
+    chain.entry == running.entry and chain.unfolded() == calls_in(@numbering, running.state())
+  }
+
   spelling.spell(packing.pack(@numbering, @entries, running), @seed)
 }
 

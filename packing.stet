@@ -11,8 +11,12 @@
 // A number is as wide as all the paths from its start need, which in a large program is 40 to 63
 // bits even for a path of two calls. So where it's shorter, the path is given as turns: which exit
 // it takes from each function, or that it stops there.
+part proofs/packing
+
 import ./backtrace { Backtrace, Call }
-import ./bits { Reader, Symbol, Writer, field, fields_differ, fields_join, fits }
+import ./bits {
+  Reader, Symbol, Width, Writer, field, fields_differ, fields_join, fits, bits_of, is_padded,
+}
 import ./call_graph { FunctionId }
 import ./encoder { Encoder }
 import ./segments { Segment, cut_at_end, Segments, calls_in, ends_unexpectedly, is_chain }
@@ -73,23 +77,63 @@ internal fn unpack(numbering: Numbering, entries: [FunctionId], symbols: [Symbol
 
   claim never panics
   claim terminates
+  claim every packed: Packed {
+    if packed.is_in(symbols, numbering, entries) {
+      succeeds and result.entry == packed.entry and result.unfolded() == packed.calls(numbering)
+    }
+  }
 
   var reader = Reader.new(symbols), path = List<Exit>()
+  prove every packed: Packed {
+    if packed.is_in(symbols, numbering, entries) {
+      reader.has_next(choice_bits(entries.find(packed.entry) else 0, entries.size))
+    }
+  }
+
   var start = entries[read_choice(edit reader, entries.size)]
   var chain = Backtrace.at(start)
+  spec var done = 0
   loop {
-    invariant Int(start) < numbering.nodes.size
+    invariant Int(start) < numbering.nodes.size and done >= 0
+    invariant every packed: Packed {
+      if packed.is_in(symbols, numbering, entries) {
+        chain.entry == packed.entry
+          and packed.is_read_to(done, numbering, start, chain.unfolded(), reader.bits())
+      }
+    }
+
     decreases reader.bits().size
 
-    path = read_path(edit reader, numbering, Int(start), take path)
-    cut = cut_at_end(path) else break
-    next = FunctionId(cut.callee() else u32(read_choice(edit reader, numbering.nodes.size)))
-    chain.add(path, next, if next == start { read_count(edit reader) } else { 1 })
-    start = next
+    spec (calls, bits) = (chain.unfolded(), reader.bits())
+    prove every packed: Packed {
+      if packed.is_in(symbols, numbering, entries) {
+        packed.goes_on(done, numbering, start, calls, bits)
+      }
+    } by {
+      next_segment_is_there(packed, done, numbering, start, calls, bits)
+    }
+
+    (next, times) = read_segment(edit reader, numbering, start, edit path)
+    chain.add(path, next, times)
+    spec done += 1
+    prove every packed: Packed {
+      if packed.is_in(symbols, numbering, entries) {
+        packed.is_read_to(done, numbering, next, chain.unfolded(), reader.bits())
+      }
+    }
+
+    start = next else break
+  }
+
+  prove every packed: Packed {
+    if packed.is_in(symbols, numbering, entries) {
+      chain.unfolded() == packed.calls(numbering) and is_padded(reader.bits(), [])
+    }
+  } by {
+    all_is_read(packed, done, numbering, chain.unfolded(), reader.bits())
   }
 
   if not reader.is_at_end() { fail DecodeError.no_match }
-  chain.add(path, none, 1)
   chain
 }
 
@@ -183,8 +227,26 @@ fn put_count(edit out: Writer, count: Size) {
   out.put(count, count.bit_width())
 }
 
-inline fn read_field(edit reader: Reader, width: Int) -> Int {
-  reader.read(width) else fail DecodeError.no_match
+inline fn read_field(edit reader: Reader, width: Width) -> Int {
+  claim never panics
+  claim if succeeds {
+    fits(result, width) and (old reader).bits() == field(result, width) + reader.bits()
+  }
+
+  claim every number: Int {
+    if fits(number, width) and (old reader).has_next(field(number, width)) {
+      succeeds and result == number
+    }
+  }
+
+  found = reader.read(width) else fail DecodeError.no_match
+  prove every number: Int {
+    if fits(number, width) and (old reader).has_next(field(number, width)) { found == number }
+  } by {
+    fields_differ(found, number, width)
+  }
+
+  found
 }
 
 inline fn read_choice(edit reader: Reader, options: Int) -> Int {
@@ -195,9 +257,41 @@ inline fn read_choice(edit reader: Reader, options: Int) -> Int {
     0 <= result < options and (old reader).bits() == choice_bits(result, options) + reader.bits()
   }
 
+  claim every choice in 0..options {
+    if (old reader).has_next(choice_bits(choice, options)) { succeeds and result == choice }
+  }
+
   choice = read_field(edit reader, width_of(options))
   if choice >= options { fail DecodeError.no_match }
   choice
+}
+
+// Returns the segment's `next` and `times`, and leaves its path in `path`.
+inline fn read_segment(
+  edit reader: Reader,
+  numbering: Numbering,
+  start: FunctionId,
+  edit path: List<Exit>,
+) -> (FunctionId?, Size) {
+  proved require Int(start) < numbering.nodes.size
+
+  claim every segment: Segment {
+    bits = segment_bits(numbering, segment)
+    if segment.is_valid(numbering)
+        and segment.start == start
+        and fits(segment.times, max_count_width)
+        and (old reader).has_next(bits) {
+      succeeds
+        and result == (segment.next, segment.times)
+        and path == segment.path(numbering)
+        and (old reader).bits() == bits + reader.bits()
+    }
+  }
+
+  path = read_path(edit reader, numbering, Int(start), path.take())
+  cut = cut_at_end(path) else return (none, 1)
+  next = FunctionId(cut.callee() else u32(read_choice(edit reader, numbering.nodes.size)))
+  (next, if next == start { read_count(edit reader) } else { 1 })
 }
 
 // It reuses `spare`'s memory.
@@ -216,21 +310,69 @@ fn read_path(
       and reader.bits().size + Int(result.size > 0) <= (old reader).bits().size
   }
 
-  var node = numbering.nodes[start]
-  has_turns = may_use_turns(node) and read_field(edit reader, 1) == 1
-  if not has_turns {
-    return numbering.path(start, read_choice(edit reader, node.path_count), spare)
+  claim every number in 0..numbering.nodes[start].path_count {
+    bits = path_bits(numbering, start, number)
+    if (old reader).has_next(bits) {
+      succeeds
+        and result == numbering.path_of(start, number)
+        and (old reader).bits() == bits + reader.bits()
+    }
   }
 
-  var path = take spare
+  node = numbering.nodes[start]
+  has_turns = may_use_turns(node) and read_field(edit reader, 1) == 1
+  if has_turns { return read_turns(edit reader, numbering, start, spare) }
+  numbering.path(start, read_choice(edit reader, node.path_count), spare)
+}
+
+inline fn read_turns(
+  edit reader: Reader,
+  numbering: Numbering,
+  start: Size,
+  take spare: List<Exit>,
+) -> List<Exit> {
+  proved require start < numbering.nodes.size
+
+  claim never panics
+  claim terminates
+  claim if succeeds {
+    numbering.is_path(start, result) and reader.bits().size <= (old reader).bits().size
+  }
+
+  claim every number in 0..numbering.nodes[start].path_count {
+    bits = turn_bits(numbering, numbering.nodes[start], numbering.path_of(start, number))
+    if (old reader).has_next(bits) {
+      succeeds
+        and result == numbering.path_of(start, number)
+        and (old reader).bits() == bits + reader.bits()
+    }
+  }
+
+  var path = take spare, node = numbering.nodes[start]
   path.clear()
+  spec var taken = List<Bool>()
   loop {
-    invariant numbering.is_path(start, path) and reader.bits().size < (old reader).bits().size
+    invariant numbering.is_path(start, path) and (old reader).bits() == taken + reader.bits()
     invariant function_after(start, path) is some(function)
       and numbering.nodes.get(function) == node
+    invariant every number in 0..numbering.nodes[start].path_count {
+      bits = turn_bits(numbering, numbering.nodes[start], numbering.path_of(start, number))
+      if (old reader).has_next(bits) { has_turned(numbering, start, number, path, taken) }
+    }
+
     decreases reader.bits().size
 
+    prove every number in 0..numbering.nodes[start].path_count {
+      bits = turn_bits(numbering, numbering.nodes[start], numbering.path_of(start, number))
+      if (old reader).has_next(bits) {
+        turns_next(numbering, start, number, path, taken, node, reader.bits())
+      }
+    } by {
+      next_turn_is_there(numbering, start, number, path, taken, node, reader.bits())
+    }
+
     turn = read_choice(edit reader, turn_count(node))
+    spec taken += choice_bits(turn, turn_count(node))
     if turn == 0 { return path }
     exit = numbering.exits_of(node)[turn - 1]
     path.push(exit)
@@ -244,7 +386,24 @@ fn read_count(edit reader: Reader) -> Size {
     result >= 1 and reader.bits().size <= (old reader).bits().size
   }
 
+  claim every count in 1..1 << max_count_width {
+    if (old reader).has_next(count_bits(count)) {
+      succeeds and result == count and (old reader).bits() == count_bits(count) + reader.bits()
+    }
+  }
+
   for zeros in 0..max_count_width {
+    invariant (old reader).bits() == field(0, zeros) + reader.bits()
+    invariant every count in 1..1 << max_count_width {
+      if (old reader).has_next(count_bits(count)) { zeros < count.bit_width() }
+    }
+
+    prove every count in 1..1 << max_count_width {
+      if (old reader).has_next(count_bits(count)) { count_goes_on(count, zeros, reader.bits()) }
+    } by {
+      next_bit_is_there(count, zeros, reader.bits())
+    }
+
     if read_field(edit reader, 1) == 1 { return (1 << zeros) | read_field(edit reader, zeros) }
   }
 
@@ -324,6 +483,15 @@ spec fn Packed.is_joined(self, numbering: Numbering) -> Bool {
 
 internal spec fn Packed.is_whole(self, numbering: Numbering, entries: [FunctionId]) -> Bool {
   entries.has(@entry) and @is_joined(numbering) and @start_of(@segments.size) is none
+}
+
+internal spec fn Packed.is_in(
+  self,
+  symbols: [Symbol],
+  numbering: Numbering,
+  entries: [FunctionId],
+) -> Bool {
+  @is_whole(numbering, entries) and is_padded(bits_of(symbols), @bits(numbering, entries))
 }
 
 internal spec fn can_be_packed(numbering: Numbering, running: Encoder) -> Bool {
