@@ -9,8 +9,9 @@ pub module
 import ./backtrace
 import ./build_seed { seed_of }
 import ./call_graph
+import ./edges { edges_by_caller }
 import ./encoder
-import ./numbering { Edge, Edges, Function, Numbering }
+import ./numbering { Numbering }
 import ./packing
 import ./segments { Segments, calls_in, is_chain }
 import ./spelling { Seed }
@@ -65,32 +66,14 @@ pub fn Plan.new(
 
 fn numbering_of(graph: CallGraph, entries: [FunctionId], max_paths: PathLimit) -> Numbering
     fails TooManyCalls {
-  edges = edges_by_caller(graph)
-  for function in 0..edges.function_count() {
-    if edges.leaving(function).size >= max_paths {
+  by_caller = edges_by_caller(graph)
+  for function in 0..by_caller.function_count() {
+    if by_caller.leaving(function).size >= max_paths {
       fail TooManyCalls { function: graph.names.get(function), max_paths }
     }
   }
 
-  Numbering.new(edges, entries.map(entry => Int(entry)), max_paths)
-}
-
-// Each site's edges are together, and an indirect call's last one is for unexpected callees.
-fn edges_by_caller(graph: CallGraph) -> Edges {
-  // This is a counting sort. A caller's cursor is in the place after its own, and so ends up as the
-  // start of the next caller's edges.
-  var starts = List.filled(graph.names.count() + 1, u32(0)), total: u32 = 0
-  graph.each_call((caller, _, _) => starts[Int(caller) + 1] += 1)
-  for edit start in starts { total += replace(edit start, total) }
-
-  var all = List.filled(total, Edge { site: 0, callee: none })
-  graph.each_call((caller, site, callee) => {
-    edit cursor = starts[Int(caller) + 1]
-    all[cursor] = Edge { site: u32(site), callee: callee.map(id => Function(u32(id))) }
-    cursor += 1
-  })
-
-  Edges { all, starts }
+  Numbering.new(by_caller, entries.map(entry => Int(entry)), max_paths)
 }
 
 // Returns an encoder for a thread that's starting in one of the plan's entries.

@@ -25,12 +25,12 @@ fn is_a_chain(plan: Plan, chain: Backtrace) -> Bool {
   var running = chain.entry
   for run in chain.runs {
     for call in if run.times > 1 { run.calls + run.calls } else { run.calls } {
-      var is_possible = false
-      plan.graph.each_call((caller, site, callee) => {
-        is_possible |= caller == running
-          and site == call.site
-          and (callee else call.callee) == call.callee
-      })
+      var is_possible = false, sites = plan.graph.each_site()
+      while sites.next() is some(site) {
+        is_possible |= site.caller == running
+          and site.id == call.site
+          and (site.is_indirect or site.callees.has(call.callee))
+      }
 
       if not is_possible or not plan.graph.has(call.callee) { return false }
       running = call.callee
