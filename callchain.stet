@@ -9,13 +9,13 @@ pub module
 import ./backtrace
 import ./build_seed { seed_of }
 import ./call_graph
-import ./edges { edges_by_caller }
+import ./edges { edges_by_caller, exits_are_grouped, is_numbering_of }
 import ./encoder
 import ./numbering { Numbering }
 import ./packing
 import ./segments { Segments, calls_in, is_chain }
 import ./spelling { Seed }
-import ./steps { Steps }
+import ./steps { Steps, is_step_of, takes_exit }
 
 pub type CallGraph = call_graph.CallGraph
 pub type FunctionId = call_graph.FunctionId
@@ -48,6 +48,9 @@ pub type Plan {
   internal readonly seed: Seed,
 }
   claim packing.are_entries(@entries, @numbering)
+  claim @numbering.nodes.size == @graph.names.count()
+    and is_numbering_of(@numbering, @graph.sites())
+  claim @steps.are_for(@numbering.exits)
 
 // `entries` are the functions where a chain can begin, such as main and those that threads start
 // in. The running integer stays below `max_paths`.
@@ -59,6 +62,7 @@ pub fn Plan.new(
   require not entries.is_empty(), entries.all(entry => graph.has(entry))
 
   numbered = numbering_of(graph, entries, max_paths)
+  proof exits_are_grouped(numbered, graph.sites())
   by_site = Steps.of(numbered, graph.callers.size)
   seed = seed_of(graph, entries, numbered)
   Plan { graph, entries, numbering: numbered, steps: by_site, seed }
@@ -83,11 +87,19 @@ pub fn Plan.encoder(self, entry: FunctionId) -> Encoder {
 }
 
 // Returns the step for a direct call. It's always the same, so it can be kept in a `const`.
-pub inline fn Plan.step(self, site: SiteId) -> Step { @steps.direct(site) }
+pub inline fn Plan.step(self, site: SiteId) -> Step {
+  claim result == @step_to(site, result.callee)
+
+  @steps.direct(site)
+}
 
 // Returns the step for a call that turned out to reach `callee`. An indirect call can reach any of
 // the plan's functions, and a direct one only its own.
 pub inline fn Plan.step_to(self, site: SiteId, callee: FunctionId) -> Step {
+  claim every at, exit in @numbering.exits {
+    if takes_exit(site, callee, @numbering.exits, at) { is_step_of(result, exit, callee) }
+  }
+
   @steps.to(@numbering, site, callee)
 }
 

@@ -1,8 +1,8 @@
 // Lists a graph's ways to call, in the form that a numbering takes.
 part proofs/edges
 
-import ./call_graph { CallGraph, Site }
-import ./numbering { Edge, Edges, Function }
+import ./call_graph { CallGraph, Site, are_valid }
+import ./numbering { Edge, Edges, Function, Numbering, are_for, are_grouped, has_owner }
 
 // Each site's edges are together, and an indirect call's last one is for unexpected callees.
 internal fn edges_by_caller(graph: CallGraph) -> Edges {
@@ -106,4 +106,13 @@ internal spec fn edges_from(sites: [Site], caller: Int) -> [Edge] {
   last = sites.last() else return []
   edges_from(sites[..sites.size - 1], caller)
     + if Int(last.caller) == caller { edges_of(last) } else { [] }
+}
+
+// Each function's exits are its sites' edges, and there are no others.
+internal spec fn is_numbering_of(numbering: Numbering, sites: [Site]) -> Bool {
+  are_valid(sites, numbering.nodes.size)
+    and (every caller, node in numbering.nodes {
+      are_for(numbering.exits_of(node), edges_from(sites, caller))
+    })
+    and every at in 0..numbering.exits.size { has_owner(at, numbering.nodes) }
 }

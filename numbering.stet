@@ -74,6 +74,8 @@ internal fn Numbering.new(edges: Edges, entries: [Int], max_paths: PathLimit) ->
     node.path_count <= max_paths and are_for(result.exits_of(node), edges.leaving(function))
   }
 
+  claim every at in 0..result.exits.size { has_owner(at, result.nodes) }
+
   order = callees_first(edges, entries)
 
   // A count of 0 marks a function that hasn't been numbered yet.
@@ -90,6 +92,7 @@ internal fn Numbering.new(edges: Edges, entries: [Int], max_paths: PathLimit) ->
     }
 
     invariant every exit in exits { exit.is_among(nodes.size) }
+    invariant every exit in 0..exits.size { has_owner(exit, nodes) }
     invariant every done in order[..at] { nodes[done].path_count > 0 }
 
     if nodes[function].path_count > 0 { panic("a postorder has each function once") }
@@ -206,10 +209,35 @@ internal fn Numbering.path(
 // The claims above are written in terms of these definitions.
 
 // Each edge has its exit, and there are no others.
-spec fn are_for(exits: [Exit], edges: [Edge]) -> Bool {
+internal spec fn are_for(exits: [Exit], edges: [Edge]) -> Bool {
   exits.size == edges.size and every i, exit in exits {
     exit.site == edges[i].site and exit.callee() == edges[i].callee
   }
+}
+
+// The exit at this position is among those of a function that has been numbered.
+internal spec fn has_owner(at: Int, nodes: [Node]) -> Bool {
+  any node in nodes { node.path_count > 0 and node.first <= at < node.end }
+}
+
+// Each site's exits are in a row, in order of their callees, and one with no callee comes last.
+internal spec fn are_grouped(exits: [Exit]) -> Bool {
+  every j in 0..exits.size {
+    every i in 0..j {
+      if exits[i].site == exits[j].site {
+        exits[i + 1].site == exits[j].site
+          and exits[j - 1].site == exits[j].site
+          and exits[i].edge().comes_before(exits[j].edge())
+      }
+    }
+  }
+}
+
+internal spec fn Exit.edge(self) -> Edge { Edge { site: @site, callee: @callee() } }
+
+internal spec fn Edge.comes_before(self, other: Edge) -> Bool {
+  if @site != other.site { return @site < other.site }
+  @callee is some(first) and if other.callee is some(second) { first < second } else { true }
 }
 
 // It leads to one of this many functions, or else it's cut.

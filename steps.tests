@@ -33,3 +33,10 @@ test "callees that share a tag are told apart" {
   expect alike.size >= 3
   try_every_callee(alike[1..])
 }
+
+// A wrong tag gives no wrong answer, since the search takes over. It only makes the call slow.
+test "the tags lead straight to each expected callee" {
+  count = each(1..=max_tags)
+  exits = List.filled_by(count, at => Exit { addend: 1 + at, site: 0, link: u32(4 * (7 + at)) })
+  for at in 0..count { expect place_of(tag_of(u32(7 + at)), tags_of(exits)) == at }
+}

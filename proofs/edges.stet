@@ -1,4 +1,4 @@
-// Why the counting sort puts each edge in its place.
+// Why the counting sort puts each edge in its place, and what that says about the exits.
 part of edges
 
 spec fn edges_before(sites: [Site], caller: Int) -> Int {
@@ -72,4 +72,88 @@ proof fn stays_placed(
   edges_only_grow(sites, done, caller)
   edges_only_grow(sites, done + 1, writer)
   prove sites[..done + 1][..done] == sites[..done]
+}
+
+spec fn has_edge(sites: [Site], caller: Int, edge: Edge) -> Bool {
+  sites.get(Int(edge.site)) is some(site)
+    and Int(site.caller) == caller
+    and edges_of(site).has(edge)
+}
+
+spec fn are_in_order(edges: [Edge]) -> Bool {
+  every j in 0..edges.size {
+    every i in 0..j { edges[i].comes_before(edges[j]) }
+  }
+}
+
+proof fn edges_are_in_order(sites: [Site], function_count: Int, caller: Int) {
+  require are_valid(sites, function_count), function_count <= 1 << 30
+  decreases sites.size
+
+  claim every edge in edges_from(sites, caller) { has_edge(sites, caller, edge) }
+  claim are_in_order(edges_from(sites, caller))
+
+  if sites.last() is some(last) {
+    edges_are_in_order(sites[..sites.size - 1], function_count, caller)
+    prove are_in_order(edges_of(last))
+    prove every edge in edges_of(last) { edge.site == sites.size - 1 }
+    prove every edge in edges_from(sites[..sites.size - 1], caller) { edge.site < sites.size - 1 }
+  }
+}
+
+proof fn exit_is_in_graph(numbering: Numbering, sites: [Site], at: Int) {
+  require is_numbering_of(numbering, sites), 0 <= at < numbering.exits.size
+
+  spec edge = numbering.exits[at].edge()
+  claim sites.get(Int(edge.site)) is some(site)
+    and edges_of(site).has(edge)
+    and numbering.nodes.get(Int(site.caller)) is some(node)
+    and node.first <= at < node.end
+    and edges_from(sites, Int(site.caller)).get(at - node.first) == edge
+
+  prove has_owner(at, numbering.nodes)
+  caller = numbering.nodes.find_where(node => node.first <= at < node.end) else 0
+  owner = numbering.nodes[caller]
+  edges_are_in_order(sites, numbering.nodes.size, caller)
+  prove numbering.exits_of(owner)[at - owner.first] == numbering.exits[at]
+  prove edges_from(sites, caller)[at - owner.first] == edge
+  prove has_edge(sites, caller, edge)
+}
+
+internal proof fn exits_are_grouped(numbering: Numbering, sites: [Site]) {
+  require is_numbering_of(numbering, sites)
+
+  claim are_grouped(numbering.exits)
+
+  exits = numbering.exits
+  prove every j in 0..exits.size {
+    every i in 0..j {
+      if exits[i].site == exits[j].site {
+        exits[i + 1].site == exits[j].site
+          and exits[j - 1].site == exits[j].site
+          and exits[i].edge().comes_before(exits[j].edge())
+      }
+    }
+  } by {
+    two_are_grouped(numbering, sites, i, j)
+  }
+}
+
+proof fn two_are_grouped(numbering: Numbering, sites: [Site], i: Int, j: Int) {
+  spec exits = numbering.exits
+
+  require is_numbering_of(numbering, sites), 0 <= i < j < exits.size, exits[i].site == exits[j].site
+
+  claim exits[i + 1].site == exits[j].site
+    and exits[j - 1].site == exits[j].site
+    and exits[i].edge().comes_before(exits[j].edge())
+
+  exit_is_in_graph(numbering, sites, i)
+  exit_is_in_graph(numbering, sites, j)
+  caller = Int(sites[exits[i].site].caller)
+  (node, edges) = (numbering.nodes[caller], edges_from(sites, caller))
+  edges_are_in_order(sites, numbering.nodes.size, caller)
+  prove are_for(numbering.exits_of(node), edges)
+  prove edges[i + 1 - node.first] == exits[i + 1].edge()
+  prove edges[j - 1 - node.first] == exits[j - 1].edge()
 }
