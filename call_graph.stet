@@ -141,6 +141,17 @@ internal inline fn Sites.next(edit self) -> Site? {
 // This isn't a ProofOnly field, since a program whose plan is a `const` couldn't then be proved.
 internal spec fn CallGraph.sites(self) -> [Site] { sites_in(@callers, @callees, @indirect_sites) }
 
+// A direct site reaches its one callee, and an indirect site may reach any function.
+internal spec fn CallGraph.may_call(
+  self,
+  caller: FunctionId,
+  id: SiteId,
+  callee: FunctionId,
+) -> Bool {
+  site = @sites().get(Int(id)) else return false
+  site.caller == caller and @has(callee) and (site.is_indirect or site.callees == [callee])
+}
+
 spec fn sites_in(callers: [FunctionId], callees: [FunctionId], indirect: [IndirectSite]) -> [Site] {
   decreases callers.size
 

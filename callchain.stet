@@ -9,7 +9,7 @@ pub module
 import ./backtrace
 import ./build_seed { seed_of }
 import ./call_graph
-import ./edges { edges_by_caller, exits_are_grouped, is_numbering_of }
+import ./edges { edges_by_caller, edges_from, exits_are_grouped, is_numbering_of }
 import ./encoder
 import ./numbering { Numbering }
 import ./packing
@@ -42,9 +42,9 @@ TooManyCalls is Shown {
 // The numbering of one build. It never changes, so threads can share it.
 pub type Plan {
   pub readonly graph: CallGraph,
-  entries: List<FunctionId>,
-  numbering: Numbering,
-  steps: Steps,
+  internal readonly entries: List<FunctionId>,
+  internal readonly numbering: Numbering,
+  internal readonly steps: Steps,
   internal readonly seed: Seed,
 }
   claim packing.are_entries(@entries, @numbering)
@@ -60,6 +60,13 @@ pub fn Plan.new(
   max_paths: PathLimit = Int.max_value(),
 ) -> Plan fails TooManyCalls {
   require not entries.is_empty(), entries.all(entry => graph.has(entry))
+
+  claim fails
+    == any caller in 0..graph.names.count() { edges_from(graph.sites(), caller).size >= max_paths }
+  claim if succeeds { identical(result.graph, graph) and result.entries == entries }
+  claim if succeeds {
+    every node in result.numbering.nodes { node.path_count <= max_paths }
+  }
 
   numbered = numbering_of(graph, entries, max_paths)
   proof exits_are_grouped(numbered, graph.sites())

@@ -1,8 +1,9 @@
 // Lists a graph's ways to call, in the form that a numbering takes.
 part proofs/edges
 
-import ./call_graph { CallGraph, Site, are_valid }
+import ./call_graph { CallGraph, FunctionId, Site, SiteId, are_valid }
 import ./numbering { Edge, Edges, Function, Numbering, are_for, are_grouped, has_owner }
+import ./steps { takes_exit }
 
 // Each site's edges are together, and an indirect call's last one is for unexpected callees.
 internal fn edges_by_caller(graph: CallGraph) -> Edges {

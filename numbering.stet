@@ -303,6 +303,10 @@ internal spec fn Numbering.has_path(self, start: Int, number: Int) -> Bool {
 internal spec fn Numbering.path_of(self, start: Int, number: Int) -> [Exit] {
   decreases number
 
+  claim every at, exit in result {
+    exit.is_among(@nodes.size) and (at + 1 == result.size or not exit.is_cut())
+  }
+
   if number == 0 or not @has_path(start, number) { return [] }
   exits = @exits_of(@nodes[start])
   exit = exits[exit_owning(exits, number)]

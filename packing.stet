@@ -48,9 +48,11 @@ internal fn pack(numbering: Numbering, entries: [FunctionId], running: Encoder) 
   loop {
     invariant done.entry == running.entry
     invariant if can_be_packed(numbering, running) {
-      is_chain(numbering, rest.state())
-        and rest.state().closed.size <= running.closed().size
-        and done.is_joined(numbering)
+      is_chain(numbering, rest.state()) and fits(rest.state().closed.size, max_count_width)
+    }
+
+    invariant if can_be_packed(numbering, running) {
+      done.is_joined(numbering)
         and done.start_of(done.segments.size) == rest.state().entry
         and done.calls(numbering) + calls_in(numbering, rest.state()) == calls
         and done.bits(numbering, entries) == out.bits()
@@ -147,7 +149,10 @@ fn may_use_turns(start: Node) -> Bool {
 fn turn_count(node: Node) -> Int { Int(node.end - node.first) + 1 }
 
 inline fn put_segment(edit out: Writer, numbering: Numbering, segment: Segment, path: [Exit]) {
-  claim if segment.is_valid(numbering) and path == segment.path(numbering) {
+  proved require numbering.has_path(Int(segment.start), segment.number)
+  proved require path == segment.path(numbering)
+
+  claim if segment.is_valid(numbering) {
     out.bits() == (old out).bits() + segment_bits(numbering, segment)
   }
 
@@ -159,9 +164,11 @@ inline fn put_segment(edit out: Writer, numbering: Numbering, segment: Segment, 
 }
 
 fn put_path(edit out: Writer, numbering: Numbering, segment: Segment, path: [Exit]) {
-  claim if segment.is_valid(numbering) and path == segment.path(numbering) {
-    out.bits() == (old out).bits() + path_bits(numbering, Int(segment.start), segment.number)
-  }
+  proved require numbering.has_path(Int(segment.start), segment.number)
+  proved require path == segment.path(numbering)
+
+  claim never panics
+  claim out.bits() == (old out).bits() + path_bits(numbering, Int(segment.start), segment.number)
 
   node = numbering.nodes[Int(segment.start)]
   if may_use_turns(node) {

@@ -1,8 +1,172 @@
 // Laws about several calls. This file is only here for its proofs.
-import ./callchain { Plan }
+import ./callchain { Call, FunctionId, Plan }
+import ./edges { call_has_exit, exit_for }
 import ./encoder { Encoder, Step, mark_is_accepted, state_decides }
 import ./numbering { Exit, Number, Numbering, number_of }
+import ./packing { can_be_packed }
+import ./segments { Segments, call_is_appended, calls_in, innermost, is_chain }
 import ./spelling { is_slip, slip_changes_crc, symbols_in }
+import ./steps { exit_is_covered, is_step_of, takes_exit }
+
+// A thread that uses the package correctly, and keeps a plain stack of its calls beside it. Its
+// methods can be called in any order, so their claims cover any run of any program.
+pub type Thread {
+  plan: Plan,
+  entry: FunctionId,
+  encoder: Encoder,
+  stack: List<Call>,
+  frames: List<Frame>,
+}
+  claim @frames.size == @stack.size and holds(@plan, @encoder, @entry, @stack)
+  claim every depth, frame in @frames { holds(@plan, frame.caller, @entry, @stack[..depth]) }
+  claim lead_to(@frames, @encoder)
+  claim every method { identical(@plan, old @plan) and @entry == old @entry }
+
+// The encoder as it was before a call, and the step that the call took.
+data Frame { caller: Encoder, step: Step }
+
+pub fn Thread.start(take plan: Plan, entry: FunctionId) -> Thread {
+  proved require plan.entries.has(entry)
+
+  claim never panics
+  claim identical(result.plan, plan) and result.entry == entry and result.stack == []
+
+  Thread { encoder: plan.encoder(entry), plan, entry, stack: [], frames: [] }
+}
+
+// A direct call may get its step from `step`, and any call from `step_to`.
+pub fn Thread.call(edit self, call: Call, uses_step: Bool) {
+  proved require @plan.graph.may_call(innermost(@entry, @stack), call.site, call.callee)
+  proved require not (uses_step and @plan.graph.sites()[Int(call.site)].is_indirect)
+
+  claim never panics
+  claim @stack == old @stack + [call]
+  claim @frames.map(frame => frame.caller)
+    == (old @frames).map(frame => frame.caller) + [old @encoder]
+
+  spec (numbering, sites) = (@plan.numbering, @plan.graph.sites())
+  proof call_has_exit(numbering, sites, call.site, call.callee)
+  step = step_for(@plan, call, uses_step)
+  spec exit = numbering.exits[exit_for(numbering, sites, call.site, call.callee)]
+  proof call_is_appended(numbering, @encoder.state(), exit, step)
+
+  @frames.push(Frame { caller: @encoder, step })
+  @stack.push(call)
+  enter_within_limits(edit @encoder, step)
+}
+
+// A return restores the encoder, and so the code, that was current in the caller.
+pub fn Thread.leave(edit self) {
+  proved require @stack.size > 0
+
+  claim never panics
+  claim @stack == (old @stack)[..old @stack.size - 1]
+    and @encoder == (old @frames)[@stack.size].caller
+
+  frame = @frames.remove(@frames.size - 1)
+  @stack.truncate(@frames.size)
+  return_to(edit @encoder, frame.caller, frame.step)
+}
+
+// So does unwinding to the frame that's this many calls deep.
+pub fn Thread.unwind(edit self, depth: Size) {
+  proved require depth <= @stack.size
+
+  claim never panics
+  claim @stack == (old @stack)[..depth] and @encoder == encoder_at(old @frames, old @encoder, depth)
+
+  proof frame_survives(@frames, @encoder, depth)
+  survivor = copy (@frames.get(depth)?.caller else @encoder)
+  unwind_to(edit @encoder, survivor)
+  @frames.truncate(depth)
+  @stack.truncate(depth)
+}
+
+// Decoding gives back every call in order, including recursive ones.
+pub fn Thread.code(self) -> Text {
+  claim never panics
+  claim @plan.decode(result).entry == @entry and @plan.decode(result).unfolded() == @stack
+
+  prove can_be_packed(@plan.numbering, @encoder)
+  @plan.code(@encoder)
+}
+
+// So does a backtrace that's made without a code, as its iterator shows.
+pub fn Thread.calls(self) -> List<Call> {
+  claim never panics
+  claim result == @stack
+
+  chain = @plan.backtrace(@encoder)
+  prove chain.unfolded() == @stack
+  var calls = List<Call>()
+  for call in chain.calls() {
+    invariant calls + _rest.remaining() == @stack
+
+    calls.push(call)
+  }
+
+  calls
+}
+
+// Different call chains never share a code within one build.
+pub fn codes_are_unique(a: Thread, b: Thread) -> Bool {
+  proved require identical(a.plan, b.plan)
+
+  claim succeeds and result
+
+  (first, second) = (a.code(), b.code())
+
+  // A claim about `decode` only applies where it returns, and it could run out of memory.
+  _ = (a.plan.decode(first), b.plan.decode(second))
+  first != second or (a.entry == b.entry and a.stack == b.stack)
+}
+
+// Each call in the graph has a step, with the addend that the numbering gave that site and callee.
+pub fn step_for(plan: Plan, call: Call, uses_step: Bool) -> Step {
+  spec numbering = plan.numbering
+  spec sites = plan.graph.sites()
+  proved require sites.get(Int(call.site)) is some(site)
+    and plan.graph.may_call(site.caller, call.site, call.callee)
+    and not (uses_step and site.is_indirect)
+
+  spec at = exit_for(numbering, sites, call.site, call.callee)
+  claim never panics
+  claim takes_exit(call.site, call.callee, numbering.exits, at)
+    and is_step_of(result, numbering.exits[at], call.callee)
+  claim result.is_unexpected() == (not sites[Int(call.site)].callees.has(call.callee))
+
+  proof call_has_exit(numbering, sites, call.site, call.callee)
+  proof exit_is_covered(plan.steps, numbering.exits, at)
+  if uses_step { plan.step(call.site) } else { plan.step_to(call.site, call.callee) }
+}
+
+spec fn holds(plan: Plan, encoder: Encoder, entry: FunctionId, calls: [Call]) -> Bool {
+  plan.entries.has(entry)
+    and encoder.entry == entry
+    and encoder.closed().size <= calls.size
+    and (any node in plan.numbering.nodes { encoder.number < node.path_count })
+    and is_chain(plan.numbering, encoder.state())
+    and calls_in(plan.numbering, encoder.state()) == calls
+}
+
+spec fn encoder_at(frames: [Frame], running: Encoder, depth: Int) -> Encoder {
+  frames.get(depth)?.caller else running
+}
+
+spec fn lead_to(frames: [Frame], running: Encoder) -> Bool {
+  every depth, frame in frames {
+    encoder_at(frames, running, depth + 1).state() == frame.caller.state().after(frame.step)
+  }
+}
+
+proof fn frame_survives(frames: [Frame], running: Encoder, depth: Int) {
+  require lead_to(frames, running), 0 <= depth <= frames.size
+  decreases frames.size - depth
+
+  claim running.state().is_below(encoder_at(frames, running, depth).state())
+
+  if depth < frames.size { frame_survives(frames, running, depth + 1) }
+}
 
 // A return undoes its call, whatever kind of call it was.
 pub fn call_and_return(edit chain: Encoder, step: Step) {
@@ -37,6 +201,16 @@ pub fn run_and_unwind(edit chain: Encoder, events: [Event]) {
   }
 
   chain.unwind(mark)
+}
+
+// A call is accepted unless its sum or the depth overflows.
+pub fn enter_within_limits(edit chain: Encoder, step: Step) {
+  proved require chain.number + step.addend <= Int.max_value(), chain.closed().size < 1 << 56
+
+  claim never panics
+  claim chain.state() == (old chain).state().after(step)
+
+  chain.enter(step)
 }
 
 // A return is accepted whenever its call is the latest one that's open.

@@ -2,9 +2,10 @@
 part proofs/segments
 
 import ./backtrace { Call, calls_of, repeated }
-import ./call_graph { FunctionId }
-import ./encoder { ClosedSegments, Encoder, State, copies }
-import ./numbering { Exit, Number, Numbering }
+import ./call_graph { FunctionId, SiteId }
+import ./encoder { ClosedSegments, Encoder, State, Step, copies }
+import ./numbering { Exit, Number, Numbering, exit_owning, function_after }
+import ./steps { is_step_of }
 
 // A path from `start`, taken some times in a row. It ends with a call to `next`, unless it's the
 // last of its chain.
@@ -38,10 +39,10 @@ internal inline fn Segments.of(running: Encoder) -> Segments {
 
 // Stop at the segment that has no `next`.
 internal inline fn Segments.advance(edit self, numbering: Numbering) -> Segment {
+  claim numbering.has_path(Int(result.start), result.number) and @path == result.path(numbering)
   claim if is_chain(numbering, (old self).state()) {
     result.is_valid(numbering)
       and result.start == (old self).state().entry
-      and @path == result.path(numbering)
       and if result.next is some(next) {
         @state().entry == next
           and @state().closed.size + result.times == (old self).state().closed.size
@@ -168,4 +169,9 @@ internal spec fn Segment.is_valid(self, numbering: Numbering) -> Bool {
     } else {
       not ends_at_cut(path)
     }
+}
+
+// The function that's running after these calls.
+internal spec fn innermost(entry: FunctionId, calls: [Call]) -> FunctionId {
+  calls.last()?.callee else entry
 }

@@ -157,3 +157,82 @@ proof fn two_are_grouped(numbering: Numbering, sites: [Site], i: Int, j: Int) {
   prove edges[i + 1 - node.first] == exits[i + 1].edge()
   prove edges[j - 1 - node.first] == exits[j - 1].edge()
 }
+
+proof fn edge_is_listed(sites: [Site], id: Int, edge: Edge) {
+  require 0 <= id < sites.size, edges_of(sites[id]).has(edge)
+  decreases sites.size
+
+  claim edges_from(sites, Int(sites[id].caller)).has(edge)
+
+  if id + 1 < sites.size { edge_is_listed(sites[..sites.size - 1], id, edge) }
+}
+
+spec fn edge_for(site: Site, callee: FunctionId) -> Edge {
+  Edge {
+    site: u32(site.id),
+    callee: if site.callees.has(callee) { Function.of(u32(callee)) } else { none },
+  }
+}
+
+// The position of the exit that a call takes.
+internal spec fn exit_for(
+  numbering: Numbering,
+  sites: [Site],
+  id: SiteId,
+  callee: FunctionId,
+) -> Int {
+  opaque
+  site = sites.get(Int(id)) else return -1
+  node = numbering.nodes.get(Int(site.caller)) else return -1
+  node.first + (edges_from(sites, Int(site.caller)).find(edge_for(site, callee)) else -1)
+}
+
+internal proof fn call_has_exit(
+  numbering: Numbering,
+  sites: [Site],
+  id: SiteId,
+  callee: FunctionId,
+) {
+  require is_numbering_of(numbering, sites),
+    Int(id) < sites.size,
+    Int(callee) < numbering.nodes.size
+
+  spec (site, at) = (sites[Int(id)], exit_for(numbering, sites, id, callee))
+
+  require site.is_indirect or site.callees == [callee]
+
+  claim takes_exit(id, callee, numbering.exits, at)
+    and numbering.exits_of(numbering.nodes[Int(site.caller)]).has(numbering.exits[at])
+  claim (numbering.exits[at].callee() is none) == (not site.callees.has(callee))
+  claim site.is_indirect
+    or every exit in numbering.exits { exit.site != u32(id) or exit.leads_to(u32(callee)) }
+  claim if site.is_indirect {
+    any exit in numbering.exits { exit.site == u32(id) and exit.callee() is none }
+  }
+
+  edge = edge_for(site, callee)
+  prove edges_of(site)[site.callees.find(callee) else site.callees.size] == edge
+  edge_has_exit(numbering, sites, Int(id), edge)
+  unfold exit_for(numbering, sites, id, callee)
+  prove numbering.exits[at].edge() == edge
+  prove every other, exit in numbering.exits {
+    exit.site != u32(id) or edges_of(site).has(exit.edge())
+  } by {
+    exit_is_in_graph(numbering, sites, other)
+  }
+
+  if site.is_indirect {
+    edge_has_exit(numbering, sites, Int(id), Edge { site: u32(id), callee: none })
+  }
+}
+
+proof fn edge_has_exit(numbering: Numbering, sites: [Site], id: Int, edge: Edge) {
+  require is_numbering_of(numbering, sites), 0 <= id < sites.size, edges_of(sites[id]).has(edge)
+
+  spec node = numbering.nodes[Int(sites[id].caller)]
+  claim edges_from(sites, Int(sites[id].caller)).find(edge) is some(at)
+    and node.first + at < node.end
+    and numbering.exits[node.first + at].edge() == edge
+
+  edge_is_listed(sites, id, edge)
+}

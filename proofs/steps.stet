@@ -78,7 +78,7 @@ spec fn Steps.covers(self, exits: [Exit], at: Int) -> Bool {
   }
 }
 
-proof fn exit_is_covered(steps: Steps, exits: [Exit], at: Int) {
+internal proof fn exit_is_covered(steps: Steps, exits: [Exit], at: Int) {
   require steps.are_for(exits), 0 <= at < exits.size
 
   claim steps.covers(exits, at)
