@@ -47,7 +47,7 @@ test "every short forged code is refused, or is a chain that the program can mak
     for number in 0..1 << size {
       code = spelling.spell(writer_of(bits_in(number, size)), plan.seed)
       chain = plan.decode(code) catch :no_match { continue }
-      expect is_a_chain(plan, chain)
+      expect is_a_chain(plan, chain) and plan.describe(chain).starts_with("in ")
       accepted += 1
     }
   }
@@ -65,6 +65,7 @@ test "a forged depth takes no memory, and one that no machine could reach is ref
   plan = sample()
   deepest = plan.decode(forge(plan, "01 001 {"0".repeat(55)} {"1".repeat(56)} 000"))
   expect deepest.runs.map(run => Int(run.times)) == [(1 << 56) - 1]
+  expect plan.describe(deepest).ends_with("(the line above, {(1 << 56) - 1} times in all)")
   expect plan.decode(forge(plan, "01 001 {"0".repeat(56)} {"1".repeat(57)} 000")) fails :no_match
 }
 

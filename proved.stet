@@ -62,6 +62,7 @@ pub fn Thread.leave(edit self) {
   claim never panics
   claim @stack == (old @stack)[..old @stack.size - 1]
     and @encoder == (old @frames)[@stack.size].caller
+  claim @frames.is_prefix_of(old @frames)
 
   frame = @frames.remove(@frames.size - 1)
   @stack.truncate(@frames.size)
@@ -74,6 +75,7 @@ pub fn Thread.unwind(edit self, depth: Size) {
 
   claim never panics
   claim @stack == (old @stack)[..depth] and @encoder == encoder_at(old @frames, old @encoder, depth)
+  claim @frames.is_prefix_of(old @frames)
 
   proof frame_survives(@frames, @encoder, depth)
   survivor = copy (@frames.get(depth)?.caller else @encoder)

@@ -40,6 +40,7 @@ type Misuse =
   | step_of_an_indirect_call
   | wrong_direct_callee
   | unknown_callee
+  | unknown_expected_callee
   | start_outside_an_entry
   | call_from_the_wrong_function
   | wrong_return_from_an_unexpected_call
@@ -63,6 +64,10 @@ fn commit(misuse: Misuse) -> Text {
     :step_of_an_indirect_call => _ = plan.step(SiteId(2))
     :wrong_direct_callee => _ = plan.step_to(SiteId(0), FunctionId(2))
     :unknown_callee => _ = plan.step_to(SiteId(2), FunctionId(5))
+    :unknown_expected_callee => {
+      var graph = copy plan.graph
+      _ = graph.add_indirect_call(FunctionId(0), [FunctionId(5), FunctionId(0)], "site 3")
+    }
     :start_outside_an_entry => _ = plan.encoder(FunctionId(2))
     :call_from_the_wrong_function => encoder.enter(recursive)
     :wrong_return_from_an_unexpected_call | :unexpected_return => {

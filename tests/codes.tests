@@ -123,3 +123,21 @@ test "a shallow chain has a short code, and no code of one segment is over 16 ch
   sizes = List.filled_by(63, depth => plan.code(descend(plan, depth)).replace("-", "").size)
   expect sizes[3] == 5 and sizes.is_sorted() and sizes[62] == 16
 }
+
+test "a long code is refused if a character is wrong, swapped, cut off or added at the end" {
+  plan = ladder(200)
+  code = plan.code(descend(plan, 200)).replace("-", "")
+  expect code.size > 40
+  for at in 0..code.size {
+    wrong = if code[at] == '0' { "Z" } else { "0" }
+    expect plan.decode(code[..at] + wrong + code[at + 1..]) fails :no_match
+    expect plan.decode(code[..at]) fails :no_match
+
+    var swapped = copy code.bytes
+    swapped.swap(at, max(at - 1, 0))
+    if swapped != code.bytes { expect plan.decode(swapped.utf8_lossy()) fails :no_match }
+  }
+
+  // A CRC can't see these, so it's the padding that has to refuse them.
+  for zeros in 1..=8 { expect plan.decode(code + "0".repeat(zeros)) fails :no_match }
+}

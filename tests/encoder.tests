@@ -66,6 +66,8 @@ test "a limit that's too small for one function's calls is refused" {
   for _ in 0..3 { _ = graph.add_call(main, main, "main:1") }
   expect Plan.new(graph, [main], 3) fails TooManyCalls { function: "main", max_paths: 3 }
   expect Plan.new(graph, [main], 4) succeeds
+  expect "{TooManyCalls { function: "main", max_paths: 3 }}"
+    == "main makes too many calls for a max_paths of 3"
 }
 
 test "unwinding crosses segments, and the surviving frame can call and return again" {

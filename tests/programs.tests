@@ -13,8 +13,20 @@ pub type Room = tight | roomy
 // Functions 0 and 1 are the entries. A tight plan has the least room that's allowed.
 pub data Program { sites: Sites, room: Room, entry: Int } where 0 <= entry <= 1
 
+pub fn Program.max_paths(self) -> Int {
+  if @room == :roomy { return Int.max_value() }
+
+  var numbers = [1; function_count]
+  for site in @sites {
+    numbers[site.caller] += 1
+    if site.target is :indirect(expected) { numbers[site.caller] += Set.of(expected).size }
+  }
+
+  numbers.sorted()[function_count - 1]
+}
+
 pub fn plan_of(program: Program) -> Plan {
-  var graph = CallGraph.new(), numbers = [1; function_count]
+  var graph = CallGraph.new()
   for function in 0..function_count { _ = graph.add_function("f{function}") }
   for id, site in program.sites {
     caller = FunctionId(site.caller)
@@ -22,20 +34,11 @@ pub fn plan_of(program: Program) -> Plan {
       :direct(callee) => _ = graph.add_call(caller, FunctionId(callee), "site {id}")
       :indirect(expected) => {
         _ = graph.add_indirect_call(caller, expected.map(each => FunctionId(each)), "site {id}")
-        numbers[site.caller] += Set.of(expected).size
       }
     }
-
-    numbers[site.caller] += 1
   }
 
-  max_paths = if program.room == :tight {
-    numbers.sorted()[function_count - 1]
-  } else {
-    Int.max_value()
-  }
-
-  Plan.new(graph, [FunctionId(0), FunctionId(1)], max_paths)
+  Plan.new(graph, [FunctionId(0), FunctionId(1)], program.max_paths())
 }
 
 // A running program. `stack` is the model, which is kept with no help from the package.
