@@ -125,11 +125,8 @@ internal inline fn Sites.next(edit self) -> Site? {
 
   caller = try @callers.first()
   id = SiteId(@at)
-  prove @all[@at..] == [@all[@at]] + @all[@at + 1..]
-  proof later_ids_are_higher(@all[@at + 1..], @at)
   is_indirect = @indirect.first()?.id == id
   count = if is_indirect { Int(@indirect[0].expected_count) } else { 1 }
-  prove is_indirect == @all[@at].is_indirect and count == @all[@at].callees.size
   site = Site { id, caller, callees: @callees[..count], is_indirect }
   (@callers, @callees) = (@callers[1..], @callees[count..])
   (@indirect, @at) = (@indirect[Int(is_indirect)..], @at + 1)
@@ -199,12 +196,4 @@ spec fn are_rising(callees: [FunctionId], function_count: Int) -> Bool {
   every j, callee in callees {
     Int(callee) < function_count and every i in 0..j { Int(callees[i]) < Int(callee) }
   }
-}
-
-proof fn later_ids_are_higher(sites: [Site], id: Int) {
-  require every site in sites { Int(site.id) > id }
-
-  claim every site in indirect_among(sites) { Int(site.id) > id }
-
-  if sites.size > 0 { later_ids_are_higher(sites[1..], id) }
 }

@@ -118,7 +118,6 @@ pub fn Plan.backtrace(self, running: Encoder) -> Backtrace {
 
   var chain = Backtrace.at(running.entry), rest = Segments.of(running)
   loop {
-    invariant chain.entry == running.entry
     invariant if is_chain(@numbering, running.state()) {
       is_chain(@numbering, rest.state())
         and chain.unfolded() + calls_in(@numbering, rest.state())

@@ -36,7 +36,6 @@ internal fn edges_by_caller(graph: CallGraph) -> Edges {
     invariant sites.all == graph.sites()
       and starts.size == graph.names.count() + 1
       and starts[0] == 0
-    invariant all.size == edges_before(graph.sites(), graph.names.count())
     invariant every caller in 0..graph.names.count() {
       is_placed(graph.sites(), sites.at, caller, all, starts[caller + 1])
     }
@@ -46,7 +45,6 @@ internal fn edges_by_caller(graph: CallGraph) -> Edges {
     to = from + edge_count(site)
     write_edges(edit all[from..to], site)
     starts[Int(site.caller) + 1] = to
-    prove all == before[..from] + edges_of(site) + before[to..]
     prove every caller in 0..graph.names.count() {
       is_placed(graph.sites(), sites.at, caller, all, starts[caller + 1])
     } by {
@@ -66,9 +64,6 @@ fn count_edges(graph: CallGraph) -> List<u32> {
 
   var counts = List.filled(graph.names.count() + 1, u32(0)), sites = graph.each_site()
   while sites.next() is some(site) {
-    invariant sites.all == graph.sites()
-      and counts.size == graph.names.count() + 1
-      and counts[0] == 0
     invariant every caller in 0..graph.names.count() {
       counts[caller + 1] == edges_from(graph.sites()[..sites.at], caller).size
     }
@@ -87,8 +82,6 @@ inline fn write_edges(edit edges: [Edge], site: Site) {
   claim edges == edges_of(site)
 
   for at in 0..edges.size {
-    invariant edges.size == edges_of(site).size and edges[..at] == edges_of(site)[..at]
-
     edges[at] = Edge {
       site: u32(site.id),
       callee: site.callees.get(at).map(id => Function(u32(id))),

@@ -103,6 +103,11 @@ internal fn Numbering.new(edges: Edges, entries: [Int], max_paths: PathLimit) ->
     prove every node in nodes { node.path_count == 0 or is_sound(node, exits, nodes) } by {
       stays_sound(node, exits, before, nodes)
     }
+
+    // The earlier exits keep their owners. Without this step, the proof takes a long search.
+    prove every exit in 0..exits.size {
+      if has_owner(exit, before) { has_owner(exit, nodes) }
+    }
   }
 
   Numbering { nodes, exits }
@@ -148,6 +153,7 @@ fn number_exits(edges: [Edge], nodes: [Node], widest: Int, edit exits: List<Exit
 
   claim is_sound(result, exits, nodes) and are_for(exits[result.first..result.end], edges)
   claim exits.size >= (old exits).size and exits[..(old exits).size] == old exits
+  claim result.first == (old exits).size and result.end == exits.size
   claim every exit in exits[(old exits).size..] { exit.is_among(nodes.size) }
   claim result.path_count <= 1 + edges.size * widest
   claim result.path_count <= 1 + edges.sum(edge => i128(max(paths_below(edge, nodes), 1)))

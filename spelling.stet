@@ -39,7 +39,6 @@ internal fn spell(take written: Writer, seed: Seed) -> Text {
   spec payload = symbols
   check = checksum(symbols, seed)
   for place in reverse 0..check_size { symbols.push(low_symbol(check >> (place * symbol_bits))) }
-  prove symbols == payload + check_symbols(check)
   proof check_leaves_nothing(payload, seed)
   in_groups(symbols)
 }
@@ -50,7 +49,7 @@ fn in_groups(symbols: [Symbol]) -> Text {
 
   var code = List.filled(symbols.size + (symbols.size - 1) / group_size, Ascii('-'))
   for at, symbol in symbols {
-    invariant code.size == symbols.size + (symbols.size - 1) / group_size
+    // The symbols so far are in their groups, and every other place still has a hyphen.
     invariant every place, byte in code { byte == byte_at(symbols[..at], place) }
 
     code[at + at / group_size] = letters[symbol]

@@ -165,7 +165,6 @@ simd fn Steps.search(self, numbering: Numbering, site: SiteId, callee: FunctionI
     :narrow(_, first) => {
       var at = Int(first)
       while numbering.exits[at].callee() is some(other) and other != wanted {
-        invariant first <= at
         invariant every taken in 0..numbering.exits.size {
           if takes_exit(site, callee, numbering.exits, taken) { at <= taken }
         }

@@ -11,7 +11,6 @@ proof fn field_splits(number: Int, high_width: Int, low_width: Int) {
 
   if low_width > 0 {
     field_splits(number / 2, high_width, low_width - 1)
-    prove (number / 2) >> (low_width - 1) == number >> low_width
     prove low_bits(number, low_width) / 2 == low_bits(number / 2, low_width - 1)
     prove low_bits(number, low_width) % 2 == number % 2
   }
@@ -35,12 +34,7 @@ internal proof fn fields_differ(a: Int, b: Int, width: Int) {
 
   claim a == b
 
-  if width > 0 {
-    prove field(a, width)[..width - 1] == field(a / 2, width - 1)
-    prove field(b, width)[..width - 1] == field(b / 2, width - 1)
-    prove field(a, width)[width - 1] == field(b, width)[width - 1]
-    fields_differ(a / 2, b / 2, width - 1)
-  }
+  if width > 0 { fields_differ(a / 2, b / 2, width - 1) }
 }
 
 proof fn symbols_have_bits(symbols: [Symbol]) {

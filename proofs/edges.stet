@@ -69,9 +69,7 @@ proof fn stays_placed(
     if caller == writer { from + edges.size } else { cursor },
   )
 
-  edges_only_grow(sites, done, caller)
   edges_only_grow(sites, done + 1, writer)
-  prove sites[..done + 1][..done] == sites[..done]
 }
 
 spec fn has_edge(sites: [Site], caller: Int, edge: Edge) -> Bool {
@@ -95,9 +93,6 @@ proof fn edges_are_in_order(sites: [Site], function_count: Int, caller: Int) {
 
   if sites.last() is some(last) {
     edges_are_in_order(sites[..sites.size - 1], function_count, caller)
-    prove are_in_order(edges_of(last))
-    prove every edge in edges_of(last) { edge.site == sites.size - 1 }
-    prove every edge in edges_from(sites[..sites.size - 1], caller) { edge.site < sites.size - 1 }
   }
 }
 
@@ -111,13 +106,8 @@ proof fn exit_is_in_graph(numbering: Numbering, sites: [Site], at: Int) {
     and node.first <= at < node.end
     and edges_from(sites, Int(site.caller)).get(at - node.first) == edge
 
-  prove has_owner(at, numbering.nodes)
   caller = numbering.nodes.find_where(node => node.first <= at < node.end) else 0
-  owner = numbering.nodes[caller]
   edges_are_in_order(sites, numbering.nodes.size, caller)
-  prove numbering.exits_of(owner)[at - owner.first] == numbering.exits[at]
-  prove edges_from(sites, caller)[at - owner.first] == edge
-  prove has_edge(sites, caller, edge)
 }
 
 internal proof fn exits_are_grouped(numbering: Numbering, sites: [Site]) {
@@ -151,11 +141,7 @@ proof fn two_are_grouped(numbering: Numbering, sites: [Site], i: Int, j: Int) {
   exit_is_in_graph(numbering, sites, i)
   exit_is_in_graph(numbering, sites, j)
   caller = Int(sites[exits[i].site].caller)
-  (node, edges) = (numbering.nodes[caller], edges_from(sites, caller))
   edges_are_in_order(sites, numbering.nodes.size, caller)
-  prove are_for(numbering.exits_of(node), edges)
-  prove edges[i + 1 - node.first] == exits[i + 1].edge()
-  prove edges[j - 1 - node.first] == exits[j - 1].edge()
 }
 
 proof fn edge_is_listed(sites: [Site], id: Int, edge: Edge) {
@@ -213,7 +199,6 @@ internal proof fn call_has_exit(
   edge = edge_for(site, callee)
   prove edges_of(site)[site.callees.find(callee) else site.callees.size] == edge
   edge_has_exit(numbering, sites, Int(id), edge)
-  unfold exit_for(numbering, sites, id, callee)
   prove numbering.exits[at].edge() == edge
   prove every other, exit in numbering.exits {
     exit.site != u32(id) or edges_of(site).has(exit.edge())

@@ -26,7 +26,6 @@ proof fn streak_is_kept(outer: [Streak], inner: [Streak], at: Int) {
 
   if at > 0 { streak_is_kept(outer, inner, at - 1) }
   streak_is_unfolded(outer, at)
-  prove at < inner.size
   streak_is_unfolded(inner, at)
   prove unfolded(inner)[end_before(outer, at)] == outer[at].number
   if inner[at].end < outer[at].end {
@@ -45,24 +44,7 @@ proof fn closed_are_kept(inner: Encoder, outer: Encoder) {
 
   claim inner.goes_on_from(outer)
 
-  prove inner.level >= outer.level
-  prove every level in 0..outer.level { inner.numbers[level] == outer.numbers[level] } by {
-    prove inner.closed()[level] == outer.closed()[level]
-  }
-
-  if outer.deep.size > 0 {
-    prove unfolded(outer.deep) == outer.closed()[top_level..]
-    prove unfolded(inner.deep) == inner.closed()[top_level..]
-    prove unfolded(outer.deep).is_prefix_of(unfolded(inner.deep))
-    streak_is_kept(outer.deep, inner.deep, outer.deep.size - 1)
-    prove every at, streak in outer.deep {
-      inner.deep[at].number == streak.number
-        and inner.deep[at].end >= streak.end
-        and (at + 1 == outer.deep.size or inner.deep[at].end == streak.end)
-    } by {
-      streak_is_kept(outer.deep, inner.deep, at)
-    }
-  }
+  if outer.deep.size > 0 { streak_is_kept(outer.deep, inner.deep, outer.deep.size - 1) }
 }
 
 internal proof fn state_decides(a: Encoder, b: Encoder) {

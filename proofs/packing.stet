@@ -74,9 +74,6 @@ proof fn all_is_read(packed: Packed, done: Int, numbering: Numbering, calls: [Ca
   require packed.is_joined(numbering), packed.is_read_to(done, numbering, none, calls, rest)
 
   claim calls == packed.calls(numbering) and is_padded(rest, [])
-
-  unfold packed.is_read_to(done, numbering, none, calls, rest)
-  prove done == packed.segments.size
 }
 
 // The path with this number begins with these exits, whose turns are `taken`.

@@ -18,8 +18,6 @@ proof fn repeats_are_folded(numbering: Numbering, state: State, segment: Segment
 
   prove first_path(numbering, state) == segment.path(numbering)
   second = after_first(numbering, state)
-  prove is_chain(numbering, second)
-  prove second.entry == rest.entry
   if segment.times == 1 {
     prove second == rest
   } else {
@@ -74,18 +72,15 @@ internal proof fn call_is_appended(numbering: Numbering, state: State, exit: Exi
   (path, after) = (first_path(numbering, state), state.after(step))
   if state.closed.is_empty() {
     prove every each in path { each.is_among(numbering.nodes.size) }
-    prove exit.is_among(numbering.nodes.size)
     exit_is_appended(numbering, Int(state.entry), state.number, exit)
     prove first_path(numbering, after) == path + [exit]
     if step.starts_segment {
       prove after_first(numbering, after) == State { entry: step.callee }
       prove calls_in(numbering, State { entry: step.callee }) == []
       prove is_chain(numbering, State { entry: step.callee })
-      prove calls_of(path, step.callee) == calls_of(path, none)
     }
   } else {
     rest = after_first(numbering, state)
-    prove innermost(rest.entry, calls_in(numbering, rest)) == innermost(state.entry, calls)
     call_is_appended(numbering, rest, exit, step)
     prove first_path(numbering, after) == path
     prove after_first(numbering, after) == rest.after(step)

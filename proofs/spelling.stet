@@ -9,10 +9,7 @@ proof fn check_leaves_nothing(payload: [Symbol], seed: Seed) {
   spec check = crc(payload, seed)
   claim crc(payload + check_symbols(check), seed) == 0
 
-  symbols = check_symbols(check)
   check_divides(check)
-  prove crc(payload + symbols[..1], seed) == divided(check, symbols[0])
-  prove crc(payload + symbols[..2], seed) == divided(divided(check, symbols[0]), symbols[1])
 }
 
 proof fn check_divides(check: Seed) {
@@ -39,10 +36,7 @@ internal proof fn slip_changes_crc(said: [Symbol], heard: [Symbol], at: Int, see
     slip_changes_crc(said[..last], heard[..last], at, seed)
     differences_last(crc(said[..last], seed), crc(heard[..last], seed), said[last], said[last])
   } else {
-    prove said[..at] == heard[..at]
     before = crc(said[..at], seed)
-    prove crc(said[..at + 1], seed) == divided(before, said[at])
-    prove crc(heard[..at + 1], seed) == divided(before, heard[at])
     differences_last(before, before, said[at], heard[at])
   }
 }
@@ -57,9 +51,7 @@ spec fn byte_at(symbols: [Symbol], place: Int) -> u8 {
   }
 }
 
-proof fn letter_is_read(symbol: Symbol) {
-  claim symbols_for(letters[symbol]) == [symbol] by { cases symbol }
-}
+proof fn letter_is_read(symbol: Symbol) { claim symbols_for(letters[symbol]) == [symbol] }
 
 proof fn groups_are_read(symbols: [Symbol], code: [u8]) {
   spec count = code.size - code.size / (group_size + 1)
