@@ -28,7 +28,8 @@ pub fn CallGraph.new() -> CallGraph { CallGraph {} }
 
 // The name is only for backtraces, and needn't be unique.
 pub fn CallGraph.add_function(edit self, name: Str) -> FunctionId {
-  claim @sites() == (old self).sites() and @has(result)
+  claim @sites() == (old self).sites()
+  claim Int(result) == (old @names).count() and @names.count() == Int(result) + 1
 
   function = FunctionId(@names.count())
   @names.push(name)

@@ -15,12 +15,12 @@ part proofs/packing
 
 import ./backtrace { Backtrace, Call }
 import ./bits {
-  Reader, Symbol, Width, Writer, field, fields_differ, fields_join, fits, bits_of, is_padded,
+  Reader, Symbol, Width, Writer, bits_of, field, fields_differ, fields_join, fits, is_padded,
 }
 import ./call_graph { FunctionId }
 import ./encoder { Encoder }
-import ./segments { Segment, cut_at_end, Segments, calls_in, ends_unexpectedly, is_chain }
 import ./numbering { Exit, Node, Numbering, exit_owning, function_after, number_of }
+import ./segments { Segment, Segments, calls_in, cut_at_end, ends_unexpectedly, is_chain }
 import ./spelling { DecodeError }
 
 // This goes into each build's seed. Raise it if the format changes, so that old codes are refused
