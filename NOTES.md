@@ -5,6 +5,9 @@
   chains apart. Exactness wins: a code grows as far as it has to, and is never cut off or hashed.
 - **Does a code say where in the last function the error was?** SPEC.md speaks only of call sites,
   so it doesn't. To tell two errors in one function apart, make each a call to a reporting function.
+- **Is a dropped or extra character "misheard"?** Rule 5 is taken to mean one letter or digit heard
+  as another. One that's dropped, added or heard as a hyphen changes the code's length, and passes
+  the check about once in 32,768 tries. Refusing all of those would take a new format.
 
 ## Rules that must always hold
 1. Different call chains never share a code within one build.

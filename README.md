@@ -80,15 +80,30 @@ bench/load.stet runs a program of that size through a thousand million calls, mo
 | One that starts a segment after those, or reaches an unexpected callee | 5 to 9 ns |
 
 ## What's proved
-These hold for any graph, whenever the calls return without a panic.
-- Within a segment, different paths have different numbers, each number is below `max_paths`, and decoding a path's number gives back that path. The numbering leaves out none of the calls that it's given.
-- A return puts the encoder back as it was before the call.
-- Unwinding puts the encoder back as it was at the mark, whatever calls and returns came after it in deeper frames.
-- A call adds a segment exactly when its step says so.
+The first five hold for any plan, and any run in which the encoder is used correctly: each step is for a call that the running function can make, each return is the latest call's, and each mark is of a frame that's still running. `Thread` in proved.stet is such a run, with a plain stack of calls beside it. The proofs go all the way from the sites that you add to the text of the code.
+- Decoding a code gives back the entry, and every call's site and callee in order, including recursive and unexpected calls. So does `plan.backtrace`, and `calls()` yields just those calls.
+- Different chains never share a code under one plan.
+- A return, or unwinding past any number of frames, puts the encoder back as it was in the surviving frame, and so restores its code.
+- The running integer stays below `max_paths`.
+- `encoder`, `step`, `step_to`, `enter`, `leave`, `mark`, `unwind`, `code`, `backtrace` and `calls` don't panic.
+
+These hold too.
+- A step has the addend that the numbering gave its site and callee. It treats a callee as unexpected just if the site didn't list it.
+- `enter` adds the addend to the running integer, and `leave` subtracts it. If the step starts a segment, `enter` saves the sum and goes on from 0, and `leave` subtracts from what was saved. That's about the values, and how long it takes is only measured.
+- No text can make `decode` panic or loop forever.
+- A code of any length is refused if one letter or digit is replaced by one of another value, or if two neighbors of different values are swapped, even across a hyphen. Which character has which value is only tested, though it's proved that the 32 in a code read back.
+- If `Plan.new` doesn't panic, it fails just if a function has `max_paths` or more ways to call.
+
+No proof covers running out of memory.
 
 ## What's only tested
-- That whole chains have different codes, and decode to every call in order. This covers getting from the graph to the steps, joining segments, finding where each one starts, and packing and spelling them. Generated programs are compared with a plain stack, as are the benchmark's.
-- That codes and descriptions are the same as those of the plain version in tests/plain.tests, which is the package before it was tuned.
-- That only recursion, unexpected callees and overflow start segments, and that correct use doesn't panic.
-- That a code with one wrong character, or two neighbors swapped, is refused. Any other wrong code, or one from another build, passes the check about once in 32,768 tries.
-- That decoding doesn't panic on a forged code, and gives only chains that the program can make.
+- That only recursion, unexpected callees and overflow start segments. The proofs hold whichever calls do.
+- That building a graph and a plan doesn't panic, and that two plans of one build read each other's codes.
+- Names, labels, `innermost` and the text of `describe`, including that describing a forged code's chain doesn't panic.
+- That a forged code gives only chains that the program can make.
+- That a code is refused if it's cut short, has zeros added, or is from a build in which a line has moved. In general, a code with other mistakes, or from another build, passes the check about once in 32,768 tries.
+- That codes and descriptions are the same as those of the plain version in tests/plain.tests, which is the package before it was tuned, and that codes are as short as this page says.
+- That an indirect call's tags find its callee without a search. A wrong tag would only cost time.
+
+## What's checked at run time
+Many misuses panic, such as an extra return, a mark whose frame has returned, or a callee that isn't in the graph. Those checks are tested, and don't catch every misuse.
