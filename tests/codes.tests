@@ -84,6 +84,17 @@ test "a build in which only a line has moved refuses the code" {
   expect walker("walk:2").decode(code) fails :no_match
 }
 
+test "a pasted code is read, whatever its hyphen has turned into" {
+  plan = walker()
+  var encoder = plan.encoder(FunctionId(0))
+  for site in [0] + [1].repeat(500) { encoder.enter(plan.step(SiteId(site))) }
+
+  // A full-width hyphen, a minus sign, a soft hyphen, and a hyphen with a zero-width space.
+  code = plan.code(encoder)
+  pasted = code.replace("-", each("\u{ff0d}", "\u{2212}", "\u{ad}", "-\u{200b}"))
+  expect pasted != code and plan.decode(pasted) == plan.backtrace(encoder)
+}
+
 test "a program with no calls has one code, which is all check" {
   var graph = CallGraph.new()
   main = graph.add_function("main")
