@@ -1,4 +1,5 @@
 import random
+import unicode
 import ./bits { bits_in, writer_of }
 
 fn bits_in_bytes(bytes: [u8]) -> List<Bool> { bytes.flat_map(byte => bits_in(byte, 8)) }
@@ -67,15 +68,23 @@ test "so is a slip in a code of hundreds of characters, even across a hyphen" {
   }
 }
 
-// The claims share their table of characters with the code, so this says what's in it.
+fn points_with(property: Str) -> List<Int> {
+  ranges = unicode.property_ranges(property) else panic("Unicode has this property")
+  ranges.chunks(2).map(ends => List.filled_by(ends[1] - ends[0] + 1, at => ends[0] + at)).flatten()
+}
+
+// The claims share their table of characters with the code, so this says what's in it. A separator
+// is whatever Unicode calls a space, a dash or invisible.
 test "each character is a symbol, a separator or a mistake" {
-  for point in 0..0x2100 {
+  properties = ["White_Space", "Dash", "Default_Ignorable_Code_Point"]
+  separators = Set.of(properties.flat_map(property => points_with(property)))
+  for point in 0..=0x10_ffff {
     c = Char.of(u32(point)) else continue
     typed = "{c}".upper_ascii().replace("O", "0").replace("I", "1").replace("L", "1")
     if "0123456789ABCDEFGHJKMNPQRSTVWXYZ".find_bytes(typed) is some(symbol) {
       code = spell(writer_of(bits_in(symbol, symbol_bits)), 0)
       expect unspell("{c}{code[1..]}", 0) == [Symbol(symbol)]
-    } else if c.is_space() or point is 0x2d | 0xa0 | 0x2010..=0x2015 {
+    } else if separators.has(point) {
       expect unspell("0{c}00", 0) == []
     } else {
       expect unspell("0{c}00", 0) fails :bad_character(c)
