@@ -28,6 +28,7 @@
   calls back, add one function to stand for it, with an indirect call that expects nothing.
 - A call that closes a cycle in the graph always starts a segment, even when its callee isn't
   already on the stack.
-- Decoding ignores case, spaces, hyphens and dashes, and reads O as 0, and I and L as 1.
+- Decoding ignores case, and whatever Unicode calls a space, a dash or invisible, including hyphens
+  and minus signs. It reads O as 0, and I and L as 1.
 - `Plan.new` fails if a function has `max_paths` or more ways to call, where an indirect call has
   one for each expected callee and one more.

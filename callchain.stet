@@ -140,8 +140,8 @@ pub fn Plan.code(self, running: Encoder) -> Text {
   spelling.spell(packing.pack(@numbering, @entries, running), @seed)
 }
 
-// Expands a code that this build made. It ignores case, spaces and hyphens, and reads the letters
-// O, I and L as digits.
+// Expands a code that this build made. It ignores case, spaces, dashes and invisible characters,
+// and reads the letters O, I and L as digits.
 pub fn Plan.decode(self, code: Str) -> Backtrace fails DecodeError {
   // Nothing that a customer reads out can crash the decoder, or hang it.
   claim never panics

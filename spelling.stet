@@ -5,6 +5,7 @@
 // stands for the build, so it catches most codes from other builds too.
 part proofs/spelling
 
+import unicode
 import ./bits { Symbol, Writer, bits_of, is_padded, low_symbol, symbol_bits }
 
 const alphabet = "0123456789ABCDEFGHJKMNPQRSTVWXYZ"
@@ -115,9 +116,16 @@ const remainders: List<Seed> = List.filled_by(alphabet.size, symbol => {
 const letters: List<Ascii> = alphabet.bytes.map(byte => Ascii(byte))
 const symbol_by_ascii: List<Symbol?> = List.filled_by(128, byte => symbol_of(u8(byte)))
 
-// Mail and ticket programs turn hyphens into dashes, and spaces into ones that don't break.
+// Mail and ticket programs turn hyphens into dashes and spaces into ones that don't break, and add
+// invisible marks, such as where a line may wrap.
 fn is_separator(c: Char) -> Bool {
-  c.is_space() or c is '-' | '\u{a0}' | '\u{2010}'..='\u{2015}'
+  if c == '-' { return true }  // The usual one needs no table.
+  c.is_space() or is_dash(c) or unicode.is_default_ignorable(c)
+}
+
+// The swung dash and the minus signs are dashes too, though they're in other categories.
+fn is_dash(c: Char) -> Bool {
+  unicode.category(c) == :dash_punctuation or c is '\u{2053}' | '\u{207b}' | '\u{208b}' | '\u{2212}'
 }
 
 // The alphabet leaves out O, I and L, since people take them for digits.
