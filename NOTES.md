@@ -2,12 +2,28 @@
 
 ## Open questions
 - **How short is "short"?** SPEC.md gives no length, and no fixed length can tell all recursive
-  chains apart. Exactness wins: a code grows as far as it has to, and is never cut off or hashed.
+  chains apart. Exactness wins: a code is never cut off or hashed.
+- **Should a recursion that repeats several segments have a short code?** Only a repeat of one
+  segment is counted. Three functions that call each other in a ring, with two of those calls
+  starting segments, have a code of 3,337 characters at 9,999 calls deep. So the code for a runaway
+  recursion may be too long to read out. Counting longer repeats would take a new format.
 - **Does a code say where in the last function the error was?** SPEC.md speaks only of call sites,
   so it doesn't. To tell two errors in one function apart, make each a call to a reporting function.
 - **Is a dropped or extra character "misheard"?** Rule 5 is taken to mean one letter or digit heard
   as another. One that's dropped, added or heard as a hyphen changes the code's length, and passes
-  the check about once in 32,768 tries. Refusing all of those would take a new format.
+  the check about once in 32,768 tries. Two misheard characters in a code of 40 pass it about once
+  in 5,000. Most such codes are then refused as malformed, but the rest show a wrong backtrace.
+  A stronger check would take a new format.
+- **Does the desk know which build a code is from?** It's taken to. One pair of builds in 32,768
+  has the same check, and then either may expand the other's codes to wrong backtraces. Among 200
+  builds, the odds of such a pair are about even. Telling more builds apart would take longer codes.
+- **May overflow cut more calls than it has to?** When a function's paths don't all fit, each of its
+  calls that has many paths starts a segment, even one that would fit once the largest was cut.
+  That leaves room for its callers. Cutting as few as possible would make each of them overflow too.
+- **Should the encoder catch every misuse?** Rule 4 leaves no time for that, so it doesn't. A
+  forgotten `unwind`, a mark whose frame has returned, or an encoder that's given to another plan
+  can make a valid code for the wrong chain. The last could be caught at no cost to a call, if an
+  encoder kept its build's check.
 
 ## Rules that must always hold
 1. Different call chains never share a code within one build.

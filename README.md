@@ -50,12 +50,12 @@ in walk
 | `plan.backtrace(encoder)` | Returns the Backtrace without making a code. |
 | `plan.describe(backtrace)`, `backtrace.calls()` | Give it as text, or call by call. A code from outside can stand for any depth, so bound a loop over `calls()`. |
 
-The encoder trusts its caller: enter a step only from the function that has its site, and leave calls in reverse order, or unwind. Many slips panic, but some give a wrong backtrace.
+The encoder trusts its caller. Use it only with the plan that made it, enter a step only from the function that has its site, and leave calls in reverse order, or unwind. Many slips panic, but some give a wrong backtrace with no warning, such as catching a failure and not unwinding.
 
 demo/main.stet is a small shop whose plan is a `const`, so that each direct call adds a constant. Build it with `stet build demo/main.stet -o tmp/demo`. Then `tmp/demo` shows some customers' codes, and `tmp/demo 4G4Z-8T0` expands one.
 
 ## How it works
-Each call site owns a range of numbers, with one for each path that goes on from it. A call adds the start of that range, and its return subtracts it. A recursive call, an unexpected indirect call, or one whose range wouldn't fit also saves the integer and starts a new segment from 0. A processor can't predict which calls those are, so the encoder handles both kinds without a branch. It takes about 600 bytes, which hold the first 64 segments. Each one after those takes 16 bytes until it returns, or nothing if it repeats the one before, and an unexpected callee takes 4 more. An indirect call finds its step by a hash of its callee, or by a binary search if it expects more than eight.
+Each call site owns a range of numbers, with one for each path that goes on from it. A call adds the start of that range, and its return subtracts it. A recursive call or an unexpected indirect call also saves the integer and starts a new segment from 0. So do a function's calls with large ranges, if its ranges wouldn't all fit. A processor can't predict which calls those are, so the encoder handles both kinds without a branch. It takes about 600 bytes, which hold the first 64 segments. Each one after those takes 16 bytes until it returns, or nothing if it repeats the one before, and an unexpected callee takes 4 more. An indirect call finds its step by a hash of its callee, or by a binary search if it expects more than eight.
 
 A code packs the segments, with repeats counted, in Crockford's base 32. Its last three characters are a check, which also depends on the build. A chain of one segment from a single entry never takes over 16 characters, not counting hyphens.
 
@@ -69,7 +69,7 @@ bench/main.stet invents a program with as many functions as you ask for. With 10
 | 40 calls | 39 | 60 |
 | One call that recurses ten million times | 14 | 14 |
 
-Recursion that doesn't repeat itself, such as a walk down a tree, takes about a character for every two calls.
+A recursion's code only stays short if it repeats one segment. Any other grows with the depth, even if it follows a pattern. A walk down a binary tree takes about a character for every two calls.
 
 ## Speed
 bench/load.stet runs a program of that size through a thousand million calls, mostly 10 to 50 deep, and then expands the codes of its 100,000 failures. That takes 10 s and 72 MB. With an encoder that does nothing, the benchmark still takes about 8 s to choose its calls and look up their steps. A code takes about 1 microsecond to make, and under 2 to decode and describe.
@@ -80,7 +80,7 @@ bench/load.stet runs a program of that size through a thousand million calls, mo
 | One that starts a segment after those, or reaches an unexpected callee | 5 to 9 ns |
 
 ## What's proved
-The first five hold for any plan, and any run in which the encoder is used correctly: each step is for a call that the running function can make, each return is the latest call's, and each mark is of a frame that's still running. `Thread` in proved.stet is such a run, with a plain stack of calls beside it. The proofs go all the way from the sites that you add to the text of the code.
+The first five hold for any plan, and any run in which the encoder is used correctly: the encoder and its steps come from that plan, each step is for a call that the running function can make, each return is the latest call's, and each mark is of a frame that's still running. `Thread` in proved.stet is such a run, with a plain stack of calls beside it. The proofs go all the way from the sites that you add to the text of the code.
 - Decoding a code gives back the entry, and every call's site and callee in order, including recursive and unexpected calls. So does `plan.backtrace`, and `calls()` yields just those calls.
 - Different chains never share a code under one plan.
 - A return, or unwinding past any number of frames, puts the encoder back as it was in the surviving frame, and so restores its code.
@@ -91,7 +91,7 @@ These hold too.
 - A step has the addend that the numbering gave its site and callee. It treats a callee as unexpected just if the site didn't list it.
 - `enter` adds the addend to the running integer, and `leave` subtracts it. If the step starts a segment, `enter` saves the sum and goes on from 0, and `leave` subtracts from what was saved. That's about the values, and how long it takes is only measured.
 - No text can make `decode` panic or loop forever.
-- A code of any length is refused if one letter or digit is replaced by one of another value, or if two neighbors of different values are swapped, even across a hyphen. Which character has which value is only tested, though it's proved that the 32 in a code read back.
+- A code of any length is refused if one letter or digit is replaced by one of another value, or if two neighbors of different values are swapped, even across a hyphen. Which character has which value, and which are ignored, is only tested, though it's proved that the 32 in a code read back.
 - If `Plan.new` doesn't panic, it fails just if a function has `max_paths` or more ways to call.
 
 No proof covers running out of memory.
@@ -101,9 +101,10 @@ No proof covers running out of memory.
 - That building a graph and a plan doesn't panic, and that two plans of one build read each other's codes.
 - Names, labels, `innermost` and the text of `describe`, including that describing a forged code's chain doesn't panic.
 - That a forged code gives only chains that the program can make.
-- That a code is refused if it's cut short, has zeros added, or is from a build in which a line has moved. In general, a code with other mistakes, or from another build, passes the check about once in 32,768 tries.
+- That a code is refused if it's cut short, or has zeros added at its end. Other mistakes can pass the check and show a wrong backtrace: a dropped or extra character passes about once in 32,768 tries, and two misheard ones in a code of 40 characters about once in 5,000.
+- That a code is refused by a build in which a line has moved. But one pair of builds in 32,768 has the same check, and those two can't tell their codes apart.
 - That codes and descriptions are the same as those of the plain version in tests/plain.tests, which is the package before it was tuned, and that codes are as short as this page says.
 - That an indirect call's tags find its callee without a search. A wrong tag would only cost time.
 
 ## What's checked at run time
-Many misuses panic, such as an extra return, a mark whose frame has returned, or a callee that isn't in the graph. Those checks are tested, and don't catch every misuse.
+Many misuses panic, such as a return when no call is open, or a callee that isn't in the graph. A mark whose frame has returned is only sometimes caught. Those checks are tested, and don't catch every misuse.
