@@ -43,17 +43,34 @@ fn planned_path_count(machine: Machine, function: Int) -> Int {
   path_count(machine, function, (site, callee) => is_cut(machine, site, callee))
 }
 
-test "only recursion, an unexpected callee or overflow starts a segment" (program: Program) {
-  machine = Machine.new(program)
+// A call on a cycle may be cut for recursion or for overflow. A roomy plan never overflows, so it
+// shows which.
+fn expect_cuts_have_reasons(program: Program) {
+  (machine, roomy) = (Machine.new(program), Machine.new(Program { ..program, room: :roomy }))
   for id, site in program.sites {
-    needed = path_count(machine, site.caller, (other, callee) => {
-      is_cut(machine, other, callee) and reaches(program, callee, site.caller)
-    })
-
+    needed = path_count(machine, site.caller, (other, callee) => is_cut(roomy, other, callee))
     for callee in expected_by(site) {
-      expect not is_cut(machine, id, callee)
-        or reaches(program, callee, site.caller)
-        or needed > program.max_paths()
+      if is_cut(roomy, id, callee) {
+        expect reaches(program, callee, site.caller)
+      } else if is_cut(machine, id, callee) {
+        expect needed > program.max_paths()
+      }
     }
   }
+}
+
+test "only recursion, an unexpected callee or overflow starts a segment" (program: Program) {
+  expect_cuts_have_reasons(program)
+}
+
+test "a call on a cycle can overflow its caller" {
+  // Function 2 closes the cycle. Function 1 would then have 9 paths, and there's room for 5.
+  sites = [
+    Site { caller: 2, target: :indirect([]) },
+    Site { caller: 1, target: :indirect([0, 2]) },
+    Site { caller: 0, target: :indirect([]) },
+    Site { caller: 2, target: :indirect([1, 0]) },
+  ]
+
+  expect_cuts_have_reasons(Program { sites, room: :tight, entry: 0 })
 }
