@@ -1,13 +1,13 @@
 // Laws about several calls. This file is only here for its proofs.
 //
-// Thread and `codes_are_unique` state rules 1 to 3 of NOTES.md, and `slip_is_refused` is rule 5.
+// Thread and `codes_are_unique` state rules 1 to 3 of NOTES.md, and the last two laws are rule 5.
 import ./callchain { Call, FunctionId, Plan }
 import ./edges { call_has_exit, exit_for }
 import ./encoder { Encoder, Step, mark_is_accepted, state_decides }
 import ./numbering { Exit, Number, Numbering, number_of }
 import ./packing { can_be_packed }
 import ./segments { call_is_appended, calls_in, innermost, is_chain }
-import ./spelling { is_slip, slip_changes_crc, symbols_in }
+import ./spelling { is_legible, is_slip, slip_changes_crc, symbols_in }
 import ./steps { exit_is_covered, is_step_of, takes_exit }
 
 // A thread that uses the package correctly, and keeps a plain stack of its calls beside it. Its
@@ -282,4 +282,11 @@ pub proof fn slip_is_refused(plan: Plan, said: Str, heard: Str, at: Int) {
   claim if plan.decode(said) succeeds { plan.decode(heard) fails }
 
   slip_changes_crc(symbols_in(said), symbols_in(heard), at, plan.seed)
+}
+
+// So is one that has a symbol too few or too many, wherever that is and whatever the others are.
+pub proof fn drop_or_addition_is_refused(plan: Plan, said: Str, heard: Str) {
+  require is_legible(heard), (symbols_in(heard).size - symbols_in(said).size) is -1 | 1
+
+  claim if plan.decode(said) succeeds { plan.decode(heard) fails :no_match }
 }

@@ -152,7 +152,7 @@ spec fn symbols_for(point: Int) -> [Symbol] {
   }
 }
 
-spec fn is_legible(code: [u8]) -> Bool {
+internal spec fn is_legible(code: [u8]) -> Bool {
   every point in utf8_chars(code) { is_allowed(point) }
 }
 
