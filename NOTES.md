@@ -9,11 +9,6 @@
   recursion may be too long to read out. Counting longer repeats would take a new format.
 - **Does a code say where in the last function the error was?** SPEC.md speaks only of call sites,
   so it doesn't. To tell two errors in one function apart, make each a call to a reporting function.
-- **Is a dropped or extra character "misheard"?** Rule 5 is taken to mean one letter or digit heard
-  as another. One that's dropped, added or heard as a hyphen changes the code's length, and passes
-  the check about once in 32,768 tries. Two misheard characters in a code of 40 pass it about once
-  in 5,000. Most such codes are then refused as malformed, but the rest show a wrong backtrace.
-  A stronger check would take a new format.
 - **Does the desk know which build a code is from?** It's taken to. One pair of builds in 32,768
   has the same check, and then either may expand the other's codes to wrong backtraces. Among 200
   builds, the odds of such a pair are about even. Telling more builds apart would take longer codes.
@@ -32,8 +27,8 @@
    frame.
 4. A call costs one addition and a return one subtraction. Only recursion, an unexpected indirect
    call or overflow starts a new segment.
-5. A code with one misheard character, or two neighbors swapped, is refused. It never shows the
-   desk some other backtrace.
+5. A code with one character misheard, dropped or added, or two neighbors swapped, is refused. It
+   never shows the desk some other backtrace.
 6. Nothing that a customer reads out can crash the decoder.
 
 ## Other rules
@@ -46,5 +41,8 @@
   already on the stack.
 - Decoding ignores case, and whatever Unicode calls a space, a dash or invisible, including hyphens
   and minus signs. It reads O as 0, and I and L as 1.
+- A character that no code has, such as U, fails with `:bad_character` and not `:no_match`, even if
+  it's the one that was added.
+- Two mistakes in one code may pass.
 - `Plan.new` fails if a function has `max_paths` or more ways to call, where an indirect call has
   one for each expected callee and one more.

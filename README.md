@@ -30,7 +30,7 @@ fn main() {
 }
 ```
 ```text
-M0FJ-0SPQ
+M0FJ-0YFC
 in walk
   from walk at walk.src:9
   (the line above, 498 times in all)
@@ -52,12 +52,12 @@ in walk
 
 The encoder trusts its caller. Use it only with the plan that made it, enter a step only from the function that has its site, and leave calls in reverse order, or unwind. Many slips panic, but some give a wrong backtrace with no warning, such as catching a failure and not unwinding.
 
-demo/main.stet is a small shop whose plan is a `const`, so that each direct call adds a constant. Build it with `stet build demo/main.stet -o tmp/demo`. Then `tmp/demo` shows some customers' codes, and `tmp/demo 4G4Z-8T0` expands one.
+demo/main.stet is a small shop whose plan is a `const`, so that each direct call adds a constant. Build it with `stet build demo/main.stet -o tmp/demo`. Then `tmp/demo` shows some customers' codes, and `tmp/demo 4G4Z-0P91` expands one.
 
 ## How it works
 Each call site owns a range of numbers, with one for each path that goes on from it. A call adds the start of that range, and its return subtracts it. A recursive call or an unexpected indirect call also saves the integer and starts a new segment from 0. So do a function's calls with large ranges, if its ranges wouldn't all fit. A processor can't predict which calls those are, so the encoder handles both kinds without a branch. It takes about 600 bytes, which hold the first 64 segments. Each one after those takes 16 bytes until it returns, or nothing if it repeats the one before, and an unexpected callee takes 4 more. An indirect call finds its step by a hash of its callee, or by a binary search if it expects more than eight.
 
-A code packs the segments, with repeats counted, in Crockford's base 32. Its last three characters are a check, which also depends on the build. A chain of one segment from a single entry never takes over 16 characters, not counting hyphens.
+A code packs the segments, with repeats counted, in Crockford's base 32. Its last three characters are a check, which also depends on the build. It's padded to an even number of characters, so that one too few or too many always shows. A chain of one segment from a single entry never takes over 16 characters, not counting hyphens.
 
 bench/main.stet invents a program with as many functions as you ask for. With 100,000 functions and 600,000 call sites, planning takes about 50 ms, and the plan with its graph takes about 45 MB. The codes have these lengths:
 
@@ -91,7 +91,7 @@ These hold too.
 - A step has the addend that the numbering gave its site and callee. It treats a callee as unexpected just if the site didn't list it.
 - `enter` adds the addend to the running integer, and `leave` subtracts it. If the step starts a segment, `enter` saves the sum and goes on from 0, and `leave` subtracts from what was saved. That's about the values, and how long it takes is only measured.
 - No text can make `decode` panic or loop forever.
-- A code of any length is refused if one letter or digit is replaced by one of another value, or if two neighbors of different values are swapped, even across a hyphen. Which character has which value, and which are ignored, is only tested, though it's proved that the 32 in a code read back.
+- A code of any length is refused if one letter or digit is replaced by one of another value, or if two neighbors of different values are swapped, even across a hyphen. With one of the 32 characters dropped or added, anywhere, it fails with `:no_match`. Which character has which value, and which are ignored, is only tested, though it's proved that the 32 in a code read back.
 - If `Plan.new` doesn't panic, it fails just if a function has `max_paths` or more ways to call.
 
 No proof covers running out of memory.
@@ -101,7 +101,7 @@ No proof covers running out of memory.
 - That building a graph and a plan doesn't panic, and that two plans of one build read each other's codes.
 - Names, labels, `innermost` and the text of `describe`, including that describing a forged code's chain doesn't panic.
 - That a forged code gives only chains that the program can make.
-- That a code is refused if it's cut short, or has zeros added at its end. Other mistakes can pass the check and show a wrong backtrace: a dropped or extra character passes about once in 32,768 tries, and two misheard ones in a code of 40 characters about once in 5,000.
+- That a code is refused if it's cut short, or has zeros added at its end. Other mistakes can pass the check and show a wrong backtrace: two characters dropped or added pass about once in 32,768 tries, and two misheard ones in a code of 40 characters about once in 5,000.
 - That a code is refused by a build in which a line has moved. But one pair of builds in 32,768 has the same check, and those two can't tell their codes apart.
 - That codes and descriptions are the same as those of the plain version in tests/plain.tests, which is the package before it was tuned, and that codes are as short as this page says.
 - That an indirect call's tags find its callee without a search. A wrong tag would only cost time.

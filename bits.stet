@@ -65,7 +65,7 @@ fn Writer.put_part(edit self, number: Int, width: Width) {
 // Pads the last symbol with zeros.
 internal fn Writer.into_symbols(take self) -> List<Symbol> {
   claim never panics
-  claim is_padded(bits_of(result), @bits())
+  claim is_padded(bits_of(result), @bits()) and bits_of(result).size < @bits().size + symbol_bits
 
   var writer = take self
   if writer.waiting_width > 0 { writer.put_part(0, symbol_bits - writer.waiting_width) }
@@ -123,7 +123,7 @@ fn Reader.read_part(edit self, width: Width) -> Int? {
   all >> @waiting_width
 }
 
-// Whether all that's left is what a Writer pads with.
+// Whether all that's left is what a code is padded with.
 internal fn Reader.is_at_end(self) -> Bool {
   claim result == is_padded(@bits(), [])
 
@@ -131,7 +131,12 @@ internal fn Reader.is_at_end(self) -> Bool {
     fields_differ(@waiting, 0, @waiting_width)
   }
 
-  @rest.is_empty() and @waiting == 0
+  proof if @rest.size == 1 and field(@rest[0], symbol_bits) == field(0, symbol_bits) {
+    fields_differ(@rest[0], 0, symbol_bits)
+  }
+
+  proof field_splits(0, @waiting_width, symbol_bits)
+  @waiting == 0 and (@rest.is_empty() or @rest == [0])
 }
 
 // The claims above are written in terms of these definitions.
@@ -165,7 +170,7 @@ internal spec fn Reader.bits(self) -> [Bool] { field(@waiting, @waiting_width) +
 
 internal spec fn Reader.has_next(self, bits: [Bool]) -> Bool { bits.is_prefix_of(@bits()) }
 
-// Whether `all` is these bits, and then too few zeros to fill a symbol.
+// Whether `all` is these bits, and then too few zeros to fill two symbols.
 internal spec fn is_padded(all: [Bool], bits: [Bool]) -> Bool {
-  all.size < bits.size + symbol_bits and all == bits + field(0, all.size - bits.size)
+  all.size < bits.size + 2 * symbol_bits and all == bits + field(0, all.size - bits.size)
 }

@@ -25,7 +25,7 @@ import ./spelling { DecodeError }
 
 // This goes into each build's seed. Raise it if the format changes, so that old codes are refused
 // and not misread.
-internal const format_version = 1
+internal const format_version = 2
 
 // A count of repeats is a Size.
 const max_count_width = 56

@@ -3,10 +3,12 @@
 // Each character is five bits, in Crockford's base 32. The last three are a CRC of the rest, which
 // catches every mistake that's confined to three characters in a row. It starts from a seed that
 // stands for the build, so it catches most codes from other builds too.
+//
+// A CRC can miss a character that's dropped or added, so every code has an even number of them.
 part proofs/spelling
 
 import unicode
-import ./bits { Symbol, Writer, bits_of, is_padded, low_symbol, symbol_bits }
+import ./bits { Symbol, Writer, bits_of, field_splits, is_padded, low_symbol, symbol_bits }
 
 const alphabet = "0123456789ABCDEFGHJKMNPQRSTVWXYZ"
 const group_size = 4
@@ -31,12 +33,15 @@ DecodeError is Shown {
   }
 }
 
-// Pads the bits with zeros, to fill the last character before the check.
+// Pads the bits with zeros, so that with the check they fill an even number of characters.
 internal fn spell(take written: Writer, seed: Seed) -> Text {
   claim never panics
   claim is_accepted(result, seed) and is_padded(bits_of(payload_of(result)), written.bits())
 
+  spec bits = written.bits()
   var symbols = written.into_symbols()
+  proof field_splits(0, bits_of(symbols).size - bits.size, symbol_bits)
+  if (symbols.size + check_size) % 2 == 1 { symbols.push(0) }
   spec payload = symbols
   check = checksum(symbols, seed)
   for place in reverse 0..check_size { symbols.push(low_symbol(check >> (place * symbol_bits))) }
@@ -65,6 +70,7 @@ internal fn unspell(code: Str, seed: Seed) -> List<Symbol> fails DecodeError {
   claim never panics
   claim succeeds == is_accepted(code, seed)
   claim if succeeds { result == payload_of(code) }
+  claim if fails and is_legible(code) { fails :no_match }
 
   var symbols = List<Symbol>()
   symbols.reserve_exact(code.size)
@@ -79,8 +85,10 @@ internal fn unspell(code: Str, seed: Seed) -> List<Symbol> fails DecodeError {
     }
   }
 
+  if symbols.size < check_size or symbols.size % 2 == 1 { fail DecodeError.no_match }
+
   // A CRC is 0 just when what it has read ends with its own check.
-  if symbols.size < check_size or checksum(symbols, seed) != 0 { fail DecodeError.no_match }
+  if checksum(symbols, seed) != 0 { fail DecodeError.no_match }
   symbols.truncate(symbols.size - check_size)
   symbols
 }
@@ -162,7 +170,10 @@ spec fn is_allowed(point: Int) -> Bool {
 }
 
 internal spec fn is_accepted(code: [u8], seed: Seed) -> Bool {
-  is_legible(code) and symbols_in(code).size >= check_size and crc(symbols_in(code), seed) == 0
+  is_legible(code)
+    and symbols_in(code).size >= check_size
+    and symbols_in(code).size % 2 == 0
+    and crc(symbols_in(code), seed) == 0
 }
 
 internal spec fn payload_of(code: [u8]) -> [Symbol] {

@@ -13,7 +13,7 @@ fn bits_spelled(code: Str, seed: Seed) -> List<Bool> {
 expect checksum(writer_of(bits_in(0, 3) + bits_in_bytes("123456789")).into_symbols(), 0) == 0x059e
 
 test "bits are read back, with their padding" (sent: List<Bool>, seed: Seed) {
-  padding = List.filled(sent.size.round_up(5) - sent.size, false)
+  padding = List.filled((sent.size + check_bits).round_up(10) - check_bits - sent.size, false)
   expect bits_spelled(spell(writer_of(sent), seed), seed) == sent + padding
 }
 
@@ -23,7 +23,7 @@ test "case, separators and letters that look like digits don't matter" {
   expect code.starts_with("011A-Z00Z-")
 
   for typed in ["oIlaz00z", " 0 1 1 A\tZ00Z\n", "011A\u{2013}Z00Z\u{a0}"] {
-    expect bits_spelled(typed + code[10..].lower_ascii(), 7) == sent
+    expect bits_spelled(typed + code[10..].lower_ascii(), 7) == sent + bits_in(0, 5)
   }
 }
 
@@ -85,9 +85,9 @@ test "each character is a symbol, a separator or a mistake" {
       code = spell(writer_of(bits_in(symbol, symbol_bits)), 0)
       expect unspell("{c}{code[1..]}", 0) == [Symbol(symbol)]
     } else if separators.has(point) {
-      expect unspell("0{c}00", 0) == []
+      expect unspell("0{c}000", 0) == [0]
     } else {
-      expect unspell("0{c}00", 0) fails :bad_character(c)
+      expect unspell("0{c}000", 0) fails :bad_character(c)
     }
   }
 }

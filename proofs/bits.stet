@@ -1,7 +1,7 @@
 // What shifts and masks do to a field's bits.
 part of bits
 
-proof fn field_splits(number: Int, high_width: Int, low_width: Int) {
+internal proof fn field_splits(number: Int, high_width: Int, low_width: Int) {
   require 0 <= number <= Int.max_value(), high_width >= 0, 0 <= low_width <= 63
   decreases low_width
 

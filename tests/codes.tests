@@ -67,7 +67,7 @@ test "a deep recursion has a short code, which still says how deep it was" {
   for _ in 0..100_000 { encoder.enter(plan.step(SiteId(1))) }
 
   code = plan.code(encoder)
-  expect code.replace("-", "").size == 11
+  expect code.replace("-", "").size == 12
   expect plan.decode(code).calls().count() == 100_001
   expect plan.describe(plan.decode(code)) == """
     in walk
@@ -95,12 +95,12 @@ test "a pasted code is read, whatever its hyphen has turned into" {
   expect pasted != code and plan.decode(pasted) == plan.backtrace(encoder)
 }
 
-test "a program with no calls has one code, which is all check" {
+test "a program with no calls has one code, which is all padding and check" {
   var graph = CallGraph.new()
   main = graph.add_function("main")
   plan = Plan.new(graph, [main])
   code = plan.code(plan.encoder(main))
-  expect code.size == 3 and plan.describe(plan.decode(code)) == "in main"
+  expect code.size == 4 and plan.describe(plan.decode(code)) == "in main"
 }
 
 // Each rung has two calls of the next, which are sites 2 * rung and 2 * rung + 1.
@@ -132,7 +132,7 @@ test "a chain in a graph with 2^200 paths takes four segments" {
 test "a shallow chain has a short code, and no code of one segment is over 16 characters" {
   plan = ladder(62)
   sizes = List.filled_by(63, depth => plan.code(descend(plan, depth)).replace("-", "").size)
-  expect sizes[3] == 5 and sizes.is_sorted() and sizes[62] == 16
+  expect sizes[3] == 6 and sizes.is_sorted() and sizes[62] == 16
 }
 
 test "a long code is refused if a character is wrong, swapped, cut off or added at the end" {

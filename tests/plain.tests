@@ -55,7 +55,7 @@ fn number_exits(edges: [Edge], nodes: [Node], max_paths: Int) -> Node {
 }
 
 fn seed_of(source: Source, nodes: [Node]) -> Int {
-  var bytes: List<u8> = [1]
+  var bytes: List<u8> = [2]
   for text in source.names + source.sites.map(site => site.label) {
     leb128.put(edit bytes, u64(text.size))
     bytes.extend(text)
@@ -248,7 +248,7 @@ pub fn Plan.unpack(self, bits: [Bool]) -> List<Segment> fails DecodeError {
     number = reader.path_number(@nodes, start)
     path = @path(start, number)
     cut = path.last_items(1).first_where(exit => exit.is_cut) else {
-      if reader.rest.size >= 5 or reader.rest.has(true) { fail DecodeError.no_match }
+      if reader.rest.size >= 10 or reader.rest.has(true) { fail DecodeError.no_match }
       return segments + [Segment { start, number, next: none }]
     }
 
@@ -259,8 +259,9 @@ pub fn Plan.unpack(self, bits: [Bool]) -> List<Segment> fails DecodeError {
   }
 }
 
+// With the check's 15 bits, they fill an even number of characters.
 pub fn padded(bits: List<Bool>) -> List<Bool> {
-  bits + List.filled(bits.size.round_up(5) - bits.size, false)
+  bits + List.filled((bits.size + 15).round_up(10) - 15 - bits.size, false)
 }
 
 pub fn Plan.spell(self, payload: List<Bool>) -> Text {
