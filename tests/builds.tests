@@ -1,7 +1,10 @@
 // A plan that's given another build's encoder or backtrace.
 import callchain { CallGraph, Encoder, FunctionId, Plan, SiteId }
+import random
 import sim
 import tasks
+import ./plain { Source }
+import ./same_as_plain { any_source, plan_of }
 
 // main calls the first function at main:1, and the second at main:2.
 fn shop(first: Str, second: Str) -> Plan {
@@ -52,4 +55,54 @@ test "two plans of one build accept each other's" {
   expect twin.code(encoder) == plan.code(encoder)
   expect twin.backtrace(encoder) == plan.backtrace(encoder)
   expect twin.describe(plan.backtrace(encoder)) == "in pay\n  from main at main:1"
+}
+
+type Change = name | label | caller | callee | indirectness | function | site | entry
+
+fn changed(take source: Source, change: Change, edit rng: random.Rng) -> Source {
+  var other = take source
+  (function, spare) = (rng.below(other.names.size), other.names.size - 1)
+  at = rng.below(other.sites.size)
+  match change {
+    :name => other.names[function].add("2")
+    :label => other.sites[at].label.add("2")
+    :caller => other.sites[at].caller = spare
+    :callee => other.sites[at].callees.insert(0, spare)
+    :indirectness => {
+      other.sites[at].is_indirect = not other.sites[at].is_indirect
+      other.sites[at].callees.push(other.sites[at].callees.first() else 0)
+    }
+    :function => other.names.push("")
+    :site => other.sites.pop()
+    :entry => other.entries.push(function)
+  }
+
+  other
+}
+
+test "any one change to a program makes another build" (seed: u32, change: Change) {
+  var rng = random.new(seed)
+  var source = Source { ..any_source(edit rng), max_paths: Int.max_value() }
+  source.names.push("spare")
+  plan = plan_of(source)
+  encoder = plan.encoder(FunctionId(source.entries[0]))
+  expect plan_of(source).describe(plan.backtrace(encoder)).starts_with("in ")
+  expect plan_of(source).code(encoder) == plan.code(encoder)
+  expect_is_refused(plan, encoder, plan_of(changed(source, change, edit rng)))
+}
+
+test "so does a limit that cuts other calls, but not one that cuts the same" {
+  var graph = copy shop("pay", "refund").graph
+  _ = graph.add_call(FunctionId(1), FunctionId(2), "pay:1")
+  plan = Plan.new(graph, [FunctionId(0)])
+  encoder = in_first_callee(plan)
+  expect Plan.new(graph, [FunctionId(0)], 4).code(encoder) == plan.code(encoder)
+  expect_is_refused(plan, encoder, Plan.new(graph, [FunctionId(0)], 3))
+}
+
+// In a hash of bare lists, the second's spare entries would read as the first's spare function.
+test "builds aren't confused by where one list ends and the next begins" {
+  plan = plan_of(Source { names: ["main", ""], sites: [], entries: [0], max_paths: 9 })
+  other = plan_of(Source { names: ["main"], sites: [], entries: [0, 0, 0], max_paths: 9 })
+  expect_is_refused(plan, plan.encoder(FunctionId(0)), other)
 }

@@ -9,7 +9,7 @@ fn any_text(edit rng: random.Rng) -> Text {
 }
 
 // Most calls go a little way down the list of functions, so that the paths multiply.
-fn any_source(edit rng: random.Rng) -> Source {
+pub fn any_source(edit rng: random.Rng) -> Source {
   size = 1 + rng.below([3, 20, 300][rng.below(3)])
   callers =
     List.filled_by(size, each => each) + List.filled_by(rng.below(4 * size), _ => rng.below(size))
@@ -38,7 +38,7 @@ fn any_source(edit rng: random.Rng) -> Source {
   }
 }
 
-fn plan_of(source: Source) -> Plan {
+pub fn plan_of(source: Source) -> Plan {
   var graph = CallGraph.new()
   for name in source.names { _ = graph.add_function(name) }
   for site in source.sites {
