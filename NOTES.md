@@ -9,16 +9,9 @@
   recursion may be too long to read out. Counting longer repeats would take a new format.
 - **Does a code say where in the last function the error was?** SPEC.md speaks only of call sites,
   so it doesn't. To tell two errors in one function apart, make each a call to a reporting function.
-- **Does the desk know which build a code is from?** It's taken to. One pair of builds in 32,768
-  has the same check, and then either may expand the other's codes to wrong backtraces. Among 200
-  builds, the odds of such a pair are about even. Telling more builds apart would take longer codes.
 - **May overflow cut more calls than it has to?** When a function's paths don't all fit, each of its
   calls that has many paths starts a segment, even one that would fit once the largest was cut.
   That leaves room for its callers. Cutting as few as possible would make each of them overflow too.
-- **Should the encoder catch every misuse?** Rule 4 leaves no time for that, so it doesn't. A
-  forgotten `unwind`, a mark whose frame has returned, or an encoder that's given to another plan
-  can make a valid code for the wrong chain. The last could be caught at no cost to a call, if an
-  encoder kept its build's check.
 
 ## Rules that must always hold
 1. Different call chains never share a code within one build.
@@ -30,6 +23,8 @@
 5. A code with one character misheard, dropped or added, or two neighbors swapped, is refused. It
    never shows the desk some other backtrace.
 6. Nothing that a customer reads out can crash the decoder.
+7. `code` and `backtrace` panic on another build's encoder, and `describe` on its backtrace, even if
+   the two builds' codes have the same check. Two plans of one build accept each other's.
 
 ## Other rules
 - Two plans are the same build if they have the same functions, names, sites, labels and entries,
@@ -43,6 +38,8 @@
   and minus signs. It reads O as 0, and I and L as 1.
 - A character that no code has, such as U, fails with `:bad_character` and not `:no_match`, even if
   it's the one that was added.
-- Two mistakes in one code may pass.
+- Two mistakes in one code may pass, and so may a code from another build.
+- A forgotten `unwind` and a mark whose frame has returned are the caller's to avoid. So is entering
+  another build's step. Each can make a valid code for the wrong chain.
 - `Plan.new` fails if a function has `max_paths` or more ways to call, where an indirect call has
   one for each expected callee and one more.

@@ -30,7 +30,7 @@ fn main() {
 }
 ```
 ```text
-M0FJ-0YFC
+M0FJ-0XDB
 in walk
   from walk at walk.src:9
   (the line above, 498 times in all)
@@ -50,9 +50,11 @@ in walk
 | `plan.backtrace(encoder)` | Returns the Backtrace without making a code. |
 | `plan.describe(backtrace)`, `backtrace.calls()` | Give it as text, or call by call. A code from outside can stand for any depth, so bound a loop over `calls()`. |
 
-The encoder trusts its caller. Use it only with the plan that made it, enter a step only from the function that has its site, and leave calls in reverse order, or unwind. Many slips panic, but some give a wrong backtrace with no warning, such as catching a failure and not unwinding.
+The encoder trusts its caller. Give it only its own build's steps, enter a step only from the function that has its site, and leave calls in reverse order, or unwind. Many slips panic, but some give a wrong backtrace with no warning, such as catching a failure and not unwinding.
 
-demo/main.stet is a small shop whose plan is a `const`, so that each direct call adds a constant. Build it with `stet build demo/main.stet -o tmp/demo`. Then `tmp/demo` shows some customers' codes, and `tmp/demo 4G4Z-0P91` expands one.
+An encoder and a backtrace each carry a 64-bit hash of their build. `code`, `backtrace` and `describe` panic if they're given another build's, and miss that for about one pair of builds in 2^64. Two plans of one build accept each other's.
+
+demo/main.stet is a small shop whose plan is a `const`, so that each direct call adds a constant. Build it with `stet build demo/main.stet -o tmp/demo`. Then `tmp/demo` shows some customers' codes, and `tmp/demo 4G4Z-0F3X` expands one.
 
 ## How it works
 Each call site owns a range of numbers, with one for each path that goes on from it. A call adds the start of that range, and its return subtracts it. A recursive call or an unexpected indirect call also saves the integer and starts a new segment from 0. So do a function's calls with large ranges, if its ranges wouldn't all fit. A processor can't predict which calls those are, so the encoder handles both kinds without a branch. It takes about 600 bytes, which hold the first 64 segments. Each one after those takes 16 bytes until it returns, or nothing if it repeats the one before, and an unexpected callee takes 4 more. An indirect call finds its step by a hash of its callee, or by a binary search if it expects more than eight.
@@ -90,6 +92,7 @@ The first five hold for any plan, and any run in which the encoder is used corre
 These hold too.
 - A step has the addend that the numbering gave its site and callee. It treats a callee as unexpected just if the site didn't list it.
 - `enter` adds the addend to the running integer, and `leave` subtracts it. If the step starts a segment, `enter` saves the sum and goes on from 0, and `leave` subtracts from what was saved. That's about the values, and how long it takes is only measured.
+- `code`, `backtrace` and `describe` never return for an encoder or a backtrace whose hash of its build isn't the plan's. That different builds have different hashes is only tested.
 - No text can make `decode` panic or loop forever.
 - A code of any length is refused if one letter or digit is replaced by one of another value, or if two neighbors of different values are swapped, even across a hyphen. With one of the 32 characters dropped or added, anywhere, it fails with `:no_match`. Which character has which value, and which are ignored, is only tested, though it's proved that the 32 in a code read back.
 - If `Plan.new` doesn't panic, it fails just if a function has `max_paths` or more ways to call.
@@ -98,7 +101,7 @@ No proof covers running out of memory.
 
 ## What's only tested
 - That only recursion, unexpected callees and overflow start segments. The proofs hold whichever calls do.
-- That building a graph and a plan doesn't panic, and that two plans of one build read each other's codes.
+- That building a graph and a plan doesn't panic, and that two plans of one build read each other's codes, encoders and backtraces.
 - Names, labels, `innermost` and the text of `describe`, including that describing a forged code's chain doesn't panic.
 - That a forged code gives only chains that the program can make.
 - That a code is refused if it's cut short, or has zeros added at its end. Other mistakes can pass the check and show a wrong backtrace: two characters dropped or added pass about once in 32,768 tries, and two misheard ones in a code of 40 characters about once in 5,000.

@@ -1,4 +1,5 @@
 // A call chain that has been expanded into its calls.
+import ./build_seed { Build }
 import ./call_graph { CallGraph, FunctionId, SiteId }
 import ./numbering { Exit }
 
@@ -8,15 +9,21 @@ pub data Call { site: SiteId, callee: FunctionId }
 pub data Run { calls: List<Call>, times: Size } where calls.size >= 1, times >= 1
 
 // Recursion stays folded, so a short code can't fill the memory by standing for a very deep chain.
-pub type Backtrace { pub readonly entry: FunctionId, pub readonly runs: List<Run> }
+pub type Backtrace {
+  pub readonly entry: FunctionId,
+  pub readonly runs: List<Run>,
+  internal readonly build: Build,
+}
 
 Backtrace is Equal
 
-internal fn Backtrace.at(entry: FunctionId) -> Backtrace { Backtrace { entry, runs: [] } }
+internal fn Backtrace.at(entry: FunctionId, build: Build) -> Backtrace {
+  Backtrace { entry, runs: [], build }
+}
 
 // Adds the calls of the next segment inward.
 internal fn Backtrace.add(edit self, path: [Exit], next: FunctionId?, times: Size) {
-  claim @entry == old @entry
+  claim @entry == old @entry and @build == old @build
   claim @unfolded() == (old self).unfolded() + repeated(calls_of(path, next), times)
 
   if path.is_empty() { return }

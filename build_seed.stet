@@ -7,7 +7,12 @@ import ./packing { format_version }
 import ./spelling { Seed, check_bits }
 import ./texts { Texts }
 
-internal fn seed_of(graph: CallGraph, entries: [FunctionId], numbering: Numbering) -> Seed {
+internal type Build = u64
+
+// A code only has room for some of the hash.
+internal fn seed_of(build: Build) -> Seed { Int(build >> (64 - check_bits)) }
+
+internal fn build_of(graph: CallGraph, entries: [FunctionId], numbering: Numbering) -> Build {
   var hasher = Hasher { hash: xxh.Xxh64.new(), waiting: [format_version] }
   hasher.add_texts(graph.names)
   hasher.add_texts(graph.labels)
@@ -23,7 +28,7 @@ internal fn seed_of(graph: CallGraph, entries: [FunctionId], numbering: Numberin
 
   for entry in entries { hasher.add_count(Int(entry)) }
   hasher.hash.add(hasher.waiting)
-  Int(hasher.hash.digest() >> (64 - check_bits))
+  hasher.hash.digest()
 }
 
 // The bytes are hashed in batches, since all of them would take as much memory as the graph.
@@ -41,6 +46,7 @@ inline fn Hasher.add_count(edit self, count: Int) {
 }
 
 fn Hasher.add_texts(edit self, all: Texts<32>) {
+  @add_count(all.count())
   for at in 0..all.count() {
     text = all.get(at)
     @add_count(text.size)

@@ -7,7 +7,7 @@
 pub module
 
 import ./backtrace
-import ./build_seed { seed_of }
+import ./build_seed { Build, build_of, seed_of }
 import ./call_graph
 import ./edges { edges_by_caller, edges_from, exits_are_grouped, is_numbering_of }
 import ./encoder
@@ -45,6 +45,7 @@ pub type Plan {
   internal readonly entries: List<FunctionId>,
   internal readonly numbering: Numbering,
   internal readonly steps: Steps,
+  internal readonly build: Build,
   internal readonly seed: Seed,
 }
   claim packing.are_entries(@entries, @numbering)
@@ -71,8 +72,8 @@ pub fn Plan.new(
   numbered = numbering_of(graph, entries, max_paths)
   proof exits_are_grouped(numbered, graph.sites())
   by_site = Steps.of(numbered, graph.callers.size)
-  seed = seed_of(graph, entries, numbered)
-  Plan { graph, entries, numbering: numbered, steps: by_site, seed }
+  build = build_of(graph, entries, numbered)
+  Plan { graph, entries, numbering: numbered, steps: by_site, build, seed: seed_of(build) }
 }
 
 fn numbering_of(graph: CallGraph, entries: [FunctionId], max_paths: PathLimit) -> Numbering
@@ -90,7 +91,7 @@ fn numbering_of(graph: CallGraph, entries: [FunctionId], max_paths: PathLimit) -
 // Returns an encoder for a thread that's starting in one of the plan's entries.
 pub fn Plan.encoder(self, entry: FunctionId) -> Encoder {
   if not @entries.has(entry) { panic("a chain has to begin at one of the plan's entries") }
-  Encoder.at(entry)
+  Encoder.at(entry, @build)
 }
 
 // Returns the step for a direct call. It's always the same, so it can be kept in a `const`.
@@ -110,13 +111,15 @@ pub inline fn Plan.step_to(self, site: SiteId, callee: FunctionId) -> Step {
   @steps.to(@numbering, site, callee)
 }
 
-// Returns the chain that one of this plan's encoders is in now.
+// Returns the chain that one of this build's encoders is in now.
 pub fn Plan.backtrace(self, running: Encoder) -> Backtrace {
+  claim running.build == @build and result.build == @build
   claim if is_chain(@numbering, running.state()) {
     result.entry == running.entry and result.unfolded() == calls_in(@numbering, running.state())
   }
 
-  var chain = Backtrace.at(running.entry), rest = Segments.of(running)
+  @check_build(running.build)
+  var chain = Backtrace.at(running.entry, @build), rest = Segments.of(running)
   loop {
     invariant if is_chain(@numbering, running.state()) {
       is_chain(@numbering, rest.state())
@@ -130,13 +133,15 @@ pub fn Plan.backtrace(self, running: Encoder) -> Backtrace {
   }
 }
 
-// Returns the code for the chain that one of this plan's encoders is in now, such as "7K2M-Q0X".
+// Returns the code for the chain that one of this build's encoders is in now, such as "7K2M-Q0".
 pub fn Plan.code(self, running: Encoder) -> Text {
+  claim running.build == @build
   claim if packing.can_be_packed(@numbering, running) {
     chain = @decode(result)
     chain.entry == running.entry and chain.unfolded() == calls_in(@numbering, running.state())
   }
 
+  @check_build(running.build)
   spelling.spell(packing.pack(@numbering, @entries, running), @seed)
 }
 
@@ -146,9 +151,22 @@ pub fn Plan.decode(self, code: Str) -> Backtrace fails DecodeError {
   // Nothing that a customer reads out can crash the decoder, or hang it.
   claim never panics
   claim terminates
+  claim if succeeds { result.build == @build }
 
-  packing.unpack(@numbering, @entries, spelling.unspell(code, @seed))
+  packing.unpack(@numbering, @entries, @build, spelling.unspell(code, @seed))
 }
 
 // Returns a line for each call, innermost first, with recursion folded.
-pub fn Plan.describe(self, chain: Backtrace) -> Text { chain.describe(@graph) }
+pub fn Plan.describe(self, chain: Backtrace) -> Text {
+  claim chain.build == @build
+
+  @check_build(chain.build)
+  chain.describe(@graph)
+}
+
+// Another build's numbers and ids would stand for the wrong calls here.
+inline fn Plan.check_build(self, build: Build) {
+  if build != @build {
+    panic("a plan was given another build's encoder or backtrace")
+  }
+}

@@ -6,6 +6,7 @@
 // a constant step that starts no segment.
 part proofs/encoder
 
+import ./build_seed { Build }
 import ./call_graph { FunctionId }
 import ./numbering { Number }
 
@@ -54,6 +55,7 @@ pub type Encoder {
   // A number says where its segment's last call went, unless that callee is one of these.
   internal readonly unexpected: List<FunctionId> = [],
   internal readonly entry: FunctionId,
+  internal readonly build: Build,
 } where floor <= level
   claim @numbers[@level] == @number
   claim every above in @level + 1..=top_level { @numbers[above] == 0 }
@@ -62,10 +64,10 @@ pub type Encoder {
 
 Encoder is Equal
 
-internal fn Encoder.at(entry: FunctionId) -> Encoder {
-  claim result.state() == State { entry }
+internal fn Encoder.at(entry: FunctionId, build: Build) -> Encoder {
+  claim result.state() == State { entry } and result.build == build
 
-  Encoder { entry }
+  Encoder { entry, build }
 }
 
 // Records a call. The step has to be for a site in the function that's running.

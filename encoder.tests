@@ -26,7 +26,7 @@ const other_cut_call = Step.expected(2, callee, true)
 const stray_call = Step.unexpected(2, callee)
 
 fn after_cuts(count: Size) -> Encoder {
-  var encoder = Encoder.at(callee)
+  var encoder = Encoder.at(callee, 0)
   for _ in 0..count { encoder.enter(cut_call) }
   encoder
 }
@@ -55,7 +55,7 @@ fn try_every_call(edit encoder: Encoder, edit frames: List<Encoder>, calls_left:
 
 test "any five calls near the top level are kept, returned from and unwound" {
   var encoder = after_cuts(each(0, top_level - 2, top_level, top_level + 2))
-  var frames: List<Encoder> = [Encoder.at(callee)]
+  var frames: List<Encoder> = [Encoder.at(callee, 0)]
   try_every_call(edit encoder, edit frames, 5)
 }
 

@@ -17,6 +17,7 @@ import ./backtrace { Backtrace, Call }
 import ./bits {
   Reader, Symbol, Width, Writer, bits_of, field, fields_differ, fields_join, fits, is_padded,
 }
+import ./build_seed { Build }
 import ./call_graph { FunctionId }
 import ./encoder { Encoder }
 import ./numbering { Exit, Node, Numbering, exit_owning, function_after, number_of }
@@ -73,12 +74,17 @@ internal fn pack(numbering: Numbering, entries: [FunctionId], running: Encoder) 
   out
 }
 
-internal fn unpack(numbering: Numbering, entries: [FunctionId], symbols: [Symbol]) -> Backtrace
-    fails DecodeError {
+internal fn unpack(
+  numbering: Numbering,
+  entries: [FunctionId],
+  build: Build,
+  symbols: [Symbol],
+) -> Backtrace fails DecodeError {
   proved require are_entries(entries, numbering)
 
   claim never panics
   claim terminates
+  claim if succeeds { result.build == build }
   claim every packed: Packed {
     if packed.is_in(symbols, numbering, entries) {
       succeeds and result.entry == packed.entry and result.unfolded() == packed.calls(numbering)
@@ -93,7 +99,7 @@ internal fn unpack(numbering: Numbering, entries: [FunctionId], symbols: [Symbol
   }
 
   var start = entries[read_choice(edit reader, entries.size)]
-  var chain = Backtrace.at(start)
+  var chain = Backtrace.at(start, build)
   spec var done = 0
   loop {
     invariant Int(start) < numbering.nodes.size and done >= 0

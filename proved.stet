@@ -147,6 +147,7 @@ pub fn step_for(plan: Plan, call: Call, uses_step: Bool) -> Step {
 spec fn holds(plan: Plan, encoder: Encoder, entry: FunctionId, calls: [Call]) -> Bool {
   plan.entries.has(entry)
     and encoder.entry == entry
+    and encoder.build == plan.build
     and encoder.closed().size <= calls.size
     and (any node in plan.numbering.nodes { encoder.number < node.path_count })
     and is_chain(plan.numbering, encoder.state())
@@ -219,7 +220,7 @@ pub fn enter_within_limits(edit chain: Encoder, step: Step) {
 
 // A return is accepted whenever its call is the latest one that's open.
 pub fn return_to(edit chain: Encoder, caller: Encoder, step: Step) {
-  proved require chain.state() == caller.state().after(step)
+  proved require chain.state() == caller.state().after(step), chain.build == caller.build
 
   claim never panics
   claim chain == caller
@@ -231,6 +232,7 @@ pub fn return_to(edit chain: Encoder, caller: Encoder, step: Step) {
 // A mark is accepted whenever its frame is still running.
 pub fn unwind_to(edit chain: Encoder, survivor: Encoder) {
   proved require chain.state().is_below(survivor.state()), chain.closed().size < 1 << 56
+  proved require chain.build == survivor.build
 
   claim never panics
   claim chain == survivor

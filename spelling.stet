@@ -1,4 +1,4 @@
-// Spells bits in a form that can be read out over the phone, such as "7K2M-Q0X".
+// Spells bits in a form that can be read out over the phone, such as "7K2M-Q0".
 //
 // Each character is five bits, in Crockford's base 32. The last three are a CRC of the rest, which
 // catches every mistake that's confined to three characters in a row. It starts from a seed that

@@ -11,15 +11,15 @@ fn run(arguments: List<Text>) -> (Int, Text) {
 // customers already have, doesn't go unnoticed.
 test "each customer gets a code" {
   expect run([]).1.lines() == [
-    "Sorry, Ann. Please call us, and quote 5EK5.",
-    "Sorry, Bo. Please call us, and quote 4G4Z-0P91.",
-    "Sorry, Cy. Please call us, and quote 8MSM.",
-    "Sorry, Di. Please call us, and quote 9T01-YA.",
+    "Sorry, Ann. Please call us, and quote 5PCK.",
+    "Sorry, Bo. Please call us, and quote 4G4Z-0F3X.",
+    "Sorry, Cy. Please call us, and quote 8C62.",
+    "Sorry, Di. Please call us, and quote 9T0Q-2M.",
   ]
 }
 
 test "the desk sees the recursion" {
-  expect run(["4g4z", "0p91"]).1.lines() == [
+  expect run(["4g4z", "0f3x"]).1.lines() == [
     "in refuse",
     "  from price at price.src:25",
     "  from unpack at price.src:33",
@@ -33,7 +33,7 @@ test "the desk sees the recursion" {
 }
 
 test "the desk sees the plug-in, and nothing of the failures that came before" {
-  expect run(["9T01-YA"]).1.lines() == [
+  expect run(["9T0Q-2M"]).1.lines() == [
     "in refuse",
     "  from voucher at voucher.src:7",
     "  from pay at pay.src:40",
@@ -42,4 +42,4 @@ test "the desk sees the plug-in, and nothing of the failures that came before" {
   ]
 }
 
-test "a misheard code is refused" { expect run(["9T01-YG"]) == (1, "") }
+test "a misheard code is refused" { expect run(["9T0Q-2G"]) == (1, "") }

@@ -48,7 +48,7 @@ proof fn closed_are_kept(inner: Encoder, outer: Encoder) {
 }
 
 internal proof fn state_decides(a: Encoder, b: Encoder) {
-  require a.state() == b.state()
+  require a.state() == b.state(), a.build == b.build
 
   claim a == b
 

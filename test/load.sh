@@ -3,4 +3,4 @@
 # their descriptions haven't changed by accident.
 set -e
 stet build bench/load.stet -o tmp/bench-load
-test "$(tmp/bench-load 20)" = "1900 codes, with digest e35578fc451b2dd7"
+test "$(tmp/bench-load 20)" = "1900 codes, with digest 988d69d59aba6eb6"

@@ -56,9 +56,12 @@ fn number_exits(edges: [Edge], nodes: [Node], max_paths: Int) -> Node {
 
 fn seed_of(source: Source, nodes: [Node]) -> Int {
   var bytes: List<u8> = [2]
-  for text in source.names + source.sites.map(site => site.label) {
-    leb128.put(edit bytes, u64(text.size))
-    bytes.extend(text)
+  for texts in [source.names, source.sites.map(site => site.label)] {
+    leb128.put(edit bytes, u64(texts.size))
+    for text in texts {
+      leb128.put(edit bytes, u64(text.size))
+      bytes.extend(text)
+    }
   }
 
   for node in nodes {
