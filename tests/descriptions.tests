@@ -1,5 +1,6 @@
 // How a description counts the calls that are made again and again.
 import callchain { CallGraph, Plan }
+import ./programs { Machine, Program }
 import ./walk { encoder_after, sites_of, walk_plan }
 
 // Describes the chain at the desk, from its code.
@@ -34,4 +35,68 @@ test "a short streak is counted once a segment repeats" {
       from walk at l
       from main at m
     """
+}
+
+// A line that's listed, or some lines and their count.
+pub data Block { lines: List<Text>, times: Int = 1 }
+
+// Reads a description, innermost first.
+pub fn blocks_in(description: Str) -> List<Block> {
+  var blocks = List<Block>()
+  for line in description.lines() {
+    (what, count) = (line.strip_prefix("  (the ") else "").cut_text(" above, ")
+    times = count?.cut(' ').0.to_int() else {
+      blocks.push(Block { lines: [line] })
+      continue
+    }
+
+    size = if what == "line" { 1 } else { what.trim_suffix(" lines").to_int() else panic("a size") }
+    trip = blocks.split_off(blocks.size - size)
+    expect times >= 2 and trip.all(block => block.times == 1)
+    blocks.push(Block { lines: trip.flat_map(block => block.lines), times })
+  }
+
+  blocks
+}
+
+pub fn unfolded(blocks: [Block]) -> List<Text> {
+  blocks.flat_map(block => block.lines.repeat(block.times))
+}
+
+// The description has every call in order, and no count has a whole trip of its own beside it.
+fn checked_blocks(machine: Machine) -> List<Block> {
+  blocks = blocks_in(machine.plan.describe(machine.plan.backtrace(machine.encoder)))
+  expect unfolded(blocks[1..]) == machine.stack.reversed().map(call => {
+    "  from f{machine.program.sites[Int(call.site)].caller} at site {Int(call.site)}"
+  })
+
+  for at, block in blocks {
+    if block.times == 1 { continue }
+    trip = block.lines.map(line => Block { lines: [line] })
+    expect blocks[..at].last_items(trip.size) != trip
+    expect blocks[at + 1..].first_items(trip.size) != trip
+    expect blocks.get(at + 1)?.lines != block.lines
+  }
+
+  blocks
+}
+
+// Some calls to pick, and how many more times to make those that form a cycle.
+type Picks = List<u8> where it.size <= 6
+type Bursts = List<(Picks, u8)> where it.size <= 5
+
+fn after_bursts(program: Program, bursts: Bursts) -> Machine {
+  var machine = Machine.new(program)
+  for (picks, trips) in bursts {
+    for pick in picks { machine.pick(pick) }
+    recent = machine.stack.last_items(picks.size)
+    start = recent.find_where(call => machine.choices().has(call)) else continue
+    for call in recent[start..].repeat(trips) { machine.enter(call) }
+  }
+
+  machine
+}
+
+test "a description is exact, and counts every whole trip" (program: Program, bursts: Bursts) {
+  _ = checked_blocks(after_bursts(program, bursts))
 }
