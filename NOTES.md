@@ -25,10 +25,14 @@
 6. Nothing that a customer reads out can crash the decoder.
 7. `code` and `backtrace` panic on another build's encoder, and `describe` on its backtrace, even if
    the two builds' codes have the same check. Two plans of one build accept each other's.
+8. A whole trip that a description would list just above or below the counted ones is in their
+   count.
 
 ## Other rules
 - Two plans are the same build if they have the same functions, names, sites, labels and entries,
   added in the same order, and `max_paths` cuts the same calls.
+- A description counts lines, which show a call's site and not its callee. So the innermost call
+  joins the count of the calls from its site, even if it reached another function.
 - A code isn't secret or signed. Anyone who has the graph can read or forge one.
 - An unexpected callee has to be in the graph. To cover code that isn't, such as a library that
   calls back, add one function to stand for it, with an indirect call that expects nothing.

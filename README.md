@@ -33,8 +33,7 @@ fn main() {
 M0FJ-0XDB
 in walk
   from walk at walk.src:9
-  (the line above, 498 times in all)
-  from walk at walk.src:9
+  (the line above, 499 times in all)
   from main at main.src:3
 ```
 

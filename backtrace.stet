@@ -1,6 +1,6 @@
 // A call chain that has been expanded into its calls.
 import ./build_seed { Build }
-import ./call_graph { CallGraph, FunctionId, SiteId }
+import ./call_graph { FunctionId, SiteId }
 import ./numbering { Exit }
 
 pub data Call { site: SiteId, callee: FunctionId }
@@ -42,22 +42,6 @@ inline fn callee_of(exit: Exit, next: FunctionId?) -> FunctionId {
 pub fn Backtrace.innermost(self) -> FunctionId {
   run = @runs.last() else return @entry
   run.calls[run.calls.size - 1].callee
-}
-
-internal fn Backtrace.describe(self, graph: CallGraph) -> Text {
-  var text = "in {graph.name(@innermost())}"
-  for run in reverse @runs {
-    for call in reverse run.calls {
-      text.add("\n  from {graph.name(graph.caller(call.site))} at {graph.label(call.site)}")
-    }
-
-    if run.times > 1 {
-      lines = if run.calls.size == 1 { "line" } else { "{run.calls.size} lines" }
-      text.add("\n  (the {lines} above, {run.times} times in all)")
-    }
-  }
-
-  text
 }
 
 // Goes through every call, outermost first, with recursion unfolded.

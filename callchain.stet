@@ -9,6 +9,7 @@ pub module
 import ./backtrace
 import ./build_seed { Build, build_of, seed_of }
 import ./call_graph
+import ./description
 import ./edges { edges_by_caller, edges_from, exits_are_grouped, is_numbering_of }
 import ./encoder
 import ./numbering { Numbering }
@@ -161,7 +162,7 @@ pub fn Plan.describe(self, chain: Backtrace) -> Text {
   claim chain.build == @build
 
   @check_build(chain.build)
-  chain.describe(@graph)
+  description.describe(chain, @graph)
 }
 
 // Another build's numbers and ids would stand for the wrong calls here.

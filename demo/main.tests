@@ -24,9 +24,7 @@ test "the desk sees the recursion" {
     "  from price at price.src:25",
     "  from unpack at price.src:33",
     "  from price at price.src:21",
-    "  (the 2 lines above, 39 times in all)",
-    "  from unpack at price.src:33",
-    "  from price at price.src:21",
+    "  (the 2 lines above, 40 times in all)",
     "  from checkout at checkout.src:14",
     "  from main at main.src:8",
   ]

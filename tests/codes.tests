@@ -72,8 +72,7 @@ test "a deep recursion has a short code, which still says how deep it was" {
   expect plan.describe(plan.decode(code)) == """
     in walk
       from walk at walk:1
-      (the line above, 99999 times in all)
-      from walk at walk:1
+      (the line above, 100000 times in all)
       from main at main:1
     """
 }

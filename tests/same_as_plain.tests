@@ -2,6 +2,7 @@
 // that overflow and deep recursion.
 import callchain { Call, CallGraph, Encoder, FunctionId, Plan, SiteId }
 import random
+import ./descriptions { Block, blocks_in, unfolded }
 import ./plain { Site, Source }
 
 fn any_text(edit rng: random.Rng) -> Text {
@@ -122,6 +123,23 @@ fn Pair.unwind_to(edit self, depth: Int) {
   @frames.truncate(depth)
 }
 
+fn totals_of(blocks: [Block]) -> Map<Text, Int> {
+  var totals = Map<Text, Int>()
+  for block in blocks {
+    for line in block.lines { totals.get_or_insert(line, 0) += block.times }
+  }
+
+  totals
+}
+
+// The plain version counts runs as they come, so only the lines that the counts stand for are the
+// same. A forged code may stand for too many to write out.
+fn expect_same_lines(fast: Str, slow: Str) {
+  (blocks, expected) = (blocks_in(fast), blocks_in(slow))
+  expect totals_of(blocks) == totals_of(expected)
+  if expected.all(block => block.times <= 1_000) { expect unfolded(blocks) == unfolded(expected) }
+}
+
 fn Pair.compare(self) {
   segments = @slow.segments(@entry, @calls)
   expect @encoder.number == segments[segments.size - 1].number
@@ -133,7 +151,7 @@ fn Pair.compare(self) {
   expect chain == @fast.backtrace(@encoder)
   expect chain.entry == FunctionId(@entry) and chain.runs == @slow.runs(segments)
   expect chain.calls().list() == @calls
-  expect @fast.describe(chain) == @slow.describe(segments)
+  expect_same_lines(@fast.describe(chain), @slow.describe(segments))
 }
 
 test "codes and descriptions are the plain version's" (seed: u32) {
@@ -168,6 +186,6 @@ test "a forged code is refused or read as the plain version has it" (seed: u32) 
 
     chain = pair.fast.decode(code)
     expect chain.entry == FunctionId(segments[0].start) and chain.runs == pair.slow.runs(segments)
-    expect pair.fast.describe(chain) == pair.slow.describe(segments)
+    expect_same_lines(pair.fast.describe(chain), pair.slow.describe(segments))
   }
 }
