@@ -1,0 +1,81 @@
+// Runaway recursions, which make one round of calls again and again.
+import callchain { Call, CallGraph, Encoder, FunctionId, Plan, SiteId }
+import ./walk { encoder_after, sites_of, walk_plan }
+
+fn characters_in(code: Str) -> Int { code.size - code.count("-") }
+
+fn expect_decodes_to(plan: Plan, code: Str, sites: [SiteId]) {
+  expect plan.decode(code).calls().map(call => call.site) == sites
+}
+
+test "a walk that zigzags has a short code, and one count" {
+  (plan, trips) = (walk_plan(), each(1_000, 500_000))
+  sites = sites_of("m" + "lr".repeat(trips))
+  code = plan.code(encoder_after(plan, sites))
+  expect characters_in(code) <= 24
+  expect_decodes_to(plan, code, sites)
+  expect plan.describe(plan.decode(code)) == """
+    in walk
+      from walk at r
+      from walk at l
+      (the 2 lines above, {trips} times in all)
+      from main at m
+    """
+}
+
+test "a code says how far into its last trip a recursion got" {
+  var graph = CallGraph.new()
+  [main, eval, apply, body] =
+    ["main", "eval", "apply", "body"].map(name => graph.add_function(name)) else return
+  first = graph.add_call(main, eval, "main:1")
+  trip = [(eval, apply), (apply, body), (body, eval), (eval, eval)].map(((caller, callee)) => {
+    graph.add_call(caller, callee, "line")
+  })
+
+  plan = Plan.new(graph, [main])
+  codes = List.filled_by(4, extra => {
+    sites = [first] + trip.repeat(2_500) + trip[..extra]
+    code = plan.code(encoder_after(plan, sites))
+    expect characters_in(code) <= 24 and sites.size == 10_001 + extra
+    expect_decodes_to(plan, code, sites)
+    code
+  })
+
+  expect Set.of(codes).size == 4
+}
+
+test "a round of unexpected calls is counted too" {
+  var graph = CallGraph.new()
+  (main, a, b) = (graph.add_function("main"), graph.add_function("a"), graph.add_function("b"))
+  first = Call { site: graph.add_call(main, a, "main:1"), callee: a }
+  there = Call { site: graph.add_indirect_call(a, [], "a:1"), callee: b }
+  back = Call { site: graph.add_indirect_call(b, [], "b:1"), callee: a }
+  plan = Plan.new(graph, [main])
+
+  var encoder = plan.encoder(main)
+  calls = [first] + [there, back].repeat(5_000)
+  for call in calls { encoder.enter(plan.step_to(call.site, call.callee)) }
+  code = plan.code(encoder)
+  expect characters_in(code) <= 24 and plan.decode(code).calls().list() == calls
+  expect plan.describe(plan.decode(code)) == """
+    in a
+      from b at b:1
+      from a at a:1
+      (the 2 lines above, 5000 times in all)
+      from main at main:1
+    """
+}
+
+test "a chain can have two rounds, and be unwound to the middle of a trip" {
+  plan = walk_plan()
+  sites = sites_of("m" + "lrlrl".repeat(100_000) + "rrl".repeat(100_000))
+  var encoder = encoder_after(plan, sites[..3])
+  (mark, marked) = (encoder.mark(), plan.code(encoder))
+  for site in sites[3..] { encoder.enter(plan.step(site)) }
+
+  code = plan.code(encoder)
+  expect characters_in(code) <= 48 and sites.size == 800_001
+  expect_decodes_to(plan, code, sites)
+  encoder.unwind(mark)
+  expect plan.code(encoder) == marked
+}
