@@ -208,6 +208,31 @@ pub fn Plan.pack(self, segments: [Segment]) -> List<Bool> {
   bits
 }
 
+// How many characters a code had before rounds were counted, and before it was padded to be even.
+pub fn Plan.first_format_size(self, segments: [Segment]) -> Int {
+  @pack(segments).size.ceil_div(5) + 3
+}
+
+pub data Stretch { start: Int, end: Int, period: Int }
+
+// Every stretch of eight or more trips of up to 100 items, with its shortest period.
+pub fn stretches_in<T: Equal>(items: [T]) -> List<Stretch> {
+  var found = List<Stretch>()
+  for period in 1..=min(100, items.size / 8) {
+    var start = 0
+    for end in period..=items.size {
+      if end < items.size and items[end] == items[end - period] { continue }
+      if end - start >= 8 * period and not found.any(other => (other.start, other.end) == (start, end)) {
+        found.push(Stretch { start, end, period })
+      }
+
+      start = end - period + 1
+    }
+  }
+
+  found
+}
+
 type Reader { rest: [Bool] }
 
 fn Reader.number(edit self, width: Int) -> Int {

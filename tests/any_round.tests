@@ -1,0 +1,131 @@
+// Chains that have any rounds, with any calls around them, in programs that are full of cycles.
+import callchain { Call, Encoder, FunctionId, Plan, SiteId }
+import random
+import ./descriptions { blocks_in, unfolded }
+import ./plain { Site, Source }
+import ./same_as_plain { plan_of }
+
+// Function 0 is the entry, and each function calls the next, in a ring.
+fn any_knot(edit rng: random.Rng) -> Source {
+  size = 1 + rng.below([3, 8, 40][rng.below(3)])
+  ring = List.filled_by(size, caller => (caller, (caller + 1) % size))
+  calls = ring + List.filled_by(rng.below(2 * size + 1), _ => (rng.below(size), rng.below(size)))
+  sites = List.filled_by(calls.size, id => {
+    (caller, callee) = calls[id]
+    Site { caller, callees: [callee], is_indirect: rng.below(4) == 0, label: "{id}" }
+  })
+
+  tight = 2 + 2 * sites.size
+  max_paths = [tight, Int.max_value()][rng.below(2)]
+  Source { names: List.filled(size, "f"), sites, entries: [0], max_paths }
+}
+
+fn running_after(calls: [Call]) -> FunctionId { calls.last()?.callee else FunctionId(0) }
+
+// A function that calls itself often does so several times.
+fn wander(source: Source, from: FunctionId, count: Int, edit rng: random.Rng) -> List<Call> {
+  var calls = List<Call>(), running = Int(from)
+  while calls.size < count {
+    ids = List
+      .filled_by(source.sites.size, id => id)
+      .filter(id => source.sites[id].caller == running)
+    id = ids[rng.below(ids.size)]
+    site = source.sites[id]
+    callee = if site.is_indirect { rng.below(source.names.size) } else { site.callees[0] }
+    times = if callee == running and rng.below(4) == 0 { 1 + rng.below(14) } else { 1 }
+    calls.grow_by(times, Call { site: SiteId(id), callee: FunctionId(callee) })
+    running = callee
+  }
+
+  copy calls[..count]
+}
+
+// It's empty if the calls never happened to come back.
+fn any_round(source: Source, from: FunctionId, edit rng: random.Rng) -> List<Call> {
+  calls = wander(source, from, [3, 12, 100][rng.below(3)], edit rng)
+  copy calls[..(calls.find_last_where(call => call.callee == from) else -1) + 1]
+}
+
+// Adds some calls and a round, either of which may be left out. Its last trip may be unfinished.
+fn add_any(edit calls: List<Call>, source: Source, edit rng: random.Rng) {
+  calls.extend(wander(source, running_after(calls), [0, 2, 60][rng.below(3)], edit rng))
+  round = any_round(source, running_after(calls), edit rng)
+  calls.extend(round.repeat([0, 2, 7, 8, 9, 10, 30][rng.below(7)]))
+  if rng.below(2) == 0 { calls.extend(round[..rng.below(round.size + 1)]) }
+}
+
+data Sample { source: Source, plan: Plan, before: List<Call>, round: List<Call>, after: List<Call> }
+
+fn Sample.new(seed: u32) -> Sample {
+  var rng = random.new(seed), calls = List<Call>()
+  source = any_knot(edit rng)
+  add_any(edit calls, source, edit rng)
+  before = copy calls
+  round = any_round(source, running_after(before), edit rng)
+  add_any(edit calls, source, edit rng)
+  Sample { plan: plan_of(source), source, round, after: copy calls[before.size..], before }
+}
+
+fn Sample.calls(self, trips: Int) -> List<Call> { @before + @round.repeat(trips) + @after }
+
+fn Sample.encoder(self, trips: Int) -> Encoder {
+  var encoder = @plan.encoder(FunctionId(0))
+  for call in @calls(trips) { encoder.enter(@plan.step_to(call.site, call.callee)) }
+  encoder
+}
+
+fn Sample.characters(self, trips: Int) -> Int {
+  code = @plan.code(@encoder(trips))
+  expect @plan.decode(code).calls().list() == @calls(trips)
+  expect @plan.decode(code) == @plan.backtrace(@encoder(trips))
+  code.size - code.count("-")
+}
+
+fn lines_of(calls: [Call]) -> List<Text> {
+  calls.reversed().map(call => "  from f at {Int(call.site)}")
+}
+
+// Whether its ten trips are all among the trips of another round, which needn't be finished.
+fn Sample.is_inside_another(self) -> Bool {
+  (sites, start) = (@calls(10).map(call => call.site), @before.size)
+  end = start + 10 * @round.size
+  own_periods = plain.stretches_in(sites[start..end]).map(stretch => stretch.period)
+  plain.stretches_in(sites).any(stretch => {
+    stretch.start <= start and end <= stretch.end and not own_periods.has(stretch.period)
+  })
+}
+
+test "more trips add little to a code, whatever the round and its neighbors are" (seed: u32) {
+  set_time_limit(120s)
+  sample = Sample.new(seed)
+  if sample.is_inside_another() { return }
+  expect sample.characters(200) <= sample.characters(10) + 6
+}
+
+test "no code is over two characters longer than in the first format" (seed: u32, trips: u8) {
+  set_time_limit(120s)
+  (sample, few) = (Sample.new(seed), Int(trips) % 13)
+  slow = plain.Plan.new(sample.source)
+  expect sample.characters(few) <= slow.first_format_size(slow.segments(0, sample.calls(few))) + 2
+}
+
+test "from ten trips on, a round is shown once with its count" (seed: u32) {
+  set_time_limit(120s)
+  (sample, trips) = (Sample.new(seed), each(10, 300))
+  blocks = blocks_in(sample.plan.describe(sample.plan.backtrace(sample.encoder(trips))))
+  expect unfolded(blocks[1..]) == lines_of(sample.calls(trips))
+  if sample.round.is_empty() or (trips == 10 and sample.is_inside_another()) { return }
+
+  // A trip may begin at any of its calls, and a round that's a shorter one twice is that one.
+  twice = lines_of(sample.round.repeat(2))
+  expect blocks.any(block => {
+    block.times > 1 and sample.round.size % block.lines.size == 0 and {
+      trip = block.lines.repeat(sample.round.size / block.lines.size)
+      List.filled_by(trip.size, at => at).any(at => twice[at..][..trip.size] == trip)
+    }
+  })
+
+  // What's listed is no more than the calls around the round, and a part of a trip at each end.
+  listed = blocks[1..].count(block => block.times == 1)
+  expect listed <= sample.before.size + sample.after.size + 2 * sample.round.size
+}
