@@ -27,10 +27,16 @@
    the two builds' codes have the same check. Two plans of one build accept each other's.
 8. A whole trip that a description would list just above or below the counted ones is in their
    count.
+9. A round is a sequence of up to 100 calls that's made again and again, and a trip is one time
+   through it. From ten trips on, a description shows each round once, with its count. A round
+   inside another needn't be counted.
 
 ## Other rules
 - Two plans are the same build if they have the same functions, names, sites, labels and entries,
   added in the same order, and `max_paths` cuts the same calls.
+- A round is counted from eight trips on, and a single segment as soon as it repeats. A count begins
+  at the earliest call that it can, and an unfinished trip is listed above it.
+- Where two rounds meet and some calls fit either, they're shared out so that the fewest are listed.
 - A description counts lines, which show a call's site and not its callee. So the innermost call
   joins the count of the calls from its site, even if it reached another function.
 - A code isn't secret or signed. Anyone who has the graph can read or forge one.

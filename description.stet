@@ -4,7 +4,7 @@
 // first. So the counts are worked out from the calls. A line shows only a call's site.
 import ./backtrace { Backtrace }
 import ./call_graph { CallGraph, SiteId }
-import ./rounds { Stretch, max_round_calls }
+import ./rounds { Stretch, max_round_calls, rounds_in }
 
 internal fn describe(chain: Backtrace, graph: CallGraph) -> Text {
   var outline = Outline.of(chain)
@@ -75,15 +75,76 @@ fn Outline.take_omitted(edit self, counted: Stretch) -> i128 {
 
 // They're in order, don't overlap, and have only whole trips.
 fn Outline.stretches_to_count(self) -> List<Stretch> {
-  var counted = List<Stretch>(), is_free = List.filled(@sites.size, true)
-  for run in @runs {
-    stretch = @widened(run, is_free) else continue
+  var rounds = rounds_in(@sites)
+  rounds.sort_by(round => (round.start, -round.end))
+  var counted = shared_out(outermost(rounds)), is_free = List.filled(@sites.size, true)
+  for stretch in counted { is_free[stretch.start..stretch.end].fill(false) }
+
+  // An unfinished trip may have an inner round in it, and a run may be too short to be a round.
+  for candidate in rounds + @runs {
+    stretch = @widened(candidate, is_free) else continue
     is_free[stretch.start..stretch.end].fill(false)
     counted.push(stretch)
   }
 
   counted.sort_by(stretch => stretch.start)
   counted
+}
+
+fn outermost(rounds: [Stretch]) -> List<Stretch> {
+  var outer = List<Stretch>()
+  for round in rounds {
+    if round.end > (outer.last()?.end else 0) { outer.push(round) }
+  }
+
+  outer
+}
+
+// One way to count a round's trips. `before` is which of the previous round's choices it follows,
+// and `total` is how many calls are counted so far.
+data Choice { counted: Stretch, before: Size, total: Int }
+
+// Where two rounds meet, some calls may fit either. Giving them all to the first could leave the
+// second a trip short, so this shares them out to leave the fewest calls uncounted.
+fn shared_out(rounds: [Stretch]) -> List<Stretch> {
+  var choices = List<List<Choice>>()
+  for at, round in rounds {
+    next_start = rounds.get(at + 1)?.start else round.end
+    choices.push(choices_for(round, choices.last() else [no_choice], next_start))
+  }
+
+  var counted = List<Stretch>()
+  var best = choices.last()?.find_max_by(choice => choice.total) else return []
+  for options in reverse choices {
+    counted.push(options[best].counted)
+    best = options[best].before
+  }
+
+  counted
+}
+
+const no_choice = Choice { counted: Stretch { start: 0, end: 0, period: 1 }, before: 0, total: 0 }
+
+// Returns the best choice for each place where a round's count could end.
+fn choices_for(round: Stretch, earlier: [Choice], next_start: Size) -> List<Choice> {
+  var choices = List<Choice>()
+  for before, previous in earlier {
+    rest = Stretch { ..round, start: max(round.start, previous.counted.end) }
+    for trips in reverse 2..=rest.trips() {
+      counted = rest.first(trips)
+      choice = Choice { counted, before, total: previous.total + trips * round.period }
+      if edit choices.first_where(other => other.counted.end == counted.end) is some(other) {
+        if choice.total > other.total { other = choice }
+      } else {
+        choices.push(choice)
+      }
+
+      if counted.end <= next_start { break }
+    }
+  }
+
+  if choices.is_empty() { panic("rounds overlap too little to crowd one out") }
+  choices
 }
 
 // Returns all the whole trips in and around a stretch that aren't counted yet, if there are two.

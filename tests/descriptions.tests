@@ -37,6 +37,70 @@ test "a short streak is counted once a segment repeats" {
     """
 }
 
+// Writes a description of the walk outermost first, as in "m(lr)10r".
+fn summary(calls: Str) -> Text {
+  blocks = blocks_in(described(walk_plan(), calls))
+  blocks[1..].reversed()
+    .map(block => {
+      trip = block.lines.reversed().map(line => line.last_bytes(1)).join("")
+      if block.times == 1 { trip } else { "({trip}){block.times}" }
+    })
+    .join("")
+}
+
+test "a round is counted from its first call, and the rest of a trip is listed" {
+  expect summary("mr" + "lrr".repeat(10) + "l") == "m(rlr)10rl"
+  expect summary("m" + "lrlrl".repeat(1_000) + "rrl".repeat(999)) == "m(lrlrl)1000(rrl)999"
+}
+
+test "a round of 100 calls is shown once, whatever repeats inside it" {
+  trip = each("l".repeat(99) + "r", "l".repeat(50) + "r".repeat(50), "lr".repeat(49) + "rr")
+  trips = each(10, 11, 300)
+  expect summary("m" + trip.repeat(trips)) == "m({trip}){trips}"
+}
+
+test "a round is counted in an unfinished trip, or in what's too long to be a round" {
+  trip = "lr".repeat(12) + "r"
+  expect summary("m" + trip.repeat(10) + "lr".repeat(10)) == "m({trip})10(lr)10"
+  expect summary("m" + ("lr".repeat(50) + "r").repeat(10)).count(")50") == 10
+}
+
+// Every round of up to four turns that isn't a shorter one twice.
+fn short_rounds() -> List<Text> {
+  ["l", "r", "lr", "rl", "llr", "lrl", "rll", "lrr", "rlr", "rrl"] + [
+    "lllr", "llrl", "lrll", "rlll", "llrr", "lrrl", "rrll", "rllr", "lrrr", "rlrr", "rrlr", "rrrl",
+  ]
+}
+
+fn are_one_round(a: Str, b: Str) -> Bool { a.size == b.size and a.repeat(2).contains(b) }
+
+test "rounds that meet each get their own trips" {
+  set_time_limit(120s)
+  for a in short_rounds() {
+    for b in short_rounds() {
+      if are_one_round(a, b) { continue }
+      two = "m" + a.repeat(10) + b.repeat(300)
+      expect summary(two) == "m({a})10({b})300"
+
+      // Three can sometimes be read in another way that lists no call.
+      for c in ["l", "rl", "rrl", "lrll"].filter(c => not are_one_round(b, c)) {
+        expect blocks_in(described(walk_plan(), two + c.repeat(10))).size == 5
+      }
+    }
+  }
+}
+
+test "the innermost call joins its site's count, even if it reached another function" {
+  var graph = CallGraph.new()
+  (main, last) = (graph.add_function("main"), graph.add_function("last"))
+  hook = graph.add_indirect_call(main, [], "main:1")
+  plan = Plan.new(graph, [main])
+  var encoder = plan.encoder(main)
+  for callee in [main, main, main, last] { encoder.enter(plan.step_to(hook, callee)) }
+  expect plan.describe(plan.backtrace(encoder))
+    == "in last\n  from main at main:1\n  (the line above, 4 times in all)"
+}
+
 // A line that's listed, or some lines and their count.
 pub data Block { lines: List<Text>, times: Int = 1 }
 

@@ -222,7 +222,8 @@ pub fn stretches_in<T: Equal>(items: [T]) -> List<Stretch> {
     var start = 0
     for end in period..=items.size {
       if end < items.size and items[end] == items[end - period] { continue }
-      if end - start >= 8 * period and not found.any(other => (other.start, other.end) == (start, end)) {
+      if end - start >= 8 * period
+          and not found.any(other => (other.start, other.end) == (start, end)) {
         found.push(Stretch { start, end, period })
       }
 
