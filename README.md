@@ -30,7 +30,7 @@ fn main() {
 }
 ```
 ```text
-M0FJ-0XDB
+M0FJ-80DC
 in walk
   from walk at walk.src:9
   (the line above, 499 times in all)

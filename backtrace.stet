@@ -32,6 +32,34 @@ internal fn Backtrace.add(edit self, path: [Exit], next: FunctionId?, times: Siz
   @runs.push(Run { calls, times })
 }
 
+// Goes on with the last `period` calls in a cycle, for `length` more calls. Returns false, and adds
+// nothing, unless there are that many and they end in the function where they began.
+internal fn Backtrace.repeat(edit self, period: Size, length: Size) -> Bool {
+  require period >= 1
+
+  recent = @last_calls(period + 1)
+  if recent.size < period { return false }
+  (before, trip) = (recent[..recent.size - period], recent[recent.size - period..])
+  if (before.last()?.callee else @entry) != trip[period - 1].callee { return false }
+
+  if length >= period { @runs.push(Run { calls: trip, times: length / period }) }
+  if length % period > 0 { @runs.push(Run { calls: trip[..length % period], times: 1 }) }
+  true
+}
+
+// Returns at least this many, unless the chain has fewer.
+fn Backtrace.last_calls(self, count: Int) -> List<Call> {
+  var calls = List<Call>()
+  for run in reverse @runs {
+    for _ in 0..run.times {
+      if calls.size >= count { return calls }
+      calls = run.calls + calls
+    }
+  }
+
+  calls
+}
+
 // An unexpected callee isn't in the number, but it's where the next segment starts.
 inline fn callee_of(exit: Exit, next: FunctionId?) -> FunctionId {
   if exit.callee() is some(callee) { return FunctionId(callee) }
@@ -100,4 +128,27 @@ internal spec fn calls_of(path: [Exit], next: FunctionId?) -> [Call] {
       next else FunctionId(0)
     },
   })
+}
+
+// The function that's running after these calls.
+internal spec fn innermost(entry: FunctionId, calls: [Call]) -> FunctionId {
+  calls.last()?.callee else entry
+}
+
+// These calls, and then `length` more that go round and round the last `period` of them.
+internal spec fn continued(calls: [Call], period: Int, length: Int) -> [Call] {
+  if 1 <= period <= calls.size {
+    calls + cycled(calls[calls.size - period..], length)
+  } else {
+    calls
+  }
+}
+
+internal spec fn cycled(trip: [Call], length: Int) -> [Call] {
+  decreases length
+
+  claim every call in result { trip.has(call) }
+
+  if length <= 0 or trip.is_empty() { return [] }
+  if length < trip.size { trip[..length] } else { trip + cycled(trip, length - trip.size) }
 }

@@ -12,9 +12,10 @@ import ./call_graph
 import ./description
 import ./edges { edges_by_caller, edges_from, exits_are_grouped, is_numbering_of }
 import ./encoder
-import ./numbering { Numbering }
+import ./numbering { Exit, Numbering }
 import ./packing
-import ./segments { Segments, calls_in, is_chain }
+import ./pieces { pieces_of }
+import ./segments { calls_in, is_chain }
 import ./spelling { Seed }
 import ./steps { Steps, is_step_of, takes_exit }
 
@@ -120,18 +121,20 @@ pub fn Plan.backtrace(self, running: Encoder) -> Backtrace {
   }
 
   @check_build(running.build)
-  var chain = Backtrace.at(running.entry, @build), rest = Segments.of(running)
-  loop {
-    invariant if is_chain(@numbering, running.state()) {
-      is_chain(@numbering, rest.state())
-        and chain.unfolded() + calls_in(@numbering, rest.state())
-          == calls_in(@numbering, running.state())
+  var chain = Backtrace.at(running.entry, @build), path = List<Exit>()
+  for piece in pieces_of(@numbering, running) {
+    match piece {
+      :segment(segment) => {
+        path = @numbering.path(Int(segment.start), segment.number, path)
+        chain.add(path, segment.next, segment.times)
+      }
+      :repeat(repeat) => if not chain.repeat(repeat.period, repeat.length) {
+        panic("a repeat follows its first trip")
+      }
     }
-
-    segment = rest.advance(@numbering)
-    chain.add(rest.path, segment.next, segment.times)
-    if segment.next is none { return chain }
   }
+
+  chain
 }
 
 // Returns the code for the chain that one of this build's encoders is in now, such as "7K2M-Q0".

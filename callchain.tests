@@ -63,16 +63,16 @@ test "and so is any longer one" (forged: List<Bool>) {
 
 test "a forged depth takes no memory, and one that no machine could reach is refused" {
   plan = sample()
-  deepest = plan.decode(forge(plan, "01 001 {"0".repeat(55)} {"1".repeat(56)} 000"))
+  deepest = plan.decode(forge(plan, "01 001 {"0".repeat(55)} {"1".repeat(56)} 000 1"))
   expect deepest.runs.map(run => Int(run.times)) == [(1 << 56) - 1]
   expect plan.describe(deepest).ends_with("(the line above, {(1 << 56) - 1} times in all)")
-  expect plan.decode(forge(plan, "01 001 {"0".repeat(56)} {"1".repeat(57)} 000")) fails :no_match
+  expect plan.decode(forge(plan, "01 001 {"0".repeat(56)} {"1".repeat(57)} 000 1")) fails :no_match
 }
 
 test "nothing may follow the last segment" {
   plan = sample()
-  expect plan.decode(forge(plan, "10 0")) succeeds
-  expect plan.decode(forge(plan, each("10 0 01", "10 0 00 00000"))) fails :no_match
+  expect plan.decode(forge(plan, "10 0 1")) succeeds
+  expect plan.decode(forge(plan, each("10 0 1 1", "10 0 1 0 00000 00000"))) fails :no_match
 }
 
 test "a path means the same as a number and as turns" {
@@ -80,4 +80,31 @@ test "a path means the same as a number and as turns" {
   as_number = plan.decode(forge(plan, "00 0 0110"))
   expect as_number.calls().map(call => Int(call.site)) == [4]
   expect plan.decode(forge(plan, "00 1 10 00")) == as_number
+}
+
+fn count(number: Int) -> Text { "0".repeat(number.bit_width() - 1) + number.to_radix(2, 1) }
+
+// This is for a chain that's in walk.
+fn repeat(period: Int, length: Int) -> Text {
+  "000 {count(period + 1)} {count(length.bit_width())} {length.to_radix(2, 1)}"
+}
+
+test "a forged repeat needs a whole trip of up to 100 calls, which ends where it began" {
+  plan = sample()
+  expect plan.decode(forge(plan, "01 001 {count(200)} {repeat(100, 150)} 000 1")).calls().count()
+    == 350
+  expect plan.decode(forge(plan, "01 001 {count(200)} {repeat(101, 150)} 000 1")) fails :no_match
+  expect plan.decode(forge(plan, "01 001 {count(2)} {repeat(3, 3)} 000 1")) fails :no_match
+
+  // Here main calls walk, which calls itself once.
+  expect plan.decode(forge(plan, "00 0 0010 {repeat(1, 4)} 000 1")).calls().count() == 6
+  expect plan.decode(forge(plan, "00 0 0010 {repeat(2, 4)} 000 1")) fails :no_match
+}
+
+test "forged repeats can add up to more calls than an Int holds" {
+  (plan, longest) = (sample(), (1 << 56) - 1)
+  chain = plan.decode(forge(plan, "01 001 1 {repeat(1, longest).repeat(256)} 000 1"))
+  expect plan.describe(chain)
+    == "in walk\n  from walk at walk:1\n  (the line above, {1 + 256 * i128(longest)} times in all)"
+  expect plan.decode(forge(plan, "01 001 1 {repeat(1, longest + 1)} 000 1")) fails :no_match
 }

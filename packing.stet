@@ -6,7 +6,10 @@
 // - the callee, if it ends at an unexpected call
 // - how many times it's taken in a row, if it leads back to its own start
 //
-// A segment that doesn't end at a cut call is the last, so no count is needed.
+// A segment that doesn't end at a cut call is the last, so no count is needed. But an empty
+// one may stand for a repeat, which therefore costs other chains nothing. It has:
+// - one more than the repeat's period, or just 1 if the chain does end here
+// - the width of the repeat's length, and then that length
 //
 // A number is as wide as all the paths from its start need, which in a large program is 40 to 63
 // bits even for a path of two calls. So where it's shorter, the path is given as turns: which exit
@@ -21,15 +24,14 @@ import ./build_seed { Build }
 import ./call_graph { FunctionId }
 import ./encoder { Encoder }
 import ./numbering { Exit, Node, Numbering, exit_owning, function_after, number_of }
-import ./segments { Segment, Segments, calls_in, cut_at_end, ends_unexpectedly, is_chain }
+import ./pieces { Piece, Repeat, max_count_width, pieces_of }
+import ./rounds { max_round_calls }
+import ./segments { Segment, calls_in, cut_at_end, ends_unexpectedly, is_chain }
 import ./spelling { DecodeError }
 
 // This goes into each build's seed. Raise it if the format changes, so that old codes are refused
 // and not misread.
 internal const format_version = 2
-
-// A count of repeats is a Size.
-const max_count_width = 56
 
 internal fn pack(numbering: Numbering, entries: [FunctionId], running: Encoder) -> Writer {
   spec calls = calls_in(numbering, running.state())
@@ -42,34 +44,10 @@ internal fn pack(numbering: Numbering, entries: [FunctionId], running: Encoder) 
     }
   }
 
-  var out = Writer.new(), rest = Segments.of(running)
+  var out = Writer.new(), path = List<Exit>()
   entry = entries.find(running.entry) else panic("the encoder is from another plan")
   put_choice(edit out, entry, entries.size)
-  spec var done = Packed { entry: running.entry, segments: [] }
-  loop {
-    invariant done.entry == running.entry
-    invariant if can_be_packed(numbering, running) {
-      is_chain(numbering, rest.state()) and fits(rest.state().closed.size, max_count_width)
-    }
-
-    invariant if can_be_packed(numbering, running) {
-      done.is_joined(numbering)
-        and done.start_of(done.segments.size) == rest.state().entry
-        and done.calls(numbering) + calls_in(numbering, rest.state()) == calls
-        and done.bits(numbering, entries) == out.bits()
-    }
-
-    segment = rest.advance(numbering)
-    spec done = Packed { ..done, segments: done.segments + [segment] }
-    put_segment(edit out, numbering, segment, rest.path)
-    if segment.next is none { break }
-  }
-
-  prove if can_be_packed(numbering, running) {
-    done.is_whole(numbering, entries)
-      and done.calls(numbering) == calls
-      and done.bits(numbering, entries) == out.bits()
-  }
+  for piece in pieces_of(numbering, running) { put_piece(edit out, numbering, piece, edit path) }
 
   out
 }
@@ -121,8 +99,7 @@ internal fn unpack(
       next_segment_is_there(packed, done, numbering, start, calls, bits)
     }
 
-    (next, times) = read_segment(edit reader, numbering, start, edit path)
-    chain.add(path, next, times)
+    next = read_piece(edit reader, numbering, start, edit chain, edit path)
     spec done += 1
     prove every packed: Packed {
       if packed.is_in(symbols, numbering, entries) {
@@ -153,6 +130,23 @@ fn may_use_turns(start: Node) -> Bool {
 
 // Turn 0 stops, and turn n takes exit n - 1.
 fn turn_count(node: Node) -> Int { Int(node.end - node.first) + 1 }
+
+// `path` is only there so that its memory is reused.
+inline fn put_piece(edit out: Writer, numbering: Numbering, piece: Piece, edit path: List<Exit>) {
+  match piece {
+    :segment(segment) => {
+      path = numbering.path(Int(segment.start), segment.number, path.take())
+      put_segment(edit out, numbering, segment, path)
+      if path.is_empty() { put_count(edit out, 1) }
+    }
+    :repeat(repeat) => {
+      put_segment(edit out, numbering, Segment.empty(repeat.start), [])
+      put_count(edit out, repeat.period + 1)
+      put_count(edit out, repeat.length.bit_width())
+      out.put(repeat.length, repeat.length.bit_width())
+    }
+  }
+}
 
 inline fn put_segment(edit out: Writer, numbering: Numbering, segment: Segment, path: [Exit]) {
   proved require numbering.has_path(Int(segment.start), segment.number)
@@ -277,6 +271,38 @@ inline fn read_choice(edit reader: Reader, options: Int) -> Int {
   choice = read_field(edit reader, width_of(options))
   if choice >= options { fail DecodeError.no_match }
   choice
+}
+
+// Adds a piece to the chain, and returns where the next one starts, if there is one.
+inline fn read_piece(
+  edit reader: Reader,
+  numbering: Numbering,
+  start: FunctionId,
+  edit chain: Backtrace,
+  edit path: List<Exit>,
+) -> FunctionId? {
+  (next, times) = read_segment(edit reader, numbering, start, edit path)
+  if not path.is_empty() {
+    chain.add(path, next, times)
+    return next
+  }
+
+  (period, length) = try read_repeat(edit reader)
+  if not chain.repeat(period, length) { fail DecodeError.no_match }
+  chain.innermost()
+}
+
+// Returns its period and its length, or none if the chain ends here.
+fn read_repeat(edit reader: Reader) -> (Size, Size)? {
+  period = read_count(edit reader) - 1
+  if period == 0 { return none }
+
+  // A trip is written out in full, so without a limit a forged code could fill the memory.
+  width = read_count(edit reader)
+  if period > max_round_calls or width > max_count_width { fail DecodeError.no_match }
+  length = read_field(edit reader, width)
+  if length.bit_width() != width { fail DecodeError.no_match }
+  (period, length)
 }
 
 // Returns the segment's `next` and `times`, and leaves its path in `path`.

@@ -1,12 +1,13 @@
 // Laws about several calls. This file is only here for its proofs.
 //
 // Thread and `codes_are_unique` state rules 1 to 3 of NOTES.md, and the last two laws are rule 5.
+import ./backtrace { innermost }
 import ./callchain { Call, FunctionId, Plan }
 import ./edges { call_has_exit, exit_for }
 import ./encoder { Encoder, Step, mark_is_accepted, state_decides }
 import ./numbering { Exit, Number, Numbering, number_of }
 import ./packing { can_be_packed }
-import ./segments { call_is_appended, calls_in, innermost, is_chain }
+import ./segments { call_is_appended, calls_in, is_chain }
 import ./spelling { is_legible, is_slip, slip_changes_crc, symbols_in }
 import ./steps { exit_is_covered, is_step_of, takes_exit }
 

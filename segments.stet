@@ -1,7 +1,7 @@
 // Works out the segments of an encoder's chain, from the numbers that it keeps.
 part proofs/segments
 
-import ./backtrace { Call, calls_of, repeated }
+import ./backtrace { Call, calls_of, innermost, repeated }
 import ./call_graph { FunctionId, SiteId }
 import ./encoder { ClosedSegments, Encoder, State, Step, copies }
 import ./numbering { Exit, Number, Numbering, exit_owning, function_after }
@@ -10,6 +10,10 @@ import ./steps { is_step_of }
 // A path from `start`, taken some times in a row. It ends with a call to `next`, unless it's the
 // last of its chain.
 internal data Segment { start: FunctionId, number: Number, next: FunctionId?, times: Size = 1 }
+
+internal inline fn Segment.empty(start: FunctionId) -> Segment {
+  Segment { start, number: 0, next: none }
+}
 
 // Goes through a chain's segments, outermost first, with each run of equal ones folded into one.
 internal type Segments {
@@ -169,9 +173,4 @@ internal spec fn Segment.is_valid(self, numbering: Numbering) -> Bool {
     } else {
       not ends_at_cut(path)
     }
-}
-
-// The function that's running after these calls.
-internal spec fn innermost(entry: FunctionId, calls: [Call]) -> FunctionId {
-  calls.last()?.callee else entry
 }

@@ -96,19 +96,27 @@ fn report_calls(plan: Plan, chain: [Call]) {
   Console.print("a call and its return: {nanoseconds.to_fixed(2)}ns (digest {digest})")
 }
 
-// A tree walk that always goes left, and one that turns at random.
+type Way = left | zigzag | random
+
+// A tree walk that always goes left, one that goes left and right in turn, and one that turns at
+// random.
 fn report_recursion(edit rng: random.Rng) {
   var graph = CallGraph.new()
   walk = graph.add_function("walk")
   turns =
     ["left", "right"].map(label => Call { site: graph.add_call(walk, walk, label), callee: walk })
   plan = Plan.new(graph, [walk])
-  for (name, ways) in [("the same way", 1), ("at random", 2)] {
-    chain = List.filled_by(deepest_recursion, _ => turns[rng.below(ways)])
+  for way in Way.all {
+    chain = List.filled_by(deepest_recursion, depth => match way {
+      :left => turns[0]
+      :zigzag => turns[depth % 2]
+      :random => turns[rng.below(2)]
+    })
+
     start = Clock.monotonic()
     size = characters_in(checked_code(plan, chain))
     Console.print(
-      "{chain.size} recursive calls, {name}: {size} characters, "
+      "{chain.size} recursive calls, {way.name}: {size} characters, "
         + "and {Clock.monotonic() - start} to make and decode"
     )
   }

@@ -3,4 +3,4 @@
 # their descriptions haven't changed by accident.
 set -e
 stet build bench/load.stet -o tmp/bench-load
-test "$(tmp/bench-load 20)" = "1900 codes, with digest 46afb28964ebdf1a"
+test "$(tmp/bench-load 20)" = "1900 codes, with digest cb45944a7da9da1c"

@@ -3,7 +3,7 @@ import callchain { Call, Encoder, FunctionId, Plan, SiteId }
 import random
 import ./descriptions { blocks_in, unfolded }
 import ./plain { Site, Source }
-import ./same_as_plain { plan_of }
+import ./same_as_plain { expect_same_lines, plan_of }
 
 // Function 0 is the entry, and each function calls the next, in a ring.
 fn any_knot(edit rng: random.Rng) -> Source {
@@ -106,7 +106,31 @@ test "no code is over two characters longer than in the first format" (seed: u32
   set_time_limit(120s)
   (sample, few) = (Sample.new(seed), Int(trips) % 13)
   slow = plain.Plan.new(sample.source)
-  expect sample.characters(few) <= slow.first_format_size(slow.segments(0, sample.calls(few))) + 2
+  segments = slow.segments(0, sample.calls(few))
+  expect sample.characters(few) <= slow.first_format_size(segments) + 2
+  expect sample.plan.code(sample.encoder(few)) == slow.spell(slow.pack(slow.pieces(segments)))
+}
+
+test "a forged code with rounds is refused or read as the plain version has it" (seed: u32) {
+  set_time_limit(120s)
+  var rng = random.new(seed)
+  sample = Sample.new(seed)
+  slow = plain.Plan.new(sample.source)
+  bits = slow.pack(slow.pieces(slow.segments(0, sample.calls(10))))
+  for _ in 0..20 {
+    var forged = copy bits
+    edit bit = forged[rng.below(forged.size)]
+    bit = not bit
+    code = slow.spell(forged)
+    pieces = slow.unpack(plain.padded(forged)) catch _ {
+      expect sample.plan.decode(code) fails :no_match
+      continue
+    }
+
+    chain = sample.plan.decode(code)
+    expect chain.runs == slow.runs(pieces)
+    expect_same_lines(sample.plan.describe(chain), slow.describe(pieces))
+  }
 }
 
 test "from ten trips on, a round is shown once with its count" (seed: u32) {

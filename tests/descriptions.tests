@@ -3,8 +3,15 @@ import callchain { CallGraph, Plan }
 import ./programs { Machine, Program }
 import ./walk { encoder_after, sites_of, walk_plan }
 
-// Describes the chain at the desk, from its code.
-fn described(plan: Plan, calls: Str) -> Text {
+fn is_a_walk(calls: Str) -> Bool {
+  calls.starts_with("m") and calls.bytes[1..].all(call => call is 'l' | 'r')
+}
+
+// Describes a chain of the walk's at the desk, from its code.
+fn described(calls: Str) -> Text {
+  require is_a_walk(calls)
+
+  plan = walk_plan()
   plan.describe(plan.decode(plan.code(encoder_after(plan, sites_of(calls)))))
 }
 
@@ -12,9 +19,11 @@ test "a count includes the first trip into a recursion" {
   var graph = CallGraph.new()
   main = graph.add_function("main")
   walk = graph.add_function("walk")
-  _ = graph.add_call(main, walk, "main.src:3")
-  _ = graph.add_call(walk, walk, "walk.src:9")
-  expect described(Plan.new(graph, [main]), "m" + "l".repeat(499)) == """
+  first = graph.add_call(main, walk, "main.src:3")
+  again = graph.add_call(walk, walk, "walk.src:9")
+  plan = Plan.new(graph, [main])
+  code = plan.code(encoder_after(plan, [first] + [again].repeat(499)))
+  expect plan.describe(plan.decode(code)) == """
     in walk
       from walk at walk.src:9
       (the line above, 499 times in all)
@@ -23,7 +32,7 @@ test "a count includes the first trip into a recursion" {
 }
 
 test "a short streak is counted once a segment repeats" {
-  expect described(walk_plan(), "mllrrlrlr") == """
+  expect described("mllrrlrlr") == """
     in walk
       from walk at r
       from walk at l
@@ -39,7 +48,9 @@ test "a short streak is counted once a segment repeats" {
 
 // Writes a description of the walk outermost first, as in "m(lr)10r".
 fn summary(calls: Str) -> Text {
-  blocks = blocks_in(described(walk_plan(), calls))
+  require is_a_walk(calls)
+
+  blocks = blocks_in(described(calls))
   blocks[1..].reversed()
     .map(block => {
       trip = block.lines.reversed().map(line => line.last_bytes(1)).join("")
@@ -84,7 +95,7 @@ test "rounds that meet each get their own trips" {
 
       // Three can sometimes be read in another way that lists no call.
       for c in ["l", "rl", "rrl", "lrll"].filter(c => not are_one_round(b, c)) {
-        expect blocks_in(described(walk_plan(), two + c.repeat(10))).size == 5
+        expect blocks_in(described(two + c.repeat(10))).size == 5
       }
     }
   }

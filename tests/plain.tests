@@ -120,23 +120,72 @@ pub fn Plan.segments(self, entry: Int, calls: [Call]) -> List<Segment> {
   segments + [Segment { start, number, next: none }]
 }
 
-pub fn Plan.runs(self, segments: [Segment]) -> List<Run> {
-  segments.filter_map(segment => {
-    calls = @path(segment.start, segment.number).map(exit => {
-      callee = exit.callee else segment.next else panic("a cut call ends its segment")
-      Call { site: SiteId(exit.site), callee: FunctionId(callee) }
-    })
+// A repeat goes round the last `period` calls for `length` more.
+pub data Repeat { start: Int, period: Int, length: Int }
+pub type Piece = segment(Segment) | repeat(Repeat)
 
-    if calls.is_empty() { none } else { some(Run { calls, times: segment.times }) }
-  })
+fn Plan.call_count(self, segments: [Segment]) -> Int {
+  segments.sum(segment => @path(segment.start, segment.number).size * segment.times)
 }
 
-pub fn Plan.describe(self, segments: [Segment]) -> Text {
-  runs = @runs(segments)
+// Once a round of up to 100 calls has made its first trip, a repeat takes it to its end.
+pub fn Plan.pieces(self, segments: [Segment]) -> List<Piece> {
+  var pieces = List<Piece>(), done = 0
+  for round in stretches_in(segments).sorted_by(round => round.start + round.period) {
+    period = @call_count(segments[round.start..][..round.period])
+    if period > 100 or round.end <= done { continue }
+    while done < round.start + round.period {
+      pieces.push(:segment(segments[done]))
+      done += 1
+    }
+
+    length = @call_count(segments[done..round.end])
+    pieces.push(:repeat(Repeat { start: segments[done].start, period, length }))
+    done = round.end
+  }
+
+  pieces + segments[done..].map(segment => Piece.segment(segment))
+}
+
+// At least the last 100, if there are that many.
+fn last_calls(runs: [Run]) -> List<Call> {
+  runs.last_items(100).flat_map(run => run.calls.repeat(min(run.times, 100)))
+}
+
+pub fn Plan.runs(self, pieces: [Piece]) -> List<Run> {
+  var runs = List<Run>()
+  for piece in pieces {
+    match piece {
+      :segment(segment) => {
+        calls = @path(segment.start, segment.number).map(exit => {
+          callee = exit.callee else segment.next else panic("a cut call ends its segment")
+          Call { site: SiteId(exit.site), callee: FunctionId(callee) }
+        })
+
+        if not calls.is_empty() { runs.push(Run { calls, times: segment.times }) }
+      }
+      :repeat(Repeat { period, length, .. }) => {
+        trip = copy last_calls(runs).last_items(period)
+        if length >= period { runs.push(Run { calls: trip, times: length / period }) }
+        if length % period > 0 { runs.push(Run { calls: trip[..length % period], times: 1 }) }
+      }
+    }
+  }
+
+  runs
+}
+
+pub fn entry_of(pieces: [Piece]) -> Int {
+  :segment(first) = pieces[0] else panic("a chain begins with a segment")
+  first.start
+}
+
+pub fn Plan.describe(self, pieces: [Piece]) -> Text {
+  runs = @runs(pieces)
   innermost = if runs.last()?.calls.last() is some(call) {
     Int(call.callee)
   } else {
-    segments[0].start
+    entry_of(pieces)
   }
 
   var text = "in {@source.names[innermost]}"
@@ -182,35 +231,55 @@ fn Plan.turns_of(self, start: Int, path: [Exit]) -> List<Bool> {
   bits
 }
 
-pub fn Plan.pack(self, segments: [Segment]) -> List<Bool> {
-  var bits = List<Bool>()
-  entry = @source.entries.find(segments[0].start) else panic("a chain begins at an entry")
-  put_bits(edit bits, entry, width_of(@source.entries.size))
-  for segment in segments {
-    (node, path) = (@nodes[segment.start], @path(segment.start, segment.number))
-    turns = @turns_of(segment.start, path)
-    has_turns = node.may_use_turns() and turns.size < width_of(node.path_count)
-    if node.may_use_turns() { bits.push(has_turns) }
-    if has_turns {
-      bits.extend(turns)
-    } else {
-      put_bits(edit bits, segment.number, width_of(node.path_count))
-    }
+fn put_count(edit bits: List<Bool>, count: Int) {
+  put_bits(edit bits, 0, count.bit_width() - 1)
+  put_bits(edit bits, count, count.bit_width())
+}
 
-    next = segment.next else break
-    if path[path.size - 1].callee is none { put_bits(edit bits, next, width_of(@nodes.size)) }
-    if next == segment.start { put_bits(edit bits, 0, segment.times.bit_width() - 1) }
-    if next == segment.start {
-      put_bits(edit bits, segment.times, segment.times.bit_width())
+fn Plan.put_segment(self, edit bits: List<Bool>, segment: Segment) {
+  (node, path) = (@nodes[segment.start], @path(segment.start, segment.number))
+  turns = @turns_of(segment.start, path)
+  has_turns = node.may_use_turns() and turns.size < width_of(node.path_count)
+  if node.may_use_turns() { bits.push(has_turns) }
+  if has_turns {
+    bits.extend(turns)
+  } else {
+    put_bits(edit bits, segment.number, width_of(node.path_count))
+  }
+
+  next = segment.next else return
+  if path[path.size - 1].callee is none { put_bits(edit bits, next, width_of(@nodes.size)) }
+  if next == segment.start { put_count(edit bits, segment.times) }
+}
+
+pub fn Plan.pack(self, pieces: [Piece]) -> List<Bool> {
+  var bits = List<Bool>()
+  entry = @source.entries.find(entry_of(pieces)) else panic("a chain begins at an entry")
+  put_bits(edit bits, entry, width_of(@source.entries.size))
+  for piece in pieces {
+    match piece {
+      :segment(segment) => {
+        @put_segment(edit bits, segment)
+        if segment.number == 0 { put_count(edit bits, 1) }
+      }
+      :repeat(Repeat { start, period, length }) => {
+        @put_segment(edit bits, Segment { start, number: 0, next: none })
+        put_count(edit bits, period + 1)
+        put_count(edit bits, length.bit_width())
+        put_bits(edit bits, length, length.bit_width())
+      }
     }
   }
 
   bits
 }
 
-// How many characters a code had before rounds were counted, and before it was padded to be even.
+// How many characters a code had in the first format, which was only an entry, segments and a
+// check.
 pub fn Plan.first_format_size(self, segments: [Segment]) -> Int {
-  @pack(segments).size.ceil_div(5) + 3
+  var bits = List<Bool>()
+  for segment in segments { @put_segment(edit bits, segment) }
+  (width_of(@source.entries.size) + bits.size).ceil_div(5) + 3
 }
 
 pub data Stretch { start: Int, end: Int, period: Int }
@@ -269,21 +338,41 @@ fn Reader.count(edit self) -> Int {
   @number(zeros + 1)
 }
 
+// Returns none if the chain ends here.
+fn Reader.repeat(edit self, start: Int) -> Repeat? {
+  period = @count() - 1
+  if period == 0 { return none }
+  width = @count()
+  if period > 100 or width > 56 or @rest.first() != true { fail DecodeError.no_match }
+  Repeat { start, period, length: @number(width) }
+}
+
 // Takes the bits that a code spells, without its check.
-pub fn Plan.unpack(self, bits: [Bool]) -> List<Segment> fails DecodeError {
-  var reader = Reader { rest: bits }, segments = List<Segment>()
+pub fn Plan.unpack(self, bits: [Bool]) -> List<Piece> fails DecodeError {
+  var reader = Reader { rest: bits }, pieces = List<Piece>()
   var start = @source.entries[reader.choice(@source.entries.size)]
   loop {
     number = reader.path_number(@nodes, start)
+    if number == 0 and reader.repeat(start) is some(repeat) {
+      trip = copy last_calls(@runs(pieces)).last_items(repeat.period)
+      if trip.size < repeat.period or @source.sites[Int(trip[0].site)].caller != start {
+        fail DecodeError.no_match
+      }
+
+      pieces.push(:repeat(repeat))
+      start = Int(trip[(repeat.length - 1) % repeat.period].callee)
+      continue
+    }
+
     path = @path(start, number)
     cut = path.last_items(1).first_where(exit => exit.is_cut) else {
       if reader.rest.size >= 10 or reader.rest.has(true) { fail DecodeError.no_match }
-      return segments + [Segment { start, number, next: none }]
+      return pieces + [Piece.segment(Segment { start, number, next: none })]
     }
 
     next = cut.callee else reader.choice(@nodes.size)
     times = if next == start { reader.count() } else { 1 }
-    segments.push(Segment { start, number, next, times })
+    pieces.push(:segment(Segment { start, number, next, times }))
     start = next
   }
 }

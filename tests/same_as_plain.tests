@@ -134,7 +134,7 @@ fn totals_of(blocks: [Block]) -> Map<Text, Int> {
 
 // The plain version counts runs as they come, so only the lines that the counts stand for are the
 // same. A forged code may stand for too many to write out.
-fn expect_same_lines(fast: Str, slow: Str) {
+pub fn expect_same_lines(fast: Str, slow: Str) {
   (blocks, expected) = (blocks_in(fast), blocks_in(slow))
   expect totals_of(blocks) == totals_of(expected)
   if expected.all(block => block.times <= 1_000) { expect unfolded(blocks) == unfolded(expected) }
@@ -145,13 +145,14 @@ fn Pair.compare(self) {
   expect @encoder.number == segments[segments.size - 1].number
   expect @encoder.segment_count() == segments.sum(segment => segment.times)
 
-  code = @fast.code(@encoder)
-  expect code == @slow.spell(@slow.pack(segments))
+  (code, pieces) = (@fast.code(@encoder), @slow.pieces(segments))
+  expect code == @slow.spell(@slow.pack(pieces))
+  expect code.size - code.count("-") <= @slow.first_format_size(segments) + 2
   chain = @fast.decode(code)
   expect chain == @fast.backtrace(@encoder)
-  expect chain.entry == FunctionId(@entry) and chain.runs == @slow.runs(segments)
+  expect chain.entry == FunctionId(@entry) and chain.runs == @slow.runs(pieces)
   expect chain.calls().list() == @calls
-  expect_same_lines(@fast.describe(chain), @slow.describe(segments))
+  expect_same_lines(@fast.describe(chain), @slow.describe(pieces))
 }
 
 test "codes and descriptions are the plain version's" (seed: u32) {
@@ -173,19 +174,20 @@ test "a forged code is refused or read as the plain version has it" (seed: u32) 
   var pair = Pair.new(edit rng)
   for _ in 0..40 {
     pair.descend(edit rng)
-    var bits = pair.slow.pack(pair.slow.segments(pair.entry, pair.calls))
+    var bits = pair.slow.pack(pair.slow.pieces(pair.slow.segments(pair.entry, pair.calls)))
     bits.grow_by(rng.below(2) * rng.below(70), false)
     bits.truncate(max(bits.size - rng.below(2) * rng.below(8), 0))
     if edit bits.get(rng.below(bits.size + 1)) is some(bit) { bit = not bit }
 
     code = pair.slow.spell(bits)
-    segments = pair.slow.unpack(plain.padded(bits)) catch _ {
+    pieces = pair.slow.unpack(plain.padded(bits)) catch _ {
       expect pair.fast.decode(code) fails :no_match
       continue
     }
 
     chain = pair.fast.decode(code)
-    expect chain.entry == FunctionId(segments[0].start) and chain.runs == pair.slow.runs(segments)
-    expect_same_lines(pair.fast.describe(chain), pair.slow.describe(segments))
+    expect chain.entry == FunctionId(plain.entry_of(pieces))
+      and chain.runs == pair.slow.runs(pieces)
+    expect_same_lines(pair.fast.describe(chain), pair.slow.describe(pieces))
   }
 }
