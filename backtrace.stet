@@ -1,4 +1,6 @@
 // A call chain that has been expanded into its calls.
+part proofs/backtrace
+
 import ./build_seed { Build }
 import ./call_graph { FunctionId, SiteId }
 import ./numbering { Exit }
@@ -37,11 +39,19 @@ internal fn Backtrace.add(edit self, path: [Exit], next: FunctionId?, times: Siz
 internal fn Backtrace.repeat(edit self, period: Size, length: Size) -> Bool {
   require period >= 1
 
+  spec calls = (old self).unfolded()
+  claim never panics
+  claim @entry == old @entry and @build == old @build
+  claim result == ends_with_trip(@entry, calls, period)
+  claim if result { @unfolded() == continued(calls, period, length) }
+
   recent = @last_calls(period + 1)
   if recent.size < period { return false }
   (before, trip) = (recent[..recent.size - period], recent[recent.size - period..])
   if (before.last()?.callee else @entry) != trip[period - 1].callee { return false }
 
+  prove trip == calls[calls.size - period..]
+  proof cycle_is_trips(trip, length)
   if length >= period { @runs.push(Run { calls: trip, times: length / period }) }
   if length % period > 0 { @runs.push(Run { calls: trip[..length % period], times: 1 }) }
   true
@@ -49,10 +59,21 @@ internal fn Backtrace.repeat(edit self, period: Size, length: Size) -> Bool {
 
 // Returns at least this many, unless the chain has fewer.
 fn Backtrace.last_calls(self, count: Int) -> List<Call> {
+  spec all = @unfolded()
+  claim never panics
+  claim min(count, all.size) <= result.size <= all.size and result == all[all.size - result.size..]
+
   var calls = List<Call>()
-  for run in reverse @runs {
-    for _ in 0..run.times {
+  for at, run in reverse @runs {
+    invariant calls_in_runs(@runs[..at]) + calls == all
+
+    prove calls_in_runs(@runs[..at + 1])
+      == calls_in_runs(@runs[..at]) + repeated(run.calls, run.times)
+    for done in 0..run.times {
+      invariant calls_in_runs(@runs[..at]) + repeated(run.calls, run.times - done) + calls == all
+
       if calls.size >= count { return calls }
+      proof last_trip_splits(run.calls, run.times - done)
       calls = run.calls + calls
     }
   }
@@ -68,7 +89,11 @@ inline fn callee_of(exit: Exit, next: FunctionId?) -> FunctionId {
 
 // The function that was running.
 pub fn Backtrace.innermost(self) -> FunctionId {
+  claim result == innermost(@entry, @unfolded())
+
   run = @runs.last() else return @entry
+  proof last_trip_splits(run.calls, run.times)
+  prove @unfolded() == calls_in_runs(@runs[..@runs.size - 1]) + repeated(run.calls, run.times)
   run.calls[run.calls.size - 1].callee
 }
 
@@ -114,6 +139,7 @@ internal spec fn repeated(calls: [Call], times: Int) -> [Call] {
   decreases times
 
   claim if calls.is_empty() { result.is_empty() }
+  claim every call in result { calls.has(call) }
 
   if times <= 0 { [] } else { calls + repeated(calls, times - 1) }
 }
@@ -133,6 +159,12 @@ internal spec fn calls_of(path: [Exit], next: FunctionId?) -> [Call] {
 // The function that's running after these calls.
 internal spec fn innermost(entry: FunctionId, calls: [Call]) -> FunctionId {
   calls.last()?.callee else entry
+}
+
+// Whether the last `period` calls end in the function where they began.
+internal spec fn ends_with_trip(entry: FunctionId, calls: [Call], period: Int) -> Bool {
+  1 <= period <= calls.size
+    and innermost(entry, calls[..calls.size - period]) == innermost(entry, calls)
 }
 
 // These calls, and then `length` more that go round and round the last `period` of them.

@@ -14,7 +14,7 @@ import ./edges { edges_by_caller, edges_from, exits_are_grouped, is_numbering_of
 import ./encoder
 import ./numbering { Exit, Numbering }
 import ./packing
-import ./pieces { pieces_of }
+import ./pieces { calls_of_pieces, pieces_of }
 import ./segments { calls_in, is_chain }
 import ./spelling { Seed }
 import ./steps { Steps, is_step_of, takes_exit }
@@ -122,7 +122,13 @@ pub fn Plan.backtrace(self, running: Encoder) -> Backtrace {
 
   @check_build(running.build)
   var chain = Backtrace.at(running.entry, @build), path = List<Exit>()
-  for piece in pieces_of(@numbering, running) {
+  pieces = pieces_of(@numbering, running)
+  for at, piece in pieces {
+    invariant chain.entry == running.entry and chain.build == @build
+    invariant if is_chain(@numbering, running.state()) {
+      chain.unfolded() == calls_of_pieces(@numbering, pieces[..at])
+    }
+
     match piece {
       :segment(segment) => {
         path = @numbering.path(Int(segment.start), segment.number, path)

@@ -16,7 +16,7 @@
 // it takes from each function, or that it stops there.
 part proofs/packing
 
-import ./backtrace { Backtrace, Call }
+import ./backtrace { Backtrace, Call, innermost }
 import ./bits {
   Reader, Symbol, Width, Writer, bits_of, field, fields_differ, fields_join, fits, is_padded,
 }
@@ -24,7 +24,7 @@ import ./build_seed { Build }
 import ./call_graph { FunctionId }
 import ./encoder { Encoder }
 import ./numbering { Exit, Node, Numbering, exit_owning, function_after, number_of }
-import ./pieces { Piece, Repeat, max_count_width, pieces_of }
+import ./pieces { Piece, are_whole, calls_of_pieces, max_count_width, pieces_of, segment_leads_on }
 import ./rounds { max_round_calls }
 import ./segments { Segment, calls_in, cut_at_end, ends_unexpectedly, is_chain }
 import ./spelling { DecodeError }
@@ -47,7 +47,22 @@ internal fn pack(numbering: Numbering, entries: [FunctionId], running: Encoder) 
   var out = Writer.new(), path = List<Exit>()
   entry = entries.find(running.entry) else panic("the encoder is from another plan")
   put_choice(edit out, entry, entries.size)
-  for piece in pieces_of(numbering, running) { put_piece(edit out, numbering, piece, edit path) }
+  pieces = pieces_of(numbering, running)
+  for at, piece in pieces {
+    invariant if can_be_packed(numbering, running) {
+      out.bits() == choice_bits(entry, entries.size) + bits_of_pieces(numbering, pieces[..at])
+    }
+
+    prove if can_be_packed(numbering, running) { piece.is_valid(numbering) }
+    put_piece(edit out, numbering, piece, edit path)
+  }
+
+  spec done = Packed { entry: running.entry, pieces }
+  prove if can_be_packed(numbering, running) {
+    done.is_whole(numbering, entries)
+      and done.calls(numbering) == calls
+      and done.bits(numbering, entries) == out.bits()
+  }
 
   out
 }
@@ -80,7 +95,8 @@ internal fn unpack(
   var chain = Backtrace.at(start, build)
   spec var done = 0
   loop {
-    invariant Int(start) < numbering.nodes.size and done >= 0
+    invariant Int(start) < numbering.nodes.size and done >= 0 and chain.build == build
+    invariant stay_among(chain.unfolded(), numbering)
     invariant every packed: Packed {
       if packed.is_in(symbols, numbering, entries) {
         chain.entry == packed.entry
@@ -96,7 +112,7 @@ internal fn unpack(
         packed.goes_on(done, numbering, start, calls, bits)
       }
     } by {
-      next_segment_is_there(packed, done, numbering, start, calls, bits)
+      next_piece_is_there(packed, done, numbering, start, calls, bits)
     }
 
     next = read_piece(edit reader, numbering, start, edit chain, edit path)
@@ -133,18 +149,23 @@ fn turn_count(node: Node) -> Int { Int(node.end - node.first) + 1 }
 
 // `path` is only there so that its memory is reused.
 inline fn put_piece(edit out: Writer, numbering: Numbering, piece: Piece, edit path: List<Exit>) {
-  match piece {
-    :segment(segment) => {
-      path = numbering.path(Int(segment.start), segment.number, path.take())
-      put_segment(edit out, numbering, segment, path)
-      if path.is_empty() { put_count(edit out, 1) }
-    }
-    :repeat(repeat) => {
-      put_segment(edit out, numbering, Segment.empty(repeat.start), [])
-      put_count(edit out, repeat.period + 1)
-      put_count(edit out, repeat.length.bit_width())
-      out.put(repeat.length, repeat.length.bit_width())
-    }
+  claim if piece.is_valid(numbering) {
+    out.bits() == (old out).bits() + piece_bits(numbering, piece)
+  }
+
+  segment = match piece {
+    :segment(own) => own
+    :repeat(repeat) => Segment.empty(repeat.start)
+  }
+
+  path = numbering.path(Int(segment.start), segment.number, path.take())
+  put_segment(edit out, numbering, segment, path)
+  if piece is :repeat(repeat) {
+    put_count(edit out, repeat.period + 1)
+    put_count(edit out, repeat.length.bit_width())
+    out.put(repeat.length, repeat.length.bit_width())
+  } else if path.is_empty() {
+    put_count(edit out, 1)
   }
 }
 
@@ -274,13 +295,46 @@ inline fn read_choice(edit reader: Reader, options: Int) -> Int {
 }
 
 // Adds a piece to the chain, and returns where the next one starts, if there is one.
-inline fn read_piece(
+fn read_piece(
   edit reader: Reader,
   numbering: Numbering,
   start: FunctionId,
   edit chain: Backtrace,
   edit path: List<Exit>,
 ) -> FunctionId? {
+  proved require Int(start) < numbering.nodes.size, stay_among(chain.unfolded(), numbering)
+
+  spec calls = (old chain).unfolded()
+  claim never panics
+  claim terminates
+  claim chain.entry == old chain.entry and chain.build == old chain.build
+  claim if succeeds and result is some(next) {
+    Int(next) < numbering.nodes.size
+      and stay_among(chain.unfolded(), numbering)
+      and reader.bits().size < (old reader).bits().size
+  }
+
+  claim every piece: Piece {
+    bits = piece_bits(numbering, piece)
+    if piece.follows(numbering, chain.entry, calls)
+        and piece.start() == start
+        and piece.is_countable()
+        and (old reader).has_next(bits) {
+      succeeds
+        and chain.unfolded() == piece.added_to(numbering, calls)
+        and result == start_after(piece, chain.entry, chain.unfolded())
+        and (old reader).bits() == bits + reader.bits()
+    }
+  }
+
+  prove every segment: Segment {
+    if segment.is_valid(numbering) and segment.next is some(callee) {
+      innermost(chain.entry, calls + segment.calls(numbering)) == callee
+    }
+  } by {
+    segment_leads_on(numbering, segment)
+  }
+
   (next, times) = read_segment(edit reader, numbering, start, edit path)
   if not path.is_empty() {
     chain.add(path, next, times)
@@ -294,6 +348,26 @@ inline fn read_piece(
 
 // Returns its period and its length, or none if the chain ends here.
 fn read_repeat(edit reader: Reader) -> (Size, Size)? {
+  claim never panics
+  claim if succeeds { reader.bits().size < (old reader).bits().size }
+  claim if succeeds and result is some((period, _)) { period >= 1 }
+  claim if (old reader).has_next(count_bits(1)) {
+    succeeds and result is none and (old reader).bits() == count_bits(1) + reader.bits()
+  }
+
+  claim every period in 1..=max_round_calls {
+    every length in 1..1 << max_count_width {
+      bits = repeat_bits(period, length)
+      if (old reader).has_next(bits) {
+        succeeds
+          and result is some(found)
+          and found.0 == period
+          and found.1 == length
+          and (old reader).bits() == bits + reader.bits()
+      }
+    }
+  }
+
   period = read_count(edit reader) - 1
   if period == 0 { return none }
 
@@ -422,7 +496,7 @@ inline fn read_turns(
 fn read_count(edit reader: Reader) -> Size {
   claim never panics
   claim if succeeds {
-    result >= 1 and reader.bits().size <= (old reader).bits().size
+    result >= 1 and reader.bits().size < (old reader).bits().size
   }
 
   claim every count in 1..1 << max_count_width {
@@ -495,33 +569,50 @@ spec fn segment_bits(numbering: Numbering, segment: Segment) -> [Bool] {
   path + callee + if next == segment.start { count_bits(segment.times) } else { [] }
 }
 
-// A whole chain, as it's packed.
-internal spec data Packed { entry: FunctionId, segments: List<Segment> }
-
-internal spec fn Packed.calls(self, numbering: Numbering) -> [Call] {
-  @segments.flat_map(segment => segment.calls(numbering))
+spec fn repeat_bits(period: Size, length: Size) -> [Bool] {
+  count_bits(period + 1) + count_bits(length.bit_width()) + field(length, length.bit_width())
 }
 
-internal spec fn Packed.bits(self, numbering: Numbering, entries: [FunctionId]) -> [Bool] {
-  choice_bits(entries.find(@entry) else 0, entries.size)
-    + @segments.flat_map(segment => segment_bits(numbering, segment))
-}
-
-// Where the segment at this position has to start, or none if the chain has ended.
-spec fn Packed.start_of(self, at: Int) -> FunctionId? {
-  if @segments.get(at - 1) is some(before) { before.next } else { some(@entry) }
-}
-
-spec fn Packed.is_joined(self, numbering: Numbering) -> Bool {
-  every at, segment in @segments {
-    segment.is_valid(numbering)
-      and @start_of(at) == segment.start
-      and fits(segment.times, max_count_width)
+spec fn piece_bits(numbering: Numbering, piece: Piece) -> [Bool] {
+  opaque
+  match piece {
+    :segment(segment) => segment_bits(numbering, segment)
+      + if segment.number == 0 { count_bits(1) } else { [] }
+    :repeat(repeat) => segment_bits(numbering, Segment.empty(repeat.start))
+      + repeat_bits(repeat.period, repeat.length)
   }
 }
 
+spec fn bits_of_pieces(numbering: Numbering, pieces: [Piece]) -> [Bool] {
+  pieces.flat_map(piece => piece_bits(numbering, piece))
+}
+
+// Where the next piece has to start, or none if the chain ends with this one.
+spec fn start_after(piece: Piece, entry: FunctionId, calls: [Call]) -> FunctionId? {
+  if piece.is_last() { none } else { some(innermost(entry, calls)) }
+}
+
+spec fn stay_among(calls: [Call], numbering: Numbering) -> Bool {
+  every call in calls { Int(call.callee) < numbering.nodes.size }
+}
+
+// A whole chain, as it's packed.
+internal spec data Packed { entry: FunctionId, pieces: List<Piece> }
+
+internal spec fn Packed.calls(self, numbering: Numbering) -> [Call] {
+  calls_of_pieces(numbering, @pieces)
+}
+
+internal spec fn Packed.bits(self, numbering: Numbering, entries: [FunctionId]) -> [Bool] {
+  choice_bits(entries.find(@entry) else 0, entries.size) + bits_of_pieces(numbering, @pieces)
+}
+
+spec fn Packed.is_joined(self, numbering: Numbering) -> Bool {
+  are_whole(numbering, @entry, @pieces) and every piece in @pieces { piece.is_countable() }
+}
+
 internal spec fn Packed.is_whole(self, numbering: Numbering, entries: [FunctionId]) -> Bool {
-  entries.has(@entry) and @is_joined(numbering) and @start_of(@segments.size) is none
+  entries.has(@entry) and @is_joined(numbering)
 }
 
 internal spec fn Packed.is_in(

@@ -19,13 +19,28 @@ internal fn Stretch.first(self, trips: Int) -> Stretch {
 // Finds every round among some calls or segments, with all its trips and its shortest period. They
 // may overlap, or be inside each other.
 internal fn rounds_in<T: Equal>(items: [T]) -> List<Stretch> {
+  claim never panics
+  claim every round in result { round.repeats_in(items) }
+
   var rounds = List<Stretch>(), ends_by_start = Map<Int, Size>()
   for period in 1..=min(max_round_calls, items.size / min_trips) {
+    invariant every round in rounds { round.repeats_in(items) }
+    invariant every _, known in ends_by_start { known <= items.size }
+
     var start: Size = 0
     while start + min_trips * period <= items.size {
+      invariant every round in rounds { round.repeats_in(items) }
+      invariant every _, known in ends_by_start { known <= items.size }
+
       // Looking from the far end, one difference rules out nearly eight trips' worth of starts.
       var end = start + min_trips * period, from = end - period
-      while from > start and items[from - 1] == items[from - 1 + period] { from -= 1 }
+      while from > start and items[from - 1] == items[from - 1 + period] {
+        invariant start <= from <= end - period
+        invariant every at in from + period..end { items[at] == items[at - period] }
+
+        from -= 1
+      }
+
       if from > start {
         start = from
         continue
@@ -34,7 +49,13 @@ internal fn rounds_in<T: Equal>(items: [T]) -> List<Stretch> {
       if ends_by_start.get(start) is some(known) and known >= end {
         end = known  // It's a shorter round, taken a few trips at a time.
       } else {
-        while end < items.size and items[end] == items[end - period] { end += 1 }
+        while end < items.size and items[end] == items[end - period] {
+          invariant start + period <= end <= items.size
+          invariant every at in start + period..end { items[at] == items[at - period] }
+
+          end += 1
+        }
+
         rounds.push(Stretch { start, end, period })
         ends_by_start[start] = end
       }
@@ -44,4 +65,11 @@ internal fn rounds_in<T: Equal>(items: [T]) -> List<Stretch> {
   }
 
   rounds
+}
+
+// The claims above are written in terms of this definition.
+
+internal spec fn Stretch.repeats_in<T: Exact + Equal>(self, items: [T]) -> Bool {
+  @start + @period <= @end <= items.size
+    and every at in @start + @period..@end { items[at] == items[at - @period] }
 }

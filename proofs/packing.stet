@@ -3,7 +3,7 @@ part of packing
 
 spec fn starts_with(all: [Bool], first: [Bool]) -> Bool { first.is_prefix_of(all) }
 
-// This many segments have given these calls, and `rest` has the others.
+// This many pieces have given these calls, and `rest` has the others.
 spec fn Packed.is_read_to(
   self,
   done: Int,
@@ -13,10 +13,10 @@ spec fn Packed.is_read_to(
   rest: [Bool],
 ) -> Bool {
   opaque
-  0 <= done <= @segments.size
-    and @start_of(done) == start
-    and calls == @segments[..done].flat_map(segment => segment.calls(numbering))
-    and is_padded(rest, @segments[done..].flat_map(segment => segment_bits(numbering, segment)))
+  0 <= done <= @pieces.size
+    and start == (if done == @pieces.size { none } else { some(innermost(@entry, calls)) })
+    and calls == calls_of_pieces(numbering, @pieces[..done])
+    and is_padded(rest, bits_of_pieces(numbering, @pieces[done..]))
 }
 
 spec fn Packed.goes_on(
@@ -27,22 +27,22 @@ spec fn Packed.goes_on(
   calls: [Call],
   rest: [Bool],
 ) -> Bool {
-  segment = @segments.get(done) else return false
-  bits = segment_bits(numbering, segment)
-  segment.is_valid(numbering)
-    and segment.start == start
-    and fits(segment.times, max_count_width)
+  piece = @pieces.get(done) else return false
+  (bits, after) = (piece_bits(numbering, piece), piece.added_to(numbering, calls))
+  piece.follows(numbering, @entry, calls)
+    and piece.start() == start
+    and piece.is_countable()
     and starts_with(rest, bits)
     and @is_read_to(
       done + 1,
       numbering,
-      segment.next,
-      calls + segment.calls(numbering),
+      start_after(piece, @entry, after),
+      after,
       rest[bits.size..],
     )
 }
 
-proof fn next_segment_is_there(
+proof fn next_piece_is_there(
   packed: Packed,
   done: Int,
   numbering: Numbering,
@@ -50,22 +50,26 @@ proof fn next_segment_is_there(
   calls: [Call],
   rest: [Bool],
 ) {
-  require packed.is_joined(numbering), packed.start_of(packed.segments.size) is none
+  require packed.is_joined(numbering)
   require packed.is_read_to(done, numbering, start, calls, rest)
 
   claim packed.goes_on(done, numbering, start, calls, rest)
 
   unfold packed.is_read_to(done, numbering, start, calls, rest)
-  segment = packed.segments[done]
-  bits = segment_bits(numbering, segment)
-  prove packed.segments[done..] == [segment] + packed.segments[done + 1..]
-  prove packed.segments[..done + 1] == packed.segments[..done] + [segment]
+  piece = packed.pieces[done]
+  (bits, after) = (piece_bits(numbering, piece), piece.added_to(numbering, calls))
+  prove packed.pieces[done..] == [piece] + packed.pieces[done + 1..]
+  prove packed.pieces[..done + 1][..done] == packed.pieces[..done]
+  prove after == calls_of_pieces(numbering, packed.pieces[..done + 1])
+  prove piece.is_last() == (done + 1 == packed.pieces.size)
+  prove bits_of_pieces(numbering, packed.pieces[done..])
+    == bits + bits_of_pieces(numbering, packed.pieces[done + 1..])
   prove starts_with(rest, bits)
   unfold packed.is_read_to(
     done + 1,
     numbering,
-    segment.next,
-    calls + segment.calls(numbering),
+    start_after(piece, packed.entry, after),
+    after,
     rest[bits.size..],
   )
 }
