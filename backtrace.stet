@@ -67,8 +67,6 @@ fn Backtrace.last_calls(self, count: Int) -> List<Call> {
   for at, run in reverse @runs {
     invariant calls_in_runs(@runs[..at]) + calls == all
 
-    prove calls_in_runs(@runs[..at + 1])
-      == calls_in_runs(@runs[..at]) + repeated(run.calls, run.times)
     for done in 0..run.times {
       invariant calls_in_runs(@runs[..at]) + repeated(run.calls, run.times - done) + calls == all
 
@@ -93,7 +91,6 @@ pub fn Backtrace.innermost(self) -> FunctionId {
 
   run = @runs.last() else return @entry
   proof last_trip_splits(run.calls, run.times)
-  prove @unfolded() == calls_in_runs(@runs[..@runs.size - 1]) + repeated(run.calls, run.times)
   run.calls[run.calls.size - 1].callee
 }
 

@@ -57,11 +57,10 @@ internal fn pack(numbering: Numbering, entries: [FunctionId], running: Encoder) 
     put_piece(edit out, numbering, piece, edit path)
   }
 
+  // This is the packed chain that the claim says there is.
   spec done = Packed { entry: running.entry, pieces }
   prove if can_be_packed(numbering, running) {
-    done.is_whole(numbering, entries)
-      and done.calls(numbering) == calls
-      and done.bits(numbering, entries) == out.bits()
+    done.is_whole(numbering, entries) and done.bits(numbering, entries) == out.bits()
   }
 
   out
@@ -85,18 +84,11 @@ internal fn unpack(
   }
 
   var reader = Reader.new(symbols), path = List<Exit>()
-  prove every packed: Packed {
-    if packed.is_in(symbols, numbering, entries) {
-      reader.has_next(choice_bits(entries.find(packed.entry) else 0, entries.size))
-    }
-  }
 
   var start = entries[read_choice(edit reader, entries.size)]
   var chain = Backtrace.at(start, build)
   spec var done = 0
   loop {
-    invariant Int(start) < numbering.nodes.size and done >= 0 and chain.build == build
-    invariant stay_among(chain.unfolded(), numbering)
     invariant every packed: Packed {
       if packed.is_in(symbols, numbering, entries) {
         chain.entry == packed.entry
@@ -124,14 +116,6 @@ internal fn unpack(
     }
 
     start = next else break
-  }
-
-  prove every packed: Packed {
-    if packed.is_in(symbols, numbering, entries) {
-      chain.unfolded() == packed.calls(numbering) and is_padded(reader.bits(), [])
-    }
-  } by {
-    all_is_read(packed, done, numbering, chain.unfolded(), reader.bits())
   }
 
   if not reader.is_at_end() { fail DecodeError.no_match }

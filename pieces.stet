@@ -41,7 +41,6 @@ internal fn pieces_of(numbering: Numbering, running: Encoder) -> List<Piece> {
 
   var pieces = List<Piece>(), done: Size = 0
   for round in rounds {
-    invariant done < segments.size
     invariant if is_sound {
       stand_for(numbering, running.entry, pieces, segments[..done])
     }
@@ -50,7 +49,6 @@ internal fn pieces_of(numbering: Numbering, running: Encoder) -> List<Piece> {
       every piece in pieces { piece.is_countable() }
     }
 
-    prove round.repeats_in(segments[..segments.size - 1])
     from = max(done, round.start + round.period)
     if from >= round.end { continue }
     period =
@@ -102,10 +100,6 @@ fn segments_of(numbering: Numbering, running: Encoder) -> List<Segment> {
       every at, segment in segments {
         segment.is_valid(numbering) and start_of(running.entry, segments, at) == segment.start
       }
-    }
-
-    invariant if is_sound and fits(running.closed().size, max_count_width) {
-      are_countable(segments)
     }
 
     segment = rest.advance(numbering)

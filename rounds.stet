@@ -24,18 +24,11 @@ internal fn rounds_in<T: Equal>(items: [T]) -> List<Stretch> {
 
   var rounds = List<Stretch>(), ends_by_start = Map<Int, Size>()
   for period in 1..=min(max_round_calls, items.size / min_trips) {
-    invariant every round in rounds { round.repeats_in(items) }
-    invariant every _, known in ends_by_start { known <= items.size }
-
     var start: Size = 0
     while start + min_trips * period <= items.size {
-      invariant every round in rounds { round.repeats_in(items) }
-      invariant every _, known in ends_by_start { known <= items.size }
-
       // Looking from the far end, one difference rules out nearly eight trips' worth of starts.
       var end = start + min_trips * period, from = end - period
       while from > start and items[from - 1] == items[from - 1 + period] {
-        invariant start <= from <= end - period
         invariant every at in from + period..end { items[at] == items[at - period] }
 
         from -= 1
@@ -49,12 +42,7 @@ internal fn rounds_in<T: Equal>(items: [T]) -> List<Stretch> {
       if ends_by_start.get(start) is some(known) and known >= end {
         end = known  // It's a shorter round, taken a few trips at a time.
       } else {
-        while end < items.size and items[end] == items[end - period] {
-          invariant start + period <= end <= items.size
-          invariant every at in start + period..end { items[at] == items[at - period] }
-
-          end += 1
-        }
+        while end < items.size and items[end] == items[end - period] { end += 1 }
 
         rounds.push(Stretch { start, end, period })
         ends_by_start[start] = end

@@ -25,11 +25,7 @@ proof fn cycle_is_trips(trip: [Call], length: Int) {
 
   claim cycled(trip, length) == repeated(trip, length / trip.size) + trip[..length % trip.size]
 
-  if length >= trip.size {
-    cycle_is_trips(trip, length - trip.size)
-    prove (length - trip.size) / trip.size == length / trip.size - 1
-    prove (length - trip.size) % trip.size == length % trip.size
-  }
+  if length >= trip.size { cycle_is_trips(trip, length - trip.size) }
 }
 
 // Calls that each equal the one a trip before them go round and round that trip.
@@ -39,9 +35,5 @@ internal proof fn copies_are_cycled(trip: [Call], copied: [Call]) {
 
   claim copied == cycled(trip, copied.size)
 
-  if copied.size >= trip.size {
-    prove copied[..trip.size] == trip
-    prove copied == trip + copied[trip.size..]
-    copies_are_cycled(trip, copied[trip.size..])
-  }
+  if copied.size >= trip.size { copies_are_cycled(trip, copied[trip.size..]) }
 }

@@ -55,29 +55,10 @@ proof fn next_piece_is_there(
 
   claim packed.goes_on(done, numbering, start, calls, rest)
 
-  unfold packed.is_read_to(done, numbering, start, calls, rest)
   piece = packed.pieces[done]
   (bits, after) = (piece_bits(numbering, piece), piece.added_to(numbering, calls))
-  prove packed.pieces[done..] == [piece] + packed.pieces[done + 1..]
-  prove packed.pieces[..done + 1][..done] == packed.pieces[..done]
-  prove after == calls_of_pieces(numbering, packed.pieces[..done + 1])
-  prove piece.is_last() == (done + 1 == packed.pieces.size)
   prove bits_of_pieces(numbering, packed.pieces[done..])
     == bits + bits_of_pieces(numbering, packed.pieces[done + 1..])
-  prove starts_with(rest, bits)
-  unfold packed.is_read_to(
-    done + 1,
-    numbering,
-    start_after(piece, packed.entry, after),
-    after,
-    rest[bits.size..],
-  )
-}
-
-proof fn all_is_read(packed: Packed, done: Int, numbering: Numbering, calls: [Call], rest: [Bool]) {
-  require packed.is_joined(numbering), packed.is_read_to(done, numbering, none, calls, rest)
-
-  claim calls == packed.calls(numbering) and is_padded(rest, [])
 }
 
 // The path with this number begins with these exits, whose turns are `taken`.

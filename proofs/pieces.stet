@@ -26,10 +26,7 @@ proof fn segment_follows(numbering: Numbering, entry: FunctionId, segments: [Seg
 
   claim segments[at].start == innermost(entry, calls_of_segments(numbering, segments[..at]))
 
-  if at > 0 {
-    segment_leads_on(numbering, segments[at - 1])
-    calls_split(numbering, segments, at - 1, at)
-  }
+  if at > 0 { segment_leads_on(numbering, segments[at - 1]) }
 }
 
 proof fn calls_split(numbering: Numbering, segments: [Segment], from: Int, to: Int) {
@@ -38,8 +35,6 @@ proof fn calls_split(numbering: Numbering, segments: [Segment], from: Int, to: I
   claim calls_of_segments(numbering, segments[..to])
     == calls_of_segments(numbering, segments[..from])
       + calls_of_segments(numbering, segments[from..to])
-
-  prove segments[..to] == segments[..from] + segments[from..to]
 }
 
 proof fn piece_is_added(numbering: Numbering, entry: FunctionId, pieces: [Piece], piece: Piece) {
@@ -50,8 +45,6 @@ proof fn piece_is_added(numbering: Numbering, entry: FunctionId, pieces: [Piece]
 
   claim are_joined(numbering, entry, pieces + [piece])
   claim calls_of_pieces(numbering, pieces + [piece]) == piece.added_to(numbering, calls)
-
-  prove every at in 0..=pieces.size { (pieces + [piece])[..at] == pieces[..at] }
 }
 
 proof fn segments_are_added(
@@ -72,9 +65,7 @@ proof fn segments_are_added(
     (before, piece) = (pieces + as_pieces(segments[from..to - 1]), Piece.segment(segments[to - 1]))
     segments_are_added(numbering, entry, pieces, segments, from, to - 1)
     segment_follows(numbering, entry, segments, to - 1)
-    calls_split(numbering, segments, to - 1, to)
     piece_is_added(numbering, entry, before, piece)
-    prove pieces + as_pieces(segments[from..to]) == before + [piece]
   }
 }
 
@@ -85,7 +76,6 @@ proof fn calls_repeat(numbering: Numbering, segments: [Segment], period: Int) {
   spec copied = calls_of_segments(numbering, segments[period..])
   claim copied.is_prefix_of(calls_of_segments(numbering, segments[..period]) + copied)
 
-  calls_split(numbering, segments, period, segments.size)
   calls_split(numbering, segments, segments.size - period, segments.size)
 }
 
@@ -93,9 +83,6 @@ proof fn closed_have_calls(numbering: Numbering, segments: [Segment]) {
   require segments.size >= 1, segments[0].is_valid(numbering), segments[0].next is not none
 
   claim calls_of_segments(numbering, segments).size >= 1
-
-  segment_leads_on(numbering, segments[0])
-  calls_split(numbering, segments, 1, segments.size)
 }
 
 proof fn repeat_is_added(
@@ -120,23 +107,13 @@ proof fn repeat_is_added(
   claim stand_for(numbering, entry, pieces + [Piece.repeat(repeat)], segments[..round.end])
 
   (first, calls) = (from - round.period, calls_of_pieces(numbering, pieces))
-  prove segments[from] == segments[first]
-  prove segments[from + 1].start == segments[from].next
   closed_have_calls(numbering, segments[first..from])
   closed_have_calls(numbering, segments[from..round.end])
-  calls_split(numbering, segments, first, from)
   calls_split(numbering, segments, from, round.end)
-  segment_follows(numbering, entry, segments, first)
   segment_follows(numbering, entry, segments, from)
   prove calls[..calls.size - trip.size] == calls_of_segments(numbering, segments[..first])
-  prove calls[calls.size - trip.size..] == trip
   piece_is_added(numbering, entry, pieces, :repeat(repeat))
   both = segments[first..round.end]
-  prove both[round.period..] == segments[from..round.end]
-    and both[..round.period] == segments[first..from]
-  prove both[round.period..] == both[..both.size - round.period]
   calls_repeat(numbering, both, round.period)
   copies_are_cycled(trip, copied)
-  prove continued(calls, repeat.period, repeat.length) == calls + copied
-  prove segments[round.end - 1].next == segments[round.end].start
 }
