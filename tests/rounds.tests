@@ -1,5 +1,6 @@
 // Runaway recursions, which make one round of calls again and again.
 import callchain { Call, CallGraph, Encoder, FunctionId, Plan, SiteId }
+import random
 import ./walk { encoder_after, sites_of, walk_plan }
 
 fn characters_in(code: Str) -> Int { code.size - code.count("-") }
@@ -78,4 +79,53 @@ test "a chain can have two rounds, and be unwound to the middle of a trip" {
   expect_decodes_to(plan, code, sites)
   encoder.unwind(mark)
   expect plan.code(encoder) == marked
+}
+
+fn characters_after(plan: Plan, before: [SiteId], trip: [SiteId], trips: Int) -> Int {
+  var encoder = encoder_after(plan, before)
+  steps = trip.map(site => plan.step(site))
+  for _ in 0..trips {
+    for step in steps { encoder.enter(step) }
+  }
+
+  characters_in(plan.code(encoder))
+}
+
+test "a million trips take at most 10 characters more than ten, however deep they begin" {
+  set_time_limit(120s)
+  var rng = random.new(1)
+  turns = List.filled_by(each(0, 50_000), _ => SiteId(1 + rng.below(2)))
+  (plan, before) = (walk_plan(), [SiteId(0)] + turns)
+  trip = sites_of(each("l", "lr", "lrl", "l".repeat(12) + "r"))
+  expect characters_after(plan, before, trip, 1_000_000)
+    <= characters_after(plan, before, trip, 10) + 10
+}
+
+// Each function in the ring has one way on, so a call takes a single bit if it's cut.
+fn ring(size: Size, max_paths: Int) -> Plan {
+  var graph = CallGraph.new()
+  functions = List.filled_by(size, _ => graph.add_function("f"))
+  for at, caller in functions {
+    _ = graph.add_call(caller, functions[(at + 1) % size], "{at}")
+  }
+
+  Plan.new(graph, [functions[0]], max_paths)
+}
+
+test "a repeat is no longer than the cheapest trips that it could stand for" {
+  size = each(2, 3, 100)
+  plan = ring(size, 2)
+  for depth in 0..12 * size {
+    calls = List.filled_by(depth, at => SiteId(at % size))
+
+    // In the first format, each call and the end took one bit, and the check three characters.
+    expect characters_after(plan, calls, [], 0) <= (depth + 1).ceil_div(5) + 3 + 2
+  }
+}
+
+test "a segment that's too long to be a round is still counted" {
+  plan = ring(150, Int.max_value())
+  trip = List.filled_by(150, at => SiteId(at))
+  lines = plan.describe(plan.backtrace(encoder_after(plan, trip.repeat(1_000)))).lines()
+  expect lines.size == 152 and lines[151] == "  (the 150 lines above, 1000 times in all)"
 }
