@@ -58,22 +58,38 @@ demo/main.stet is a small shop whose plan is a `const`, so that each direct call
 ## How it works
 Each call site owns a range of numbers, with one for each path that goes on from it. A call adds the start of that range, and its return subtracts it. A recursive call or an unexpected indirect call also saves the integer and starts a new segment from 0. So do a function's calls with large ranges, if its ranges wouldn't all fit. A processor can't predict which calls those are, so the encoder handles both kinds without a branch. It takes about 600 bytes, which hold the first 64 segments. Each one after those takes 16 bytes until it returns, or nothing if it repeats the one before, and an unexpected callee takes 4 more. An indirect call finds its step by a hash of its callee, or by a binary search if it expects more than eight.
 
-A code packs the segments, with repeats counted, in Crockford's base 32. Its last three characters are a check, which also depends on the build. It's padded to an even number of characters, so that one too few or too many always shows. A chain of one segment from a single entry never takes over 16 characters, not counting hyphens.
+A code packs the segments, with rounds counted, in Crockford's base 32. Its last three characters are a check, which also depends on the build. It's padded to an even number of characters, so that one too few or too many always shows. A chain of one segment from a single entry never takes over 16 characters, not counting hyphens.
 
 bench/main.stet invents a program with as many functions as you ask for. With 100,000 functions and 600,000 call sites, planning takes about 50 ms, and the plan with its graph takes about 45 MB. The codes have these lengths:
 
 | Chain | Characters, typically | At most |
 |-|-:|-:|
-| 3 calls | 7 | 14 |
-| 10 calls | 12 | 23 |
-| 20 calls | 21 | 39 |
-| 40 calls | 39 | 60 |
+| 3 calls | 8 | 14 |
+| 10 calls | 14 | 24 |
+| 20 calls | 22 | 40 |
+| 40 calls | 40 | 60 |
 | One call that recurses ten million times | 14 | 14 |
+| Two that take turns, ten million times | 14 | 14 |
 
-A recursion's code only stays short if it repeats one segment. Any other grows with the depth, even if it follows a pattern. A walk down a binary tree takes about a character for every two calls.
+## Runaway recursion
+A *round* is a sequence of up to 100 calls, expected or not, that's made again and again, and each time through it is a *trip*. A code has a round's first trip and then a length, so a million trips take at most 10 characters more than ten. From ten trips on, a description shows the round once, with its count, and lists an unfinished trip above it. That holds for each round in a chain, with these limits:
+- A round inside another needn't be counted, and that includes one inside the other's unfinished trip.
+- A recursion with no pattern still grows with its depth, and so does one whose pattern is over 100 calls long, unless that's a single segment. A random walk down a binary tree takes about a character for every two calls.
+- Rounds are found when a code is made, so the encoder still keeps each segment. `code` and `backtrace` take about 100 ns and 30 to 70 bytes for each one that differs from the one before.
+
+## Mistakes in a code
+A code with one character misheard, dropped or added, or two neighbors swapped, is always refused. These can pass the check, and then a code that's also well formed shows a wrong backtrace:
+
+| Mistake | Passes the check about once in |
+|-|-:|
+| Two characters misheard, in a code of 40 | 5,000 tries |
+| Two characters dropped or added | 20,000 to 40,000 tries |
+| A code from another build | 32,768 pairs of builds |
+
+Such a pair of builds can't tell any of their codes apart, so the desk should know which build a code is from.
 
 ## Speed
-bench/load.stet runs a program of that size through a thousand million calls, mostly 10 to 50 deep, and then expands the codes of its 100,000 failures. That takes 10 s and 72 MB. With an encoder that does nothing, the benchmark still takes about 8 s to choose its calls and look up their steps. A code takes about 1 microsecond to make, and under 2 to decode and describe.
+bench/load.stet runs a program of that size through a thousand million calls, mostly 10 to 50 deep, and then expands the codes of its 100,000 failures. That takes 10 s and 72 MB. With an encoder that does nothing, the benchmark still takes about 8 s to choose its calls and look up their steps. A code takes about 1 microsecond to make, and 2 or 3 to decode and describe.
 
 | A call and its return, in a tight loop | Takes |
 |-|-:|
@@ -82,7 +98,7 @@ bench/load.stet runs a program of that size through a thousand million calls, mo
 
 ## What's proved
 The first five hold for any plan, and any run in which the encoder is used correctly: the encoder and its steps come from that plan, each step is for a call that the running function can make, each return is the latest call's, and each mark is of a frame that's still running. `Thread` in proved.stet is such a run, with a plain stack of calls beside it. The proofs go all the way from the sites that you add to the text of the code.
-- Decoding a code gives back the entry, and every call's site and callee in order, including recursive and unexpected calls. So does `plan.backtrace`, and `calls()` yields just those calls.
+- Decoding a code gives back the entry, and every call's site and callee in order, including recursive and unexpected calls, however their rounds were folded. So does `plan.backtrace`, and `calls()` yields just those calls.
 - Different chains never share a code under one plan.
 - A return, or unwinding past any number of frames, puts the encoder back as it was in the surviving frame, and so restores its code.
 - The running integer stays below `max_paths`.
@@ -101,11 +117,11 @@ No proof covers running out of memory.
 ## What's only tested
 - That only recursion, unexpected callees and overflow start segments. The proofs hold whichever calls do.
 - That building a graph and a plan doesn't panic, and that two plans of one build read each other's codes, encoders and backtraces.
-- Names, labels, `innermost` and the text of `describe`, including that describing a forged code's chain doesn't panic.
+- Names, labels, `innermost` and the text of `describe`, with its counts, including that describing a forged code's chain doesn't panic.
 - That a forged code gives only chains that the program can make.
-- That a code is refused if it's cut short, or has zeros added at its end. Other mistakes can pass the check and show a wrong backtrace: two characters dropped or added pass about once in 32,768 tries, and two misheard ones in a code of 40 characters about once in 5,000.
-- That a code is refused by a build in which a line has moved. But one pair of builds in 32,768 has the same check, and those two can't tell their codes apart.
-- That codes and descriptions are the same as those of the plain version in tests/plain.tests, which is the package before it was tuned, and that codes are as short as this page says.
+- That a code is refused if it's cut short, or has zeros added at its end, and by a build in which a line has moved.
+- That rounds are found, and that codes and descriptions are as short as this page says. The proofs hold whichever rounds are folded.
+- That codes are the same as those of the plain version in tests/plain.tests, and that descriptions stand for the same lines.
 - That an indirect call's tags find its callee without a search. A wrong tag would only cost time.
 
 ## What's checked at run time
