@@ -1,12 +1,7 @@
 # Notes
 
 ## Open questions
-- **Is a round that only makes up part of another's trip inside it?** It's taken to be, even if that
-  trip is unfinished, and from the other's eighth trip on. Such a round may go uncounted, and a
-  million trips of it may take over 10 characters more than ten do.
-- **Is an added U a mistake of the `:no_match` kind?** The ticket for rule 5 says "letter or digit",
-  but its case has just the 32. A character that no code has still fails with `:bad_character`,
-  which tells the desk more.
+None.
 
 ## Rules that must always hold
 1. Different call chains never share a code within one build.
@@ -27,13 +22,29 @@
 9. A round is a sequence of up to 100 calls that's made again and again, and a trip is one time
    through it. A million trips take at most 10 characters more than ten, whatever comes before or
    after them. From ten trips on, a description shows each round once, with its count. A round
-   inside another needn't be counted.
+   inside another needn't be counted, and that includes one in the other's unfinished trip, or in a
+   round of eight or nine trips.
 10. Exactness wins over shortness. A code is never cut off or hashed.
+11. A plan that's saved and loaded is the same build. It makes the same codes, expands every code as
+    the original does, and saves to the same bytes.
+12. Saved bytes that are cut short, added to, or changed in one byte fail to load. No bytes can make
+    loading crash, hang, or take memory out of proportion to their size.
+13. Later versions of the package read earlier saved plans and their codes. A plan with no release
+    number keeps the codes that it had before there were any.
+14. A numbered plan's code carries its number, which can be read with no plan, and is at most four
+    characters longer for it. The plan always refuses a code with another number, and refuses another
+    build's with the same number as surely as a plan with no number does.
+15. A numbered code with one character misheard, dropped or added, or two neighbors swapped, is always
+    called misheard, and never taken for another release's.
+16. Whatever else an archive holds, a code from one of its plans gives that release and that chain.
+    An add that fails, or that's of a build which it has, changes nothing.
 
 ## Other rules
 - Two plans are the same build if they have the same functions, names, sites, labels and entries,
-  added in the same order, and `max_paths` cuts the same calls.
-- No code is over two characters longer than its entry, its segments and its check alone would be.
+  added in the same order, `max_paths` cuts the same calls, and they have the same release number or
+  none. A saved plan has its `max_paths`, so two plans of one build may save to different bytes.
+- No code is over two characters longer than its entry, its segments, its check and any release
+  number alone would be.
 - A code doesn't say where in the last function the error was. To tell two errors in one function
   apart, make each a call to a reporting function.
 - Overflow may cut more calls than it has to.
@@ -42,13 +53,15 @@
 - Where two rounds meet and some calls fit either, they're shared out so that the fewest are listed.
 - A description counts lines, which show a call's site and not its callee. So the innermost call
   joins the count of the calls from its site, even if it reached another function.
-- A code isn't secret or signed. Anyone who has the graph can read or forge one.
+- A code isn't secret or signed, and nor is a saved plan. Anyone who has the graph or the saved plan
+  can read or forge a code.
 - An unexpected callee has to be in the graph. To cover code that isn't, such as a library that
   calls back, add one function to stand for it, with an indirect call that expects nothing.
 - A call that closes a cycle in the graph always starts a segment, even when its callee isn't
   already on the stack.
 - Decoding ignores case, and whatever Unicode calls a space, a dash or invisible, including hyphens
-  and minus signs. It reads O as 0, and I and L as 1.
+  and minus signs. It reads O as 0, and I and L as 1. No code has a U, so that's a bad character,
+  even where it's the one mistake.
 - Two mistakes in one code may pass, and so may a code from another build.
 - A forgotten `unwind` and a mark whose frame has returned are the caller's to avoid. So is entering
   another build's step. Each can make a valid code for the wrong chain.
