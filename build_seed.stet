@@ -4,6 +4,7 @@ import xxh
 import ./call_graph { CallGraph, FunctionId }
 import ./numbering { Numbering }
 import ./packing { format_version }
+import ./release_tag { Release }
 import ./spelling { Seed, check_bits }
 import ./texts { Texts }
 
@@ -12,8 +13,14 @@ internal type Build = u64
 // A code only has room for some of the hash.
 internal fn seed_of(build: Build) -> Seed { Int(build >> (64 - check_bits)) }
 
-internal fn build_of(graph: CallGraph, entries: [FunctionId], numbering: Numbering) -> Build {
-  var hasher = Hasher { hash: xxh.Xxh64.new(), waiting: [format_version] }
+internal fn build_of(
+  graph: CallGraph,
+  entries: [FunctionId],
+  numbering: Numbering,
+  release: Release?,
+) -> Build {
+  // The release seeds the hash, and no release is 0.
+  var hasher = Hasher { hash: xxh.Xxh64.new(u64(release else 0)), waiting: [format_version] }
   hasher.add_texts(graph.names)
   hasher.add_texts(graph.labels)
   for node in numbering.nodes {

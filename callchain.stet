@@ -15,6 +15,7 @@ import ./encoder
 import ./numbering { Exit, Numbering }
 import ./packing
 import ./pieces { calls_of_pieces, pieces_of }
+import ./release_tag
 import ./segments { calls_in, is_chain }
 import ./spelling { Seed }
 import ./steps { Steps, is_step_of, takes_exit }
@@ -31,6 +32,8 @@ pub type Call = backtrace.Call
 pub type Calls = backtrace.Calls
 pub type DecodeError = spelling.DecodeError
 pub type PathLimit = numbering.PathLimit
+pub type Release = release_tag.Release
+pub type ReleaseError = spelling.ReleaseError
 
 // A function needs one number for itself, and at least one for each call that it can make.
 pub data TooManyCalls { function: Text, max_paths: Int }
@@ -44,6 +47,7 @@ TooManyCalls is Shown {
 // The numbering of one build. It never changes, so threads can share it.
 pub type Plan {
   pub readonly graph: CallGraph,
+  pub readonly release: Release?,
   internal readonly entries: List<FunctionId>,
   internal readonly numbering: Numbering,
   internal readonly steps: Steps,
@@ -56,17 +60,20 @@ pub type Plan {
   claim @steps.are_for(@numbering.exits)
 
 // `entries` are the functions where a chain can begin, such as main and those that threads start
-// in. The running integer stays below `max_paths`.
+// in. The running integer stays below `max_paths`. A release number is part of the build, and each
+// code carries it.
 pub fn Plan.new(
   take graph: CallGraph,
   entries: [FunctionId],
   max_paths: PathLimit = Int.max_value(),
+  release: Release? = none,
 ) -> Plan fails TooManyCalls {
   require not entries.is_empty(), entries.all(entry => graph.has(entry))
 
   claim fails
     == any caller in 0..graph.names.count() { edges_from(graph.sites(), caller).size >= max_paths }
   claim if succeeds { identical(result.graph, graph) and result.entries == entries }
+  claim if succeeds { result.release == release }
   claim if succeeds {
     every node in result.numbering.nodes { node.path_count <= max_paths }
   }
@@ -74,8 +81,8 @@ pub fn Plan.new(
   numbered = numbering_of(graph, entries, max_paths)
   proof exits_are_grouped(numbered, graph.sites())
   by_site = Steps.of(numbered, graph.callers.size)
-  build = build_of(graph, entries, numbered)
-  Plan { graph, entries, numbering: numbered, steps: by_site, build, seed: seed_of(build) }
+  build = build_of(graph, entries, numbered, release)
+  Plan { graph, release, entries, numbering: numbered, steps: by_site, build, seed: seed_of(build) }
 }
 
 fn numbering_of(graph: CallGraph, entries: [FunctionId], max_paths: PathLimit) -> Numbering
@@ -152,7 +159,7 @@ pub fn Plan.code(self, running: Encoder) -> Text {
   }
 
   @check_build(running.build)
-  spelling.spell(packing.pack(@numbering, @entries, running), @seed)
+  spelling.spell(packing.pack(@numbering, @entries, running), @seed, @release)
 }
 
 // Expands a code that this build made. It ignores case, spaces, dashes and invisible characters,
@@ -163,8 +170,12 @@ pub fn Plan.decode(self, code: Str) -> Backtrace fails DecodeError {
   claim terminates
   claim if succeeds { result.build == @build }
 
-  packing.unpack(@numbering, @entries, @build, spelling.unspell(code, @seed))
+  packing.unpack(@numbering, @entries, @build, spelling.unspell(code, @seed, @release))
 }
+
+// Returns the number of the release that a code is from, with no plan at hand. It reads the
+// characters as `Plan.decode` does.
+pub fn release_of(code: Str) -> Release fails ReleaseError { spelling.release_of(code) }
 
 // Returns a line for each call, innermost first, with recursion folded.
 pub fn Plan.describe(self, chain: Backtrace) -> Text {

@@ -5,10 +5,13 @@
 // stands for the build, so it catches most codes from other builds too.
 //
 // A CRC can miss a character that's dropped or added, so every code has an even number of them.
+//
+// A numbered plan's code has a tag after the CRC.
 part proofs/spelling
 
 import unicode
 import ./bits { Symbol, Writer, bits_of, field_splits, is_padded, low_symbol, symbol_bits }
+import ./release_tag { Release, add_tag, read_tag, tag_size }
 
 const alphabet = "0123456789ABCDEFGHJKMNPQRSTVWXYZ"
 const group_size = 4
@@ -33,8 +36,22 @@ DecodeError is Shown {
   }
 }
 
+// Why a code's release number couldn't be read.
+pub type ReleaseError = bad_character(Char) | misheard
+
+ReleaseError is Shown {
+  fn text(self) -> Text {
+    match self {
+      :bad_character(c) => "{DecodeError.bad_character(c)}"
+      :misheard => "the code was misheard, so ask for it again"
+    }
+  }
+}
+
+data BadCharacter { character: Char }
+
 // Pads the bits with zeros, so that with the check they fill an even number of characters.
-internal fn spell(take written: Writer, seed: Seed) -> Text {
+internal fn spell(take written: Writer, seed: Seed, release: Release? = none) -> Text {
   claim never panics
   claim is_accepted(result, seed) and is_padded(bits_of(payload_of(result)), written.bits())
 
@@ -46,6 +63,7 @@ internal fn spell(take written: Writer, seed: Seed) -> Text {
   check = checksum(symbols, seed)
   for place in reverse 0..check_size { symbols.push(low_symbol(check >> (place * symbol_bits))) }
   proof check_leaves_nothing(payload, seed)
+  if release is some(number) { add_tag(edit symbols, number) }
   in_groups(symbols)
 }
 
@@ -65,12 +83,41 @@ fn in_groups(symbols: [Symbol]) -> Text {
   Text.of(code)
 }
 
-// Returns the symbols that were spelled, without their check.
-internal fn unspell(code: Str, seed: Seed) -> List<Symbol> fails DecodeError {
+// Returns the symbols that were spelled, without their check and tag.
+internal fn unspell(code: Str, seed: Seed, release: Release? = none) -> List<Symbol>
+    fails DecodeError {
   claim never panics
   claim succeeds == is_accepted(code, seed)
   claim if succeeds { result == payload_of(code) }
   claim if fails and is_legible(code) { fails :no_match }
+
+  var symbols = read_symbols(code) catch e { fail DecodeError.bad_character(e.character) }
+  if release is not none {
+    if read_tag(symbols) != release { fail DecodeError.no_match }
+    symbols.truncate(symbols.size - tag_size)
+  }
+
+  if not is_code_size(symbols.size) { fail DecodeError.no_match }
+
+  // A CRC is 0 just when what it has read ends with its own check.
+  if checksum(symbols, seed) != 0 { fail DecodeError.no_match }
+  symbols.truncate(symbols.size - check_size)
+  symbols
+}
+
+internal fn release_of(code: Str) -> Release fails ReleaseError {
+  symbols = read_symbols(code) catch e { fail ReleaseError.bad_character(e.character) }
+  if not is_code_size(symbols.size - tag_size) { fail ReleaseError.misheard }
+  read_tag(symbols) else fail ReleaseError.misheard
+}
+
+// Whether a code can have this many symbols, apart from any tag.
+fn is_code_size(size: Int) -> Bool { size >= check_size and size % 2 == 0 }
+
+fn read_symbols(code: Str) -> List<Symbol> fails BadCharacter {
+  claim never panics
+  claim succeeds == is_legible(code)
+  claim if succeeds { result == symbols_in(code) }
 
   var symbols = List<Symbol>()
   symbols.reserve_exact(code.size)
@@ -81,15 +128,10 @@ internal fn unspell(code: Str, seed: Seed) -> List<Symbol> fails DecodeError {
     if symbol_by_ascii.get(Int(c)) is some(some(symbol)) {
       symbols.push(symbol)
     } else if not is_separator(c) {
-      fail DecodeError.bad_character(c)
+      fail BadCharacter { character: c }
     }
   }
 
-  if symbols.size < check_size or symbols.size % 2 == 1 { fail DecodeError.no_match }
-
-  // A CRC is 0 just when what it has read ends with its own check.
-  if checksum(symbols, seed) != 0 { fail DecodeError.no_match }
-  symbols.truncate(symbols.size - check_size)
   symbols
 }
 

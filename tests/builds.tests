@@ -57,7 +57,7 @@ test "two plans of one build accept each other's" {
   expect twin.describe(plan.backtrace(encoder)) == "in pay\n  from main at main:1"
 }
 
-type Change = name | label | caller | callee | indirectness | function | site | entry
+type Change = name | label | caller | callee | indirectness | function | site | entry | release
 
 fn changed(take source: Source, change: Change, edit rng: random.Rng) -> Source {
   var other = take source
@@ -75,6 +75,7 @@ fn changed(take source: Source, change: Change, edit rng: random.Rng) -> Source 
     :function => other.names.push("")
     :site => other.sites.pop()
     :entry => other.entries.push(function)
+    :release => other.release = (other.release else 0) % 9_999 + 1
   }
 
   other

@@ -7,7 +7,14 @@ import xxh
 
 // A direct site has one callee. An indirect one lists those that it expects, in any order.
 pub data Site { caller: Int, callees: List<Int>, is_indirect: Bool, label: Text }
-pub data Source { names: List<Text>, sites: List<Site>, entries: List<Int>, max_paths: Int }
+
+pub data Source {
+  names: List<Text>,
+  sites: List<Site>,
+  entries: List<Int>,
+  max_paths: Int,
+  release: Int? = none,
+}
 
 data Edge { site: Int, callee: Int? }
 data Exit { site: Int, callee: Int?, addend: Int, is_cut: Bool }
@@ -74,7 +81,7 @@ fn seed_of(source: Source, nodes: [Node]) -> Int {
   }
 
   for entry in source.entries { leb128.put(edit bytes, u64(entry)) }
-  Int(xxh.xxh64(bytes) >> 49)
+  Int(xxh.xxh64(bytes, u64(source.release else 0)) >> 49)
 }
 
 fn Node.exit_owning(self, number: Int) -> Int { @exits.count(exit => exit.addend <= number) - 1 }
@@ -382,6 +389,24 @@ pub fn padded(bits: List<Bool>) -> List<Bool> {
   bits + List.filled((bits.size + 15).round_up(10) - 15 - bits.size, false)
 }
 
+// Tries each of the release's 103 tags.
+fn tagged(bits: List<Bool>, release: Int) -> List<Bool> {
+  before = remainder_after(1, bits)
+  for check in 0..103 {
+    var tag = List<Bool>()
+    put_bits(edit tag, 103 * release + check, 20)
+    if remainder_after(before, tag) == 1 { return bits + tag }
+  }
+
+  panic("one tag gives each remainder")
+}
+
+fn remainder_after(start: Int, bits: [Bool]) -> Int {
+  var remainder = start
+  for bit in bits { remainder = (2 * remainder + Int(bit)) % 103 }
+  remainder
+}
+
 pub fn Plan.spell(self, payload: List<Bool>) -> Text {
   var bits = padded(payload), remainder = @seed
   for bit in bits {
@@ -390,6 +415,7 @@ pub fn Plan.spell(self, payload: List<Bool>) -> Text {
   }
 
   put_bits(edit bits, remainder, 15)
+  if @source.release is some(release) { bits = tagged(bits, release) }
   var code = ""
   for at in 0..bits.size / 5 {
     if at > 0 and at % 4 == 0 { code.push('-') }

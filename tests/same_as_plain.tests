@@ -1,6 +1,6 @@
 // Compares the package with its plain version, on programs that have wide indirect calls, paths
 // that overflow and deep recursion.
-import callchain { Call, CallGraph, Encoder, FunctionId, Plan, SiteId }
+import callchain { Call, CallGraph, Encoder, FunctionId, Plan, Release, SiteId }
 import random
 import ./descriptions { Block, blocks_in, unfolded }
 import ./plain { Site, Source }
@@ -36,6 +36,7 @@ pub fn any_source(edit rng: random.Rng) -> Source {
     sites,
     entries: List.filled_by(1 + rng.below(3), _ => rng.below(size) / 4),
     max_paths: [tightest, tightest * 1_000, Int.max_value(), Int.max_value()][rng.below(4)],
+    release: if rng.below(2) == 0 { none } else { 1 + rng.below(9_999) },
   }
 }
 
@@ -51,7 +52,8 @@ pub fn plan_of(source: Source) -> Plan {
     }
   }
 
-  Plan.new(graph, source.entries.map(entry => FunctionId(entry)), source.max_paths)
+  entries = source.entries.map(entry => FunctionId(entry))
+  Plan.new(graph, entries, source.max_paths, source.release.map(number => Release(number)))
 }
 
 // `frames` has the encoder as it was before each of the calls.
@@ -147,7 +149,8 @@ fn Pair.compare(self) {
 
   (code, pieces) = (@fast.code(@encoder), @slow.pieces(segments))
   expect code == @slow.spell(@slow.pack(pieces))
-  expect code.size - code.count("-") <= @slow.first_format_size(segments) + 2
+  for_number = if @source.release is none { 0 } else { 4 }
+  expect code.size - code.count("-") <= @slow.first_format_size(segments) + 2 + for_number
   chain = @fast.decode(code)
   expect chain == @fast.backtrace(@encoder)
   expect chain.entry == FunctionId(@entry) and chain.runs == @slow.runs(pieces)

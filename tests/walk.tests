@@ -1,15 +1,15 @@
 // The walk is a program where main calls walk at the site m, and walk calls itself at l and at r.
-import callchain { CallGraph, Encoder, FunctionId, Plan, SiteId }
+import callchain { CallGraph, Encoder, FunctionId, Plan, Release, SiteId }
 
 const labels = "mlr"
 
-pub fn walk_plan() -> Plan {
+pub fn walk_plan(release: Release? = none) -> Plan {
   var graph = CallGraph.new()
   main = graph.add_function("main")
   walk = graph.add_function("walk")
   _ = graph.add_call(main, walk, "m")
   for label in ["l", "r"] { _ = graph.add_call(walk, walk, label) }
-  Plan.new(graph, [main])
+  Plan.new(graph, [main], release: release)
 }
 
 // Takes a letter for each call, as in "mllr".

@@ -1,0 +1,43 @@
+// README.md's example, where main calls walk, and walk calls itself.
+import callchain { CallGraph, Encoder, FunctionId, Plan, Release, SiteId }
+
+pub fn example(release: Release? = none, line: Int = 3) -> Plan {
+  var graph = CallGraph.new()
+  main = graph.add_function("main")
+  walk = graph.add_function("walk")
+  _ = graph.add_call(main, walk, "main.src:{line}")
+  _ = graph.add_call(walk, walk, "walk.src:9")
+  Plan.new(graph, [main], release: release) catch e { panic("{e}") }
+}
+
+// In each release, main's call has moved to the line of that number.
+pub fn release_plan(number: Release) -> Plan { example(number, line: number) }
+
+// Returns an encoder with 499 recursive calls open.
+pub fn deep_in(plan: Plan) -> Encoder {
+  var encoder = plan.encoder(FunctionId(0))
+  encoder.enter(plan.step(SiteId(0)))
+  for _ in 0..499 { encoder.enter(plan.step(SiteId(1))) }
+  encoder
+}
+
+pub fn deep_code(plan: Plan) -> Text { plan.code(deep_in(plan)) }
+
+// Returns the code with each character replaced, dropped or added, and each two neighbors swapped.
+pub fn slips_of(code: Str) -> List<Text> {
+  said = code.replace("-", "")
+  var slips = List<Text>()
+  for at in 0..=said.size {
+    (before, after) = (said[..at], said[at..])
+    for other in "0123456789ABCDEFGHJKMNPQRSTVWXYZ".chars {
+      slips.push("{before}{other}{after}")
+      if after.size >= 1 { slips.push("{before}{other}{after[1..]}") }
+    }
+
+    if after.size >= 1 { slips.push("{before}{after[1..]}") }
+    if after.size >= 2 { slips.push("{before}{after[1..2]}{after[..1]}{after[2..]}") }
+  }
+
+  slips.retain(heard => heard != said)
+  slips
+}
