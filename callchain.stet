@@ -12,10 +12,12 @@ import ./call_graph
 import ./description
 import ./edges { edges_by_caller, edges_from, exits_are_grouped, is_numbering_of }
 import ./encoder
+import ./envelope
 import ./numbering { Exit, Numbering }
 import ./packing
 import ./pieces { calls_of_pieces, pieces_of }
 import ./release_tag
+import ./saved_plan
 import ./segments { calls_in, is_chain }
 import ./spelling { Seed }
 import ./steps { Steps, is_step_of, takes_exit }
@@ -34,6 +36,7 @@ pub type DecodeError = spelling.DecodeError
 pub type PathLimit = numbering.PathLimit
 pub type Release = release_tag.Release
 pub type ReleaseError = spelling.ReleaseError
+pub type LoadError = envelope.LoadError
 
 // A function needs one number for itself, and at least one for each call that it can make.
 pub data TooManyCalls { function: Text, max_paths: Int }
@@ -49,6 +52,7 @@ pub type Plan {
   pub readonly graph: CallGraph,
   pub readonly release: Release?,
   internal readonly entries: List<FunctionId>,
+  internal readonly max_paths: PathLimit,
   internal readonly numbering: Numbering,
   internal readonly steps: Steps,
   internal readonly build: Build,
@@ -82,7 +86,16 @@ pub fn Plan.new(
   proof exits_are_grouped(numbered, graph.sites())
   by_site = Steps.of(numbered, graph.callers.size)
   build = build_of(graph, entries, numbered, release)
-  Plan { graph, release, entries, numbering: numbered, steps: by_site, build, seed: seed_of(build) }
+  Plan {
+    graph,
+    release,
+    entries,
+    max_paths,
+    numbering: numbered,
+    steps: by_site,
+    build,
+    seed: seed_of(build),
+  }
 }
 
 fn numbering_of(graph: CallGraph, entries: [FunctionId], max_paths: PathLimit) -> Numbering
@@ -96,6 +109,12 @@ fn numbering_of(graph: CallGraph, entries: [FunctionId], max_paths: PathLimit) -
 
   Numbering.new(by_caller, entries.map(entry => Int(entry)), max_paths)
 }
+
+// Returns all of the plan as bytes, which this and later versions of the package can load.
+pub fn Plan.save(self) -> List<u8> { saved_plan.save(self) }
+
+// Returns the plan that was saved, which is the same build in every way.
+pub fn Plan.load(saved: [u8]) -> Plan fails LoadError { saved_plan.load(saved) }
 
 // Returns an encoder for a thread that's starting in one of the plan's entries.
 pub fn Plan.encoder(self, entry: FunctionId) -> Encoder {

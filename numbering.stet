@@ -10,8 +10,11 @@
 // known. A chain that goes on past a cut is a list of paths, which are its segments.
 import graph
 
-// Functions and call sites are both numbered from 0. The limit is the graph library's.
-internal type Function = u32 where it < 1 << 30
+// The graph library takes this many functions, and this many edges that have a callee.
+internal const max_graph_size = 1 << 30
+
+// Functions and call sites are both numbered from 0.
+internal type Function = u32 where it < max_graph_size
 
 // An edge with no callee stands for all the functions that an indirect call isn't expected to
 // reach.

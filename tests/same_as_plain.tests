@@ -171,6 +171,19 @@ test "codes and descriptions are the plain version's" (seed: u32) {
   }
 }
 
+test "and so are a loaded plan's" (seed: u32) {
+  set_time_limit(120s)
+  var rng = random.new(seed)
+  var pair = Pair.new(edit rng)
+  saved = pair.fast.save()
+  pair.fast = Plan.load(saved)
+  expect pair.fast.save() == saved
+  for _ in 0..4 {
+    for _ in 0..rng.below(20) { pair.descend(edit rng) }
+    pair.compare()
+  }
+}
+
 test "a forged code is refused or read as the plain version has it" (seed: u32) {
   set_time_limit(120s)
   var rng = random.new(seed)
