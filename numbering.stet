@@ -8,6 +8,8 @@
 // A recursive call would need an endless range, so it's cut. It owns just one number, and the path
 // ends there. So is a call whose range would make the numbers overflow, and one whose callee isn't
 // known. A chain that goes on past a cut is a list of paths, which are its segments.
+//
+// A saved plan is numbered again when it's loaded, so it relies on these same choices of cuts.
 import graph
 
 // The graph library takes this many functions, and this many edges that have a callee.

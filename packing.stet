@@ -29,8 +29,8 @@ import ./rounds { max_round_calls }
 import ./segments { Segment, calls_in, cut_at_end, ends_unexpectedly, is_chain }
 import ./spelling { DecodeError }
 
-// This goes into each build's seed. Raise it if the format changes, so that old codes are refused
-// and not misread.
+// This goes into each build's seed. A new format needs a new version here and in envelope.stet, and
+// has to leave this one in place for the plans that were saved with it.
 internal const format_version = 2
 
 internal fn pack(numbering: Numbering, entries: [FunctionId], running: Encoder) -> Writer {
