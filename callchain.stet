@@ -2,10 +2,12 @@
 // into a full backtrace.
 //
 // Describe the program in a CallGraph, and make a Plan of it. Each thread then has an Encoder,
-// which is given a Step at each call and return.
+// which is given a Step at each call and return. A desk loads each release's saved Plan into an
+// Archive.
 
 pub module
 
+import ./archive
 import ./backtrace
 import ./build_seed { Build, build_of, seed_of }
 import ./call_graph
@@ -37,6 +39,10 @@ pub type PathLimit = numbering.PathLimit
 pub type Release = release_tag.Release
 pub type ReleaseError = spelling.ReleaseError
 pub type LoadError = envelope.LoadError
+pub type Archive = archive.Archive
+pub type Expansion = archive.Expansion
+pub type AddError = archive.AddError
+pub type ExpandError = archive.ExpandError
 
 // A function needs one number for itself, and at least one for each call that it can make.
 pub data TooManyCalls { function: Text, max_paths: Int }
@@ -202,6 +208,15 @@ pub fn Plan.describe(self, chain: Backtrace) -> Text {
 
   @check_build(chain.build)
   description.describe(chain, @graph)
+}
+
+// This compares more than the hashes, so it's never wrong.
+internal fn Plan.is_same_build(self, other: Plan) -> Bool {
+  @build == other.build
+    and @release == other.release
+    and @graph == other.graph
+    and @entries == other.entries
+    and @numbering == other.numbering
 }
 
 // Another build's numbers and ids would stand for the wrong calls here.

@@ -1,0 +1,66 @@
+// Holds a plan for each release, so that a desk can expand a code from any of them.
+import ./backtrace { Backtrace }
+import ./callchain { Plan, release_of }
+import ./release_tag { Release }
+import ./spelling { ReleaseError }
+
+pub type Archive { plans: Map<Release, Plan> = Map() }
+
+pub data Expansion { release: Release, backtrace: Backtrace, description: Text }
+
+pub type AddError = no_release | release_taken(Release)
+
+AddError is Shown {
+  fn text(self) -> Text {
+    match self {
+      :no_release => "the plan has no release number"
+      :release_taken(release) => "the archive already has another build as release {release}"
+    }
+  }
+}
+
+// A code fails with the first of these that applies.
+pub type ExpandError =
+  | bad_character(Char)
+  | misheard
+  | unknown_release(Release)
+  | another_build(Release)
+
+ExpandError is Shown {
+  fn text(self) -> Text {
+    match self {
+      :bad_character(c) => "{ReleaseError.bad_character(c)}"
+      :misheard => "{ReleaseError.misheard}"
+      :unknown_release(release) => "the archive has no plan for release {release}"
+      :another_build(release) => "the archive's plan for release {release} didn't make this code"
+    }
+  }
+}
+
+pub fn Archive.new() -> Archive { Archive {} }
+
+// The plan's graph has the names and labels for that release's backtraces.
+pub fn Archive.plan(self, release: Release) -> read Plan? { @plans.get(release) }
+
+// Adding a build that's already here changes nothing, and nor does a failure.
+pub fn Archive.add(edit self, take plan: Plan) fails AddError {
+  release = plan.release else fail AddError.no_release
+  if @plan(release) is some(held) {
+    if not held.is_same_build(plan) { fail AddError.release_taken(release) }
+  } else {
+    @plans[release] = plan
+  }
+}
+
+pub fn Archive.expand(self, code: Str) -> Expansion fails ExpandError {
+  release = release_of(code) catch e {
+    match e {
+      :bad_character(c) => fail ExpandError.bad_character(c)
+      :misheard => fail ExpandError.misheard
+    }
+  }
+
+  plan = @plan(release) else fail ExpandError.unknown_release(release)
+  chain = plan.decode(code) catch _ { fail ExpandError.another_build(release) }
+  Expansion { release, description: plan.describe(chain), backtrace: chain }
+}

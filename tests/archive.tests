@@ -1,0 +1,115 @@
+import callchain {
+  AddError, Archive, ExpandError, Expansion, FunctionId, Plan, Release, release_of,
+}
+import ./example { deep_code, deep_in, example, release_plan, slips_of }
+
+const numbers: List<Release> = List.filled_by(500, at => Release(at + 1))
+
+fn archive_of(releases: [Release]) -> Archive {
+  var archive = Archive.new()
+  for release in releases { archive.add(Plan.load(release_plan(release).save())) }
+  archive
+}
+
+fn expansion_by(plan: Plan) -> Expansion {
+  release = plan.release else panic("only a numbered plan is in an archive")
+  backtrace = plan.backtrace(deep_in(plan))
+  Expansion { release, description: plan.describe(backtrace), backtrace }
+}
+
+test "each of 500 releases' codes gives its own chain, whichever were added first" {
+  archive = archive_of(each(numbers, numbers.reversed()))
+  for number in numbers {
+    plan = release_plan(number)
+    found = archive.expand(deep_code(plan))
+    expect found == expansion_by(plan) and found.release == number
+    expect found.description.ends_with("\n  from main at main.src:{number}")
+  }
+}
+
+test "any one slip in those codes is misheard, whatever the archive has" {
+  set_time_limit(120s)
+  (full, empty) = (archive_of(numbers), Archive.new())
+  for number in numbers {
+    for heard in slips_of(deep_code(release_plan(number))) {
+      expect full.expand(heard) fails :misheard
+      expect empty.expand(heard) fails :misheard
+      expect release_of(heard) fails :misheard
+    }
+  }
+}
+
+test "an empty text is misheard, and a U is a bad character" {
+  archive = archive_of(numbers[..each(0, 7)])
+  expect archive.expand("") fails :misheard
+  expect archive.expand(deep_code(release_plan(7)) + "U") fails :bad_character('U')
+}
+
+test "case, spaces, dashes and look-alike letters are forgiven" {
+  plan = release_plan(10)
+  code = deep_code(plan)
+  expect code.has('0') and code.has('1')
+  typed = code.replace("0", "O").replace("1", each("I", "L")).replace("-", each(" ", "\u{2014}"))
+  expect archive_of([10]).expand(typed.lower_ascii()) == expansion_by(plan)
+}
+
+test "a missing release can be added, and then can't be replaced" {
+  var archive = archive_of(numbers.filter(number => number != 102))
+  (plan, rival) = (release_plan(102), example(102, line: 999))
+  expect archive.expand(deep_code(plan)) fails :unknown_release(102)
+  expect archive.plan(102) is none
+
+  archive.add(plan)
+  expect archive.expand(deep_code(plan)) == expansion_by(plan)
+
+  archive.add(Plan.load(plan.save()))
+  expect archive.add(example()) fails :no_release
+  expect archive.add(rival) fails :release_taken(102)
+  expect archive.expand(deep_code(rival)) fails :another_build(102)
+  expect archive.expand(deep_code(plan)) == expansion_by(plan)
+}
+
+test "a limit that cuts the same calls is the same build, and one that cuts others isn't" {
+  var archive = archive_of([7])
+  plan = release_plan(7)
+  archive.add(Plan.new(plan.graph, [FunctionId(0)], 3, 7))
+  expect archive.add(Plan.new(plan.graph, [FunctionId(0)], 2, 7)) fails :release_taken(7)
+  expect archive.plan(7)?.save() == plan.save()
+}
+
+// With so few numbers and lines, plans often meet.
+data Build { release: Release?, line: Int } where (release else 1) <= 3, 1 <= line <= 2
+
+test "an archive has the first build that was added under each number" (builds: List<Build>) {
+  var archive = Archive.new()
+  for at, build in builds {
+    plan = example(build.release, build.line)
+    release = build.release else {
+      expect archive.add(plan) fails :no_release
+      continue
+    }
+
+    first = builds[..at].first_where(other => other.release == release)
+    if first is none {
+      expect archive.expand(deep_code(plan)) fails :unknown_release(_)
+    }
+
+    if first is some(held) and held != build {
+      expect archive.add(plan) fails :release_taken(_)
+      expect archive.expand(deep_code(plan)) fails :another_build(_)
+    } else {
+      archive.add(plan)
+      expect archive.expand(deep_code(plan)) == expansion_by(plan)
+    }
+  }
+}
+
+test "a person can read each failure" {
+  expect "{AddError.no_release}" == "the plan has no release number"
+  expect "{AddError.release_taken(7)}" == "the archive already has another build as release 7"
+  expect "{ExpandError.bad_character('U')}" == "a code can't have 'U' in it"
+  expect "{ExpandError.misheard}" == "the code was misheard, so ask for it again"
+  expect "{ExpandError.unknown_release(7)}" == "the archive has no plan for release 7"
+  expect "{ExpandError.another_build(7)}"
+    == "the archive's plan for release 7 didn't make this code"
+}
