@@ -80,6 +80,26 @@ fn report_codes(program: Program, plan: Plan, depth: Int, edit rng: random.Rng) 
   )
 }
 
+// The time is the best of three, since test/large.sh checks it on a machine that may be busy.
+fn report_saving(program: Program, plan: Plan, edit rng: random.Rng) {
+  saved = plan.save()
+  var fastest = 24h
+  for _ in 0..3 {
+    start = Clock.monotonic()
+    loaded = Plan.load(saved)
+    fastest = min(fastest, Clock.monotonic() - start)
+    for _ in 0..chains_per_depth {
+      code = checked_code(plan, random_chain(program, 20, edit rng))
+      (chain, expected) = (loaded.decode(code), plan.decode(code))
+      if chain != expected or loaded.describe(chain) != plan.describe(expected) {
+        fail Mismatch { code }
+      }
+    }
+  }
+
+  Console.print("saved as {saved.size} bytes, and loaded in {fastest.ms()} ms")
+}
+
 // Goes down a chain and back up, many times.
 fn report_calls(plan: Plan, chain: [Call]) {
   rounds = 5_000_000
@@ -136,4 +156,5 @@ fn main() {
   for depth in [3, 10, 20, 40] { report_codes(program, plan, depth, edit rng) }
   report_calls(plan, random_chain(program, 16, edit rng))
   report_recursion(edit rng)
+  report_saving(program, plan, edit rng)
 }
