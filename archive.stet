@@ -5,6 +5,7 @@ import ./release_tag { Release }
 import ./spelling { ReleaseError }
 
 pub type Archive { plans: Map<Release, Plan> = Map() }
+  claim every release, plan in @plans { plan.release == release }
 
 pub data Expansion { release: Release, backtrace: Backtrace, description: Text }
 
@@ -37,13 +38,28 @@ ExpandError is Shown {
   }
 }
 
-pub fn Archive.new() -> Archive { Archive {} }
+pub fn Archive.new() -> Archive {
+  claim every release: Release { result.plan(release) is none }
+
+  Archive {}
+}
 
 // The plan's graph has the names and labels for that release's backtraces.
 pub fn Archive.plan(self, release: Release) -> read Plan? { @plans.get(release) }
 
 // Adding a build that's already here changes nothing, and nor does a failure.
 pub fn Archive.add(edit self, take plan: Plan) fails AddError {
+  claim succeeds
+    == (plan.release is some(number)
+      and if (old self).plan(number) is some(held) { held.is_same_build(plan) })
+  claim every number: Release {
+    if plan.release == number and (old self).plan(number) is none {
+      @plan(number) is some(added) and identical(added, plan)
+    } else {
+      identical(@plan(number), (old self).plan(number))
+    }
+  }
+
   release = plan.release else fail AddError.no_release
   if @plan(release) is some(held) {
     if not held.is_same_build(plan) { fail AddError.release_taken(release) }

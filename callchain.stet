@@ -68,6 +68,7 @@ pub type Plan {
   claim @numbering.nodes.size == @graph.names.count()
     and is_numbering_of(@numbering, @graph.sites())
   claim @steps.are_for(@numbering.exits)
+  claim @seed == seed_of(@build)
 
 // `entries` are the functions where a chain can begin, such as main and those that threads start
 // in. The running integer stays below `max_paths`. A release number is part of the build, and each
@@ -200,7 +201,12 @@ pub fn Plan.decode(self, code: Str) -> Backtrace fails DecodeError {
 
 // Returns the number of the release that a code is from, with no plan at hand. It reads the
 // characters as `Plan.decode` does.
-pub fn release_of(code: Str) -> Release fails ReleaseError { spelling.release_of(code) }
+pub fn release_of(code: Str) -> Release fails ReleaseError {
+  claim never panics
+  claim terminates
+
+  spelling.release_of(code)
+}
 
 // Returns a line for each call, innermost first, with recursion folded.
 pub fn Plan.describe(self, chain: Backtrace) -> Text {

@@ -1,12 +1,14 @@
 // Laws about several calls. This file is only here for its proofs.
 //
-// Thread and `codes_are_unique` state rules 1 to 3 of NOTES.md, and the last two laws are rule 5.
+// Thread and `codes_are_unique` state rules 1 to 3 of NOTES.md, and the laws from
+// `slip_is_refused` on are rules 5 and 14 to 16.
 import ./backtrace { innermost }
-import ./callchain { Call, FunctionId, Plan }
+import ./callchain { Archive, Call, Expansion, FunctionId, Plan, Release, release_of }
 import ./edges { call_has_exit, exit_for }
 import ./encoder { Encoder, Step, mark_is_accepted, state_decides }
 import ./numbering { Exit, Number, Numbering, number_of }
 import ./packing { can_be_packed }
+import ./release_tag { slip_changes_remainder }
 import ./segments { call_is_appended, calls_in, is_chain }
 import ./spelling { is_legible, is_slip, slip_changes_crc, symbols_in }
 import ./steps { exit_is_covered, is_step_of, takes_exit }
@@ -285,6 +287,7 @@ pub proof fn slip_is_refused(plan: Plan, said: Str, heard: Str, at: Int) {
   claim if plan.decode(said) succeeds { plan.decode(heard) fails }
 
   slip_changes_crc(symbols_in(said), symbols_in(heard), at, plan.seed)
+  slip_changes_remainder(symbols_in(said), symbols_in(heard), at)
 }
 
 // So is one that has a symbol too few or too many, wherever that is and whatever the others are.
@@ -292,4 +295,38 @@ pub proof fn drop_or_addition_is_refused(plan: Plan, said: Str, heard: Str) {
   require is_legible(heard), (symbols_in(heard).size - symbols_in(said).size) is -1 | 1
 
   claim if plan.decode(said) succeeds { plan.decode(heard) fails :no_match }
+}
+
+// A numbered plan accepts only codes that have its number, which can be read without the plan.
+pub proof fn code_has_its_number(plan: Plan, release: Release, code: Str) {
+  require plan.release == release
+
+  claim if plan.decode(code) succeeds { release_of(code) succeeds and release_of(code) == release }
+}
+
+// A slip in a numbered code is called misheard, and so is never taken for another release's.
+pub proof fn slip_is_misheard(archive: Archive, said: Str, heard: Str, at: Int) {
+  require is_legible(heard)
+  require is_slip(symbols_in(said), symbols_in(heard), at)
+    or (symbols_in(heard).size - symbols_in(said).size) is -1 | 1
+
+  claim if release_of(said) succeeds {
+    release_of(heard) fails :misheard and archive.expand(heard) fails :misheard
+  }
+
+  if symbols_in(heard).size == symbols_in(said).size {
+    slip_changes_remainder(symbols_in(said), symbols_in(heard), at)
+  }
+}
+
+// Whatever else an archive holds, a code from one of its plans gives that release and that chain.
+pub fn archive_expands(archive: Archive, thread: Thread, release: Release) -> Expansion {
+  proved require archive.plan(release) is some(held) and held.is_same_build(thread.plan)
+
+  claim succeeds
+    and result.release == release
+    and result.backtrace.entry == thread.entry
+    and result.backtrace.unfolded() == thread.stack
+
+  archive.expand(thread.code())
 }

@@ -8,7 +8,10 @@
 // The two 1s are there so that zeros count at either end.
 //
 // A tag is read before anything says which version made the code, so its form can never change.
+part proofs/release_tag
+
 import ./bits { Symbol, low_symbol, symbol_bits }
+import ./spelling { is_slip }
 
 pub type Release = Int where 1 <= it <= 9_999
 
@@ -16,14 +19,25 @@ internal const tag_size = 4
 const base = 1 << symbol_bits
 const modulus = 103
 
+type Remainder = Int where 0 <= it < modulus
+
 internal fn add_tag(edit symbols: List<Symbol>, release: Release) {
+  claim never panics
+  claim symbols.size == (old symbols).size + tag_size and (old symbols).is_prefix_of(symbols)
+  claim release_in(symbols) == release
+
   unchecked = remainder_of(symbols) << (tag_size * symbol_bits)
   tag = release * modulus + (1 - unchecked).floor_mod(modulus)
   for place in reverse 0..tag_size { symbols.push(low_symbol(tag >> (place * symbol_bits))) }
+  prove symbols == old symbols + tag_symbols(tag)
+  proof tag_is_read(old symbols, tag)
 }
 
 // Returns none unless the symbols end with a tag, and pass its check.
 internal fn read_tag(symbols: [Symbol]) -> Release? {
+  claim never panics
+  claim result == release_in(symbols)
+
   if symbols.size < tag_size or remainder_of(symbols) != 1 { return none }
 
   var tag = 0
@@ -31,8 +45,24 @@ internal fn read_tag(symbols: [Symbol]) -> Release? {
   Release.of(tag / modulus)
 }
 
-fn remainder_of(symbols: [Symbol]) -> Int {
+fn remainder_of(symbols: [Symbol]) -> Remainder {
+  claim never panics
+  claim result == long_division(symbols)
+
   var remainder = 1
   for symbol in symbols { remainder = (remainder * base + symbol) % modulus }
   remainder
+}
+
+// The claims above are written in terms of these definitions.
+
+internal spec fn release_in(symbols: [Symbol]) -> Release? {
+  if symbols.size < tag_size or long_division(symbols) != 1 { return none }
+  tag = symbols[symbols.size - tag_size..]
+  Release.of((((Int(tag[0]) * base + tag[1]) * base + tag[2]) * base + tag[3]) / modulus)
+}
+
+internal spec fn long_division(symbols: [Symbol]) -> Remainder {
+  last = symbols.last() else return 1
+  (long_division(symbols[..symbols.size - 1]) * base + last) % modulus
 }

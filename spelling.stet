@@ -11,7 +11,7 @@ part proofs/spelling
 
 import unicode
 import ./bits { Symbol, Writer, bits_of, field_splits, is_padded, low_symbol, symbol_bits }
-import ./release_tag { Release, add_tag, read_tag, tag_size }
+import ./release_tag { Release, add_tag, read_tag, release_in, tag_size }
 
 const alphabet = "0123456789ABCDEFGHJKMNPQRSTVWXYZ"
 const group_size = 4
@@ -53,7 +53,8 @@ data BadCharacter { character: Char }
 // Pads the bits with zeros, so that with the check they fill an even number of characters.
 internal fn spell(take written: Writer, seed: Seed, release: Release? = none) -> Text {
   claim never panics
-  claim is_accepted(result, seed) and is_padded(bits_of(payload_of(result)), written.bits())
+  claim is_accepted(result, seed, release)
+  claim is_padded(bits_of(payload_of(result, release)), written.bits())
 
   spec bits = written.bits()
   var symbols = written.into_symbols()
@@ -87,8 +88,8 @@ fn in_groups(symbols: [Symbol]) -> Text {
 internal fn unspell(code: Str, seed: Seed, release: Release? = none) -> List<Symbol>
     fails DecodeError {
   claim never panics
-  claim succeeds == is_accepted(code, seed)
-  claim if succeeds { result == payload_of(code) }
+  claim succeeds == is_accepted(code, seed, release)
+  claim if succeeds { result == payload_of(code, release) }
   claim if fails and is_legible(code) { fails :no_match }
 
   var symbols = read_symbols(code) catch e { fail DecodeError.bad_character(e.character) }
@@ -106,6 +107,15 @@ internal fn unspell(code: Str, seed: Seed, release: Release? = none) -> List<Sym
 }
 
 internal fn release_of(code: Str) -> Release fails ReleaseError {
+  claim never panics
+  claim if not is_legible(code) {
+    fails :bad_character(_)
+  } else if number_in(code) is some(number) {
+    succeeds and result == number
+  } else {
+    fails :misheard
+  }
+
   symbols = read_symbols(code) catch e { fail ReleaseError.bad_character(e.character) }
   if not is_code_size(symbols.size - tag_size) { fail ReleaseError.misheard }
   read_tag(symbols) else fail ReleaseError.misheard
@@ -211,15 +221,26 @@ spec fn is_allowed(point: Int) -> Bool {
     or (0 <= point <= u32.max_value() and Char.of(u32(point)) is some(c) and is_separator(c))
 }
 
-internal spec fn is_accepted(code: [u8], seed: Seed) -> Bool {
+internal spec fn is_accepted(code: [u8], seed: Seed, release: Release?) -> Bool {
   is_legible(code)
-    and symbols_in(code).size >= check_size
-    and symbols_in(code).size % 2 == 0
-    and crc(symbols_in(code), seed) == 0
+    and (release is none or release_in(symbols_in(code)) == release)
+    and untagged(code, release).size >= check_size
+    and untagged(code, release).size % 2 == 0
+    and crc(untagged(code, release), seed) == 0
 }
 
-internal spec fn payload_of(code: [u8]) -> [Symbol] {
-  symbols_in(code)[..max(symbols_in(code).size - check_size, 0)]
+internal spec fn payload_of(code: [u8], release: Release?) -> [Symbol] {
+  untagged(code, release)[..max(untagged(code, release).size - check_size, 0)]
+}
+
+internal spec fn untagged(code: [u8], release: Release?) -> [Symbol] {
+  symbols = symbols_in(code)
+  if release is none { symbols } else { symbols[..max(symbols.size - tag_size, 0)] }
+}
+
+spec fn number_in(code: [u8]) -> Release? {
+  size = symbols_in(code).size
+  if size >= check_size + tag_size and size % 2 == 0 { release_in(symbols_in(code)) } else { none }
 }
 
 // The CRC, a bit at a time and with no table.
