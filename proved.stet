@@ -1,11 +1,12 @@
 // Laws about several calls. This file is only here for its proofs.
 //
 // Thread and `codes_are_unique` state rules 1 to 3 of NOTES.md, and the laws from
-// `slip_is_refused` on are rules 5 and 14 to 16.
+// `slip_is_refused` on are rules 5, 12 and 14 to 16, or parts of them.
 import ./backtrace { innermost }
 import ./callchain { Archive, Call, Expansion, FunctionId, Plan, Release, release_of }
 import ./edges { call_has_exit, exit_for }
 import ./encoder { Encoder, Step, mark_is_accepted, state_decides }
+import ./envelope { damage_shows, is_damaged }
 import ./numbering { Exit, Number, Numbering, number_of }
 import ./packing { can_be_packed }
 import ./release_tag { slip_changes_remainder }
@@ -329,4 +330,23 @@ pub fn archive_expands(archive: Archive, thread: Thread, release: Release) -> Ex
     and result.backtrace.unfolded() == thread.stack
 
   archive.expand(thread.code())
+}
+
+// A saved plan doesn't load if it's cut short, added to, or changed in one byte.
+pub fn damage_is_refused(plan: Plan, found: [u8], at: Int) -> ProofOnly<Bool> {
+  claim result
+
+  saved = plan.save()
+  _ = Plan.load(found) catch _ { return proof_only(true) }
+  proof if is_damaged(saved, found, at) { damage_shows(saved, found, at) }
+  proof_only(not is_damaged(saved, found, at))
+}
+
+// A saved plan never loads with another hash of its build, or with another number or other entries.
+pub fn save_and_load(plan: Plan) -> Plan {
+  claim if succeeds {
+    result.build == plan.build and result.release == plan.release and result.entries == plan.entries
+  }
+
+  Plan.load(plan.save())
 }
