@@ -40,7 +40,7 @@ in walk
 | Call | What it does |
 |-|-|
 | `graph.add_function`, `add_call`, `add_indirect_call` | Describe the program. An indirect call lists the callees that it expects, and may reach any other. |
-| `Plan.new(graph, entries, max_paths)` | Numbers the paths. The running integer stays below `max_paths`, which is 2^63 - 1 unless you give it. |
+| `Plan.new(graph, entries, max_paths, release)` | Numbers the paths. The running integer stays below `max_paths`, which is 2^63 - 1 unless you give it. `release` is optional, and is from 1 to 9,999. |
 | `plan.step(site)`, `plan.step_to(site, callee)` | Return what a direct or an indirect call does to an encoder. |
 | `encoder.enter(step)`, `leave(step)` | Record a call and its return. |
 | `encoder.mark()`, `unwind(mark)` | Go back to a frame that's still running, in constant time. |
@@ -55,12 +55,88 @@ An encoder and a backtrace each carry a 64-bit hash of their build. `code`, `bac
 
 demo/main.stet is a small shop whose plan is a `const`, so that each direct call adds a constant. Build it with `stet build demo/main.stet -o tmp/demo`. Then `tmp/demo` shows some customers' codes, and `tmp/demo 4G4Z-0F3X` expands one.
 
+## Many releases
+Give each release's plan a number, and save the plan when you ship. Each of its codes then carries the number, in four more characters.
+
+```stet
+import io
+import scope/callchain { CallGraph, FunctionId, Plan, SiteId }
+
+const release = 7
+const plan = make_plan()
+
+fn make_plan() -> Plan {
+  var graph = CallGraph.new()
+  start = graph.add_function("main")
+  walk = graph.add_function("walk")
+  _ = graph.add_call(start, walk, "main.src:3")
+  Plan.new(graph, entries: [start], release: release) catch e { panic("{e}") }
+}
+
+fn main() {
+  // Do this once for each release, and send the file to the desk.
+  io.make_folders("plans")
+  io.save("plans/{release}.plan", plan.save())
+
+  // This is the code that a customer sees.
+  var encoder = plan.encoder(FunctionId(0))
+  encoder.enter(plan.step(SiteId(0)))
+  Console.print(plan.code(encoder))
+}
+```
+
+The desk has only the saved files. In each program, `stet needs src/main.stet --fix` grants access to their folder.
+
+```stet
+import io
+import scope/callchain { Archive, Plan }
+
+fn main() {
+  var archive = Archive.new()
+  for name in io.list_names("plans") {
+    if name.ends_with(".plan") { archive.add(Plan.load(io.read("plans/{name}"))) }
+  }
+
+  found = archive.expand(Env.args().map(word => word.utf8_lossy()).join(" "))
+  Console.print("release {found.release}")
+  Console.print(found.description)
+}
+```
+```text
+$ desk GE2P-00QY
+release 7
+in walk
+  from main at main.src:3
+```
+
+| Call | What it does |
+|-|-|
+| `plan.save()` | Returns the plan as bytes, which later versions of this package will also load. |
+| `Plan.load(bytes)` | Returns the same build, or fails with `:not_a_plan`, `:damaged` or `:unknown_version`. |
+| `release_of(code)` | Returns a code's number with no plan at hand, so that a desk can load just that one. It fails with `:bad_character` or `:misheard`. |
+| `archive.add(plan)` | Adds a numbered plan, unless that build is already there. It fails with `:no_release` or `:release_taken`, and then changes nothing. |
+| `archive.expand(code)` | Returns the code's `release`, `backtrace` and `description`. |
+| `archive.plan(release)` | Returns that release's plan, if the archive has it. |
+
+`expand` fails with the first of these that applies. Every failure has a message, which `"{e}"` gives.
+
+| Failure | What the desk should do |
+|-|-|
+| `:bad_character(c)` | Ask about that character, which no code has. |
+| `:misheard` | Ask the customer again. |
+| `:unknown_release(number)` | Fetch that release's plan. |
+| `:another_build(number)` | Look for another build that shipped under that number. |
+
+A saved plan with no number can't join an archive, so load it and call `decode`.
+
 ## How it works
 Each call site owns a range of numbers, with one for each path that goes on from it. A call adds the start of that range, and its return subtracts it. A recursive call or an unexpected indirect call also saves the integer and starts a new segment from 0. So do a function's calls with large ranges, if its ranges wouldn't all fit. A processor can't predict which calls those are, so the encoder handles both kinds without a branch. It takes about 600 bytes, which hold the first 64 segments. Each one after those takes 16 bytes until it returns, or nothing if it repeats the one before, and an unexpected callee takes 4 more. An indirect call finds its step by a hash of its callee, or by a binary search if it expects more than eight.
 
-A code packs the segments, with rounds counted, in Crockford's base 32. Its last three characters are a check, which also depends on the build. It's padded to an even number of characters, so that one too few or too many always shows. A chain of one segment from a single entry never takes over 16 characters, not counting hyphens.
+A code packs the segments, with rounds counted, in Crockford's base 32. Its last three characters are a check, which also depends on the build. It's padded to an even number of characters, so that one too few or too many always shows. A chain of one segment from a single entry never takes over 16 characters, not counting hyphens. A numbered plan's code has four more after those, which hold the number and a second check. That one covers the whole code, and needs no plan.
 
-bench/main.stet invents a program with as many functions as you ask for. With 100,000 functions and 600,000 call sites, planning takes about 50 ms, and the plan with its graph takes about 45 MB. The codes have these lengths:
+A saved plan holds what `Plan.new` was given and the build's hash, with their size and a CRC-32. Loading plans the graph again.
+
+bench/main.stet invents a program with as many functions as you ask for. With 100,000 functions and 600,000 call sites, planning takes about 50 ms, and the plan with its graph takes about 45 MB. It saves to 14 MB, and loads in about 130 ms. With no release number, the codes have these lengths:
 
 | Chain | Characters, typically | At most |
 |-|-:|-:|
@@ -86,7 +162,16 @@ A code with one character misheard, dropped or added, or two neighbors swapped, 
 | Two characters dropped or added | 20,000 to 40,000 tries |
 | A code from another build | 32,768 pairs of builds |
 
-Such a pair of builds can't tell any of their codes apart, so the desk should know which build a code is from.
+Such a pair of builds can't tell any of their codes apart, so give each build a release number of its own. A numbered plan always refuses a code with another number.
+
+An archive always calls a numbered code with one mistake misheard, unless that mistake is a bad character. These may get any answer:
+
+| Code | Isn't called misheard about once in | Shows a wrong backtrace |
+|-|-:|-:|
+| Two characters misheard, dropped or added | 100 tries | under once in 3 million tries |
+| From a plan with no number | 100 tries | under once in 3 million tries |
+
+So have the customer repeat a code before you search for an unknown release or another build. A code from another build with the same number is called that, except in one pair of builds in 32,768.
 
 ## Speed
 bench/load.stet runs a program of that size through a thousand million calls, mostly 10 to 50 deep, and then expands the codes of its 100,000 failures. That takes 10 s and 72 MB. With an encoder that does nothing, the benchmark still takes about 8 s to choose its calls and look up their steps. A code takes about 1 microsecond to make, and 2 or 3 to decode and describe.
@@ -97,7 +182,7 @@ bench/load.stet runs a program of that size through a thousand million calls, mo
 | One that starts a segment after those, or reaches an unexpected callee | 5 to 9 ns |
 
 ## What's proved
-The first five hold for any plan, and any run in which the encoder is used correctly: the encoder and its steps come from that plan, each step is for a call that the running function can make, each return is the latest call's, and each mark is of a frame that's still running. `Thread` in proved.stet is such a run, with a plain stack of calls beside it. The proofs go all the way from the sites that you add to the text of the code.
+The first five hold for any plan, including a numbered or a loaded one, and any run in which the encoder is used correctly: the encoder and its steps come from that plan, each step is for a call that the running function can make, each return is the latest call's, and each mark is of a frame that's still running. `Thread` in proved.stet is such a run, with a plain stack of calls beside it. The proofs go all the way from the sites that you add to the text of the code.
 - Decoding a code gives back the entry, and every call's site and callee in order, including recursive and unexpected calls, however their rounds were folded. So does `plan.backtrace`, and `calls()` yields just those calls.
 - Different chains never share a code under one plan.
 - A return, or unwinding past any number of frames, puts the encoder back as it was in the surviving frame, and so restores its code.
@@ -108,14 +193,23 @@ These hold too.
 - A step has the addend that the numbering gave its site and callee. It treats a callee as unexpected just if the site didn't list it.
 - `enter` adds the addend to the running integer, and `leave` subtracts it. If the step starts a segment, `enter` saves the sum and goes on from 0, and `leave` subtracts from what was saved. That's about the values, and how long it takes is only measured.
 - `code`, `backtrace` and `describe` never return for an encoder or a backtrace whose hash of its build isn't the plan's. That different builds have different hashes is only tested.
-- No text can make `decode` panic or loop forever.
+- No text can make `decode` or `release_of` panic or loop forever.
 - A code of any length is refused if one letter or digit is replaced by one of another value, or if two neighbors of different values are swapped, even across a hyphen. With one of the 32 characters dropped or added, anywhere, it fails with `:no_match`. Which character has which value, and which are ignored, is only tested, though it's proved that the 32 in a code read back.
 - If `Plan.new` doesn't panic, it fails just if a function has `max_paths` or more ways to call.
+- A numbered plan accepts a code only if `release_of` gives that plan's number for it.
+- If a numbered code has one of the slips above, and no bad character, `release_of` and every archive fail with `:misheard`.
+- `archive.add` succeeds just if the plan has a number that's free, or that holds the same build. It fills a free number with that plan, and changes nothing else. That it recognizes a second plan of one build is only tested.
+- Whatever else an archive holds, a correct run's code from one of its builds gives that release, that entry and every call. That's for calls of `expand` that return, since it also describes the chain.
+- A saved plan never loads if it's cut short, added to or changed in one byte. If it's intact and loads, it has the original's release number and entries.
 
 No proof covers running out of memory.
 
 ## What's only tested
 - That only recursion, unexpected callees and overflow start segments. The proofs hold whichever calls do.
+- That a saved plan does load, and then has the same names, labels, steps, codes and descriptions, and saves to the same bytes. tests/format_1/ keeps files that every later version has to read.
+- That forged bytes can't make loading panic, hang or fill the memory. The most that a load was measured to take is about 50 bytes for each of its own.
+- That a release number makes another build, takes four characters, and leaves the build's check as strong.
+- The description that an archive gives, and when it says `:unknown_release` or `:another_build`.
 - That building a graph and a plan doesn't panic, and that two plans of one build read each other's codes, encoders and backtraces.
 - Names, labels, `innermost` and the text of `describe`, with its counts, including that describing a forged code's chain doesn't panic.
 - That a forged code gives only chains that the program can make.
@@ -126,3 +220,5 @@ No proof covers running out of memory.
 
 ## What's checked at run time
 Many misuses panic, such as a return when no call is open, or a callee that isn't in the graph. A mark whose frame has returned is only sometimes caught. Those checks are tested, and don't catch every misuse.
+
+Every load checks that the plan which it made has the hash that was saved.
