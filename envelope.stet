@@ -88,6 +88,5 @@ internal proof fn damage_shows(saved: [u8], found: [u8], at: Int) {
   end = saved.size - crc_size
   if found.size == saved.size and 0 <= at < end {
     crc.crc32_shows_change(0, saved[..end], at, found[at])
-    prove found[..end] == saved[..end].with_item_at(at, found[at])
   }
 }

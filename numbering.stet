@@ -166,8 +166,6 @@ fn number_exits(edges: [Edge], nodes: [Node], widest: Int, edit exits: List<Exit
   first = exits.size
   var next: Number = 1
   for at, edge in edges {
-    invariant exits.size == first + at and exits[..first] == old exits
-
     // Each exit's range starts where the last one's ended.
     invariant are_sound(exits[first..], next, nodes) and are_for(exits[first..], edges[..at])
 

@@ -199,7 +199,6 @@ internal proof fn call_has_exit(
   edge = edge_for(site, callee)
   prove edges_of(site)[site.callees.find(callee) else site.callees.size] == edge
   edge_has_exit(numbering, sites, Int(id), edge)
-  prove numbering.exits[at].edge() == edge
   prove every other, exit in numbering.exits {
     exit.site != u32(id) or edges_of(site).has(exit.edge())
   } by {

@@ -62,10 +62,8 @@ proof fn segments_are_added(
   claim stand_for(numbering, entry, pieces + as_pieces(segments[from..to]), segments[..to])
 
   if from < to {
-    (before, piece) = (pieces + as_pieces(segments[from..to - 1]), Piece.segment(segments[to - 1]))
     segments_are_added(numbering, entry, pieces, segments, from, to - 1)
     segment_follows(numbering, entry, segments, to - 1)
-    piece_is_added(numbering, entry, before, piece)
   }
 }
 

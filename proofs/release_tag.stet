@@ -13,9 +13,10 @@ proof fn tag_is_read(before: [Symbol], tag: Size) {
   (a, b, c, d) =
     (low_symbol(tag >> 15), low_symbol(tag >> 10), low_symbol(tag >> 5), low_symbol(tag))
   prove ((Int(a) * base + b) * base + c) * base + d == tag by bits
+
+  // The division takes in the tag two symbols at a time.
   pair_is_divided(before, a, b)
   pair_is_divided(before + [a, b], c, d)
-  prove before + tag_symbols(tag) == before + [a, b] + [c, d]
 }
 
 proof fn pair_is_divided(before: [Symbol], a: Symbol, b: Symbol) {

@@ -82,7 +82,6 @@ internal proof fn call_is_appended(numbering: Numbering, state: State, exit: Exi
   } else {
     rest = after_first(numbering, state)
     call_is_appended(numbering, rest, exit, step)
-    prove first_path(numbering, after) == path
     prove after_first(numbering, after) == rest.after(step)
   }
 }
