@@ -73,6 +73,7 @@ test "builds with the same number have as many different checks as builds with n
 }
 
 test "any one slip is misheard, and its plan refuses it" (release: Release, turns: List<Bool>) {
+  set_time_limit(120s)
   plan = walk_plan(release)
   calls = turns.map(is_left => if is_left { "l" } else { "r" }).join("")
   for heard in slips_of(plan.code(encoder_after(plan, sites_of("m{calls}")))) {
