@@ -6,27 +6,41 @@ import ./backtrace { Backtrace }
 import ./call_graph { CallGraph, SiteId }
 import ./rounds { Stretch, max_round_calls, rounds_in }
 
+// A line after the first. It's one line even if a name or a label has a line break in it.
+type Line = call(SiteId) | count(period: Size, times: i128)
+
 internal fn describe(chain: Backtrace, graph: CallGraph) -> Text {
+  var text = "in {graph.name(chain.innermost())}"
+  for line in lines_of(chain) {
+    match line {
+      :call(site) => text.add("\n  from {graph.name(graph.caller(site))} at {graph.label(site)}")
+      :count(1, times) => text.add("\n  (the line above, {times} times in all)")
+      :count(period, times) => text.add("\n  (the {period} lines above, {times} times in all)")
+    }
+  }
+
+  text
+}
+
+fn lines_of(chain: Backtrace) -> List<Line> {
   var outline = Outline.of(chain)
-  var text = "in {graph.name(chain.innermost())}", end = outline.sites.size
+  var lines = List<Line>(), end = outline.sites.size
+  lines.reserve(end)
   for counted in reverse outline.stretches_to_count() {
     times = counted.trips() + outline.take_omitted(counted) / counted.period
-    lines = if counted.period == 1 { "line" } else { "{counted.period} lines" }
-    add_lines(edit text, graph, outline.sites[counted.end..end])
-    add_lines(edit text, graph, outline.sites[counted.start..][..counted.period])
-    text.add("\n  (the {lines} above, {times} times in all)")
+    add_calls(edit lines, outline.sites[counted.end..end])
+    add_calls(edit lines, outline.sites[counted.start..][..counted.period])
+    lines.push(:count(counted.period, times))
     end = counted.start
   }
 
   if not outline.omissions.is_empty() { panic("the middle of a long run is always counted") }
-  add_lines(edit text, graph, outline.sites[..end])
-  text
+  add_calls(edit lines, outline.sites[..end])
+  lines
 }
 
-fn add_lines(edit text: Text, graph: CallGraph, sites: [SiteId]) {
-  for site in reverse sites {
-    text.add("\n  from {graph.name(graph.caller(site))} at {graph.label(site)}")
-  }
+fn add_calls(edit lines: List<Line>, sites: [SiteId]) {
+  for site in reverse sites { lines.push(:call(site)) }
 }
 
 // A chain's sites, outermost first. It may be of any depth, so the middle of each long run is left
