@@ -34,6 +34,7 @@ pub type Backtrace = backtrace.Backtrace
 pub type Run = backtrace.Run
 pub type Call = backtrace.Call
 pub type Calls = backtrace.Calls
+pub type EndLines = description.EndLines
 pub type DecodeError = spelling.DecodeError
 pub type PathLimit = numbering.PathLimit
 pub type Release = release_tag.Release
@@ -208,12 +209,13 @@ pub fn release_of(code: Str) -> Release fails ReleaseError {
   spelling.release_of(code)
 }
 
-// Returns a line for each call, innermost first, with recursion folded.
-pub fn Plan.describe(self, chain: Backtrace) -> Text {
+// Returns a line for each call, innermost first, with recursion folded. With `end_lines`, only that
+// many stay at each end, besides the first, and a note says how many were left out between them.
+pub fn Plan.describe(self, chain: Backtrace, end_lines: EndLines? = none) -> Text {
   claim chain.build == @build
 
   @check_build(chain.build)
-  description.describe(chain, @graph)
+  description.describe(chain, @graph, end_lines)
 }
 
 // This compares more than the hashes, so it's never wrong.

@@ -6,20 +6,35 @@ import ./backtrace { Backtrace }
 import ./call_graph { CallGraph, SiteId }
 import ./rounds { Stretch, max_round_calls, rounds_in }
 
-// A line after the first. It's one line even if a name or a label has a line break in it.
-type Line = call(SiteId) | count(period: Size, times: i128)
+// How many lines to keep at each end of a description, besides its first.
+pub type EndLines = Int where it >= 1
 
-internal fn describe(chain: Backtrace, graph: CallGraph) -> Text {
+// A line after the first. It's one line even if a name or a label has a line break in it.
+type Line = call(SiteId) | count(period: Size, times: i128) | left_out(Size)
+
+internal fn describe(chain: Backtrace, graph: CallGraph, end_lines: EndLines?) -> Text {
+  var lines = lines_of(chain)
+  if end_lines is some(kept) { leave_out_middle(edit lines, kept) }
+
   var text = "in {graph.name(chain.innermost())}"
-  for line in lines_of(chain) {
+  for line in lines {
     match line {
       :call(site) => text.add("\n  from {graph.name(graph.caller(site))} at {graph.label(site)}")
       :count(1, times) => text.add("\n  (the line above, {times} times in all)")
       :count(period, times) => text.add("\n  (the {period} lines above, {times} times in all)")
+      :left_out(count) => text.add("\n  ({count} lines left out)")
     }
   }
 
   text
+}
+
+fn leave_out_middle(edit lines: List<Line>, kept: EndLines) {
+  // A note has to stand for two lines or more. `kept` may be too large to double.
+  if kept >= lines.size / 2 { return }
+  end = lines.size - kept
+  lines[kept] = :left_out(end - kept)
+  lines.remove_range(kept + 1, end)
 }
 
 fn lines_of(chain: Backtrace) -> List<Line> {

@@ -1,0 +1,135 @@
+// Descriptions that show just their ends.
+import callchain { CallGraph, EndLines, Plan, Release, SiteId }
+import ./walk { encoder_after, sites_of, walk_plan }
+
+// Each function calls the next, f0 at s0 and so on. The sites in `broken` have a line break.
+fn ladder(size: Size = 10, release: Release? = none, broken: [Int] = []) -> Plan {
+  var graph = CallGraph.new()
+  functions = List.filled_by(size, at => graph.add_function("f{at}"))
+  for at in 0..size - 1 {
+    label = if broken.has(at) { "s\n{at}" } else { "s{at}" }
+    _ = graph.add_call(functions[at], functions[at + 1], label)
+  }
+
+  Plan.new(graph, [functions[0]], release: release)
+}
+
+fn code_in(plan: Plan, function: Size) -> Text {
+  plan.code(encoder_after(plan, List.filled_by(function, at => SiteId(at))))
+}
+
+fn described_in(plan: Plan, function: Size, end_lines: EndLines? = none) -> Text {
+  plan.describe(plan.decode(code_in(plan, function)), end_lines)
+}
+
+test "a note stands for the lines between the ends" {
+  expect described_in(ladder(), 9, end_lines: 2) == """
+    in f9
+      from f8 at s8
+      from f7 at s7
+      (5 lines left out)
+      from f1 at s1
+      from f0 at s0
+    """
+  expect described_in(ladder(), 9, end_lines: 1)
+    == "in f9\n  from f8 at s8\n  (7 lines left out)\n  from f0 at s0"
+  expect described_in(ladder(), 9, end_lines: 3).contains("s6\n  (3 lines left out)\n  from f2")
+}
+
+test "nothing is left out if the ends meet, or are one line apart" {
+  whole = described_in(ladder(), 9)
+  expect whole.lines().size == 10
+  expect described_in(ladder(), 9, end_lines: each(4, 5, Int.max_value())) == whole
+  expect described_in(ladder(), 0, end_lines: 1) == "in f0"
+}
+
+test "two lines are worth a note" {
+  expect described_in(ladder(), 8, end_lines: 3)
+    == described_in(ladder(), 8).replace("from f4 at s4\n  from f3 at s3", "(2 lines left out)")
+}
+
+test "at least one line is kept at each end" {
+  expect EndLines.of(1) is not none
+  expect EndLines.of(each(0, -1, Int.min_value())) is none
+}
+
+test "a line break in a label doesn't make another line" {
+  expect described_in(ladder(broken: [8, 4]), 9, end_lines: 2)
+    == described_in(ladder(), 9, end_lines: 2).replace("s8", "s\n8")
+}
+
+test "a recursion with no pattern is shortened too" {
+  var graph = CallGraph.new()
+  (main, walk) = (graph.add_function("main"), graph.add_function("walk"))
+  m = graph.add_call(main, walk, "m")
+  a = graph.add_call(walk, walk, "a")
+  b = graph.add_call(walk, walk, "b")
+  c = graph.add_call(walk, walk, "c")
+  plan = Plan.new(graph, [main])
+  chain = plan.backtrace(encoder_after(plan, [m, a, b, c, a, c, b]))
+  expect plan.describe(chain, end_lines: 2) == """
+    in walk
+      from walk at b
+      from walk at c
+      (3 lines left out)
+      from walk at a
+      from main at m
+    """
+}
+
+test "a ladder of 100,000 functions takes eight lines" {
+  set_time_limit(120s)
+  text = described_in(ladder(100_000), 99_999, end_lines: 3)
+  expect text.lines().size == 8 and text.lines()[4] == "  (99993 lines left out)"
+}
+
+test "a round's count is a line like any other" {
+  plan = walk_plan()
+  chain = plan.backtrace(encoder_after(plan, sites_of("m" + "lrlrr".repeat(1_000))))
+  expect plan.describe(chain, end_lines: 1)
+    == "in walk\n  from walk at r\n  (5 lines left out)\n  from main at m"
+  expect plan.describe(chain, end_lines: 2) == """
+    in walk
+      from walk at r
+      from walk at r
+      (3 lines left out)
+      (the 5 lines above, 1000 times in all)
+      from main at m
+    """
+  expect plan.describe(chain, end_lines: 3) == plan.describe(chain)
+}
+
+// The plain version, for a description whose names and labels have no line breaks.
+fn plain_ends(whole: Str, kept: Int) -> Text {
+  lines = whole.lines()
+  between = lines.size - 1 - 2 * kept
+  if between <= 1 { return whole }
+  (top, bottom) = (lines.first_items(1 + kept).join("\n"), lines.last_items(kept).join("\n"))
+  "{top}\n  ({between} lines left out)\n{bottom}"
+}
+
+// The walk, with some more text after each name and label.
+fn walk_with(suffix: Str) -> Plan {
+  var graph = CallGraph.new()
+  (main, walk) = (graph.add_function("main{suffix}"), graph.add_function("walk{suffix}"))
+  _ = graph.add_call(main, walk, "m{suffix}")
+  for label in ["l", "r"] { _ = graph.add_call(walk, walk, "{label}{suffix}") }
+  Plan.new(graph, [main])
+}
+
+// Some turns, and how many times to make them.
+type Turn = l | r
+data Burst { turns: List<Turn>, trips: Int } where turns.size <= 6, 1 <= trips <= 12
+type Bursts = List<Burst> where it.size <= 5
+
+test "any description's ends are the plain version's, whatever its names are" (bursts: Bursts) {
+  suffix = each("", "\n", "\r\n\u{e9}", "\n  from walk at l", "\n  (2 lines left out)")
+  (marked, plan) = (walk_with("#"), walk_with(suffix))
+  turns = bursts.flat_map(burst => burst.turns.repeat(burst.trips))
+  sites = sites_of("m" + turns.map(turn => turn.name).join(""))
+  whole = marked.describe(marked.backtrace(encoder_after(marked, sites)))
+  chain = plan.backtrace(encoder_after(plan, sites))
+  for kept in 1..=whole.lines().size {
+    expect plan.describe(chain, kept) == plain_ends(whole, kept).replace("#", suffix)
+  }
+}
