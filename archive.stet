@@ -1,6 +1,7 @@
 // Holds a plan for each release, so that a desk can expand a code from any of them.
 import ./backtrace { Backtrace }
 import ./callchain { Plan, release_of }
+import ./description { EndLines }
 import ./release_tag { Release }
 import ./spelling { ReleaseError }
 
@@ -68,7 +69,8 @@ pub fn Archive.add(edit self, take plan: Plan) fails AddError {
   }
 }
 
-pub fn Archive.expand(self, code: Str) -> Expansion fails ExpandError {
+// `end_lines` shortens the description as in `Plan.describe`. The backtrace is always whole.
+pub fn Archive.expand(self, code: Str, end_lines: EndLines? = none) -> Expansion fails ExpandError {
   release = release_of(code) catch e {
     match e {
       :bad_character(c) => fail ExpandError.bad_character(c)
@@ -78,5 +80,5 @@ pub fn Archive.expand(self, code: Str) -> Expansion fails ExpandError {
 
   plan = @plan(release) else fail ExpandError.unknown_release(release)
   chain = plan.decode(code) catch _ { fail ExpandError.another_build(release) }
-  Expansion { release, description: plan.describe(chain), backtrace: chain }
+  Expansion { release, description: plan.describe(chain, end_lines), backtrace: chain }
 }

@@ -30,6 +30,21 @@ internal fn describe(chain: Backtrace, graph: CallGraph, end_lines: EndLines?) -
 }
 
 fn leave_out_middle(edit lines: List<Line>, kept: EndLines) {
+  spec whole = old lines
+  spec between = whole.size - 2 * kept
+  claim never panics
+  claim if between <= 1 {
+    lines == whole
+  } else {
+    lines == whole[..kept] + [Line.left_out(between)] + whole[kept + between..]
+  }
+
+  // No line goes missing without a note that counts it.
+  claim if lines != whole {
+    lines[kept] is :left_out(count)
+      and lines[..kept] + whole[kept..][..count] + lines[kept + 1..] == whole
+  }
+
   // A note has to stand for two lines or more. `kept` may be too large to double.
   if kept >= lines.size / 2 { return }
   end = lines.size - kept

@@ -3,7 +3,7 @@
 // Thread and `codes_are_unique` state rules 1 to 3 of NOTES.md, and the laws from
 // `slip_is_refused` on are rules 5, 12 and 14 to 16, or parts of them.
 import ./backtrace { innermost }
-import ./callchain { Archive, Call, Expansion, FunctionId, Plan, Release, release_of }
+import ./callchain { Archive, Call, EndLines, Expansion, FunctionId, Plan, Release, release_of }
 import ./edges { call_has_exit, exit_for }
 import ./encoder { Encoder, Step, mark_is_accepted, state_decides }
 import ./envelope { damage_shows, is_damaged }
@@ -306,13 +306,19 @@ pub proof fn code_has_its_number(plan: Plan, release: Release, code: Str) {
 }
 
 // A slip in a numbered code is called misheard, and so is never taken for another release's.
-pub proof fn slip_is_misheard(archive: Archive, said: Str, heard: Str, at: Int) {
+pub proof fn slip_is_misheard(
+  archive: Archive,
+  said: Str,
+  heard: Str,
+  at: Int,
+  end_lines: EndLines?,
+) {
   require is_legible(heard)
   require is_slip(symbols_in(said), symbols_in(heard), at)
     or (symbols_in(heard).size - symbols_in(said).size) is -1 | 1
 
   claim if release_of(said) succeeds {
-    release_of(heard) fails :misheard and archive.expand(heard) fails :misheard
+    release_of(heard) fails :misheard and archive.expand(heard, end_lines) fails :misheard
   }
 
   if symbols_in(heard).size == symbols_in(said).size {
@@ -321,7 +327,12 @@ pub proof fn slip_is_misheard(archive: Archive, said: Str, heard: Str, at: Int) 
 }
 
 // Whatever else an archive holds, a code from one of its plans gives that release and that chain.
-pub fn archive_expands(archive: Archive, thread: Thread, release: Release) -> Expansion {
+pub fn archive_expands(
+  archive: Archive,
+  thread: Thread,
+  release: Release,
+  end_lines: EndLines?,
+) -> Expansion {
   proved require archive.plan(release) is some(held) and held.is_same_build(thread.plan)
 
   claim succeeds
@@ -329,7 +340,7 @@ pub fn archive_expands(archive: Archive, thread: Thread, release: Release) -> Ex
     and result.backtrace.entry == thread.entry
     and result.backtrace.unfolded() == thread.stack
 
-  archive.expand(thread.code())
+  archive.expand(thread.code(), end_lines)
 }
 
 // A saved plan doesn't load if it's cut short, added to, or changed in one byte.

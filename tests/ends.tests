@@ -1,5 +1,6 @@
 // Descriptions that show just their ends.
-import callchain { CallGraph, EndLines, Plan, Release, SiteId }
+import callchain { Archive, CallGraph, EndLines, Plan, Release, SiteId }
+import ./example { slips_of }
 import ./walk { encoder_after, sites_of, walk_plan }
 
 // Each function calls the next, f0 at s0 and so on. The sites in `broken` have a line break.
@@ -97,6 +98,30 @@ test "a round's count is a line like any other" {
       from main at m
     """
   expect plan.describe(chain, end_lines: 3) == plan.describe(chain)
+}
+
+fn archive_of(plan: Plan) -> Archive {
+  var archive = Archive.new()
+  archive.add(Plan.load(plan.save()))
+  archive
+}
+
+test "an archive shortens the description, and gives the whole backtrace" {
+  plan = ladder(release: 7)
+  code = code_in(plan, 9)
+  found = archive_of(plan).expand(code, end_lines: 2)
+  expect found.release == 7
+  expect found.backtrace == plan.decode(code) and found.backtrace.calls().count() == 9
+  expect found.description == described_in(ladder(), 9, end_lines: 2)
+}
+
+test "an archive that's asked for the ends fails in the same ways" {
+  plan = ladder(release: 7)
+  (archive, code) = (archive_of(plan), code_in(plan, 9))
+  for heard in slips_of(code) { expect archive.expand(heard, end_lines: 2) fails :misheard }
+  expect archive.expand(code + "U", end_lines: 2) fails :bad_character('U')
+  expect archive.expand(code_in(ladder(release: 8), 9), end_lines: 2) fails :unknown_release(8)
+  expect archive.expand(code_in(ladder(11, release: 7), 9), end_lines: 2) fails :another_build(7)
 }
 
 // The plain version, for a description whose names and labels have no line breaks.
