@@ -129,6 +129,22 @@ in walk
 
 A saved plan with no number can't join an archive, so load it and call `decode`.
 
+## Just the ends of a description
+To fit a description in a support note, give `end_lines`, as in `plan.describe(backtrace, end_lines: 2)` or `archive.expand(code, end_lines: 2)`. A chain of nine calls then reads:
+
+```text
+in f9
+  from f8 at s8
+  from f7 at s7
+  (5 lines left out)
+  from f1 at s1
+  from f0 at s0
+```
+
+The first line always stays, and so do that many lines after it and that many at the end. The number is an `EndLines`, which is 1 or more. A note never stands for a single line, and a line break inside a name or a label doesn't make another line. An archive still gives the whole backtrace.
+
+A count, such as `(the 5 lines above, 1000 times in all)`, is a line like any other. So it may be left out, and one below the note may refer to lines that were.
+
 ## How it works
 Each call site owns a range of numbers, with one for each path that goes on from it. A call adds the start of that range, and its return subtracts it. A recursive call or an unexpected indirect call also saves the integer and starts a new segment from 0. So do a function's calls with large ranges, if its ranges wouldn't all fit. A processor can't predict which calls those are, so the encoder handles both kinds without a branch. It takes about 600 bytes, which hold the first 64 segments. Each one after those takes 16 bytes until it returns, or nothing if it repeats the one before, and an unexpected callee takes 4 more. An indirect call finds its step by a hash of its callee, or by a binary search if it expects more than eight.
 
@@ -199,7 +215,8 @@ These hold too.
 - A numbered plan accepts a code only if `release_of` gives that plan's number for it.
 - If a numbered code has one of the slips above, and no bad character, `release_of` and every archive fail with `:misheard`.
 - `archive.add` succeeds just if the plan has a number that's free, or that holds the same build. It fills a free number with that plan, and changes nothing else. That it recognizes a second plan of one build is only tested.
-- Whatever else an archive holds, a correct run's code from one of its builds gives that release, that entry and every call. That's for calls of `expand` that return, since it also describes the chain.
+- Whatever else an archive holds, a correct run's code from one of its builds gives that release, that entry and every call. That's for calls of `expand` that return, with or without `end_lines`, since it also describes the chain.
+- Given the list of lines after a description's first, shortening keeps just `end_lines` at each end, with a note of how many were between, or changes nothing if that's fewer than two. Putting those back gives the whole list, and no number makes it panic. Making the list and writing it as text are only tested.
 - A saved plan never loads if it's cut short, added to or changed in one byte. If it's intact and loads, it has the original's release number and entries.
 
 No proof covers running out of memory.
@@ -211,7 +228,7 @@ No proof covers running out of memory.
 - That a release number makes another build, takes four characters, and leaves the build's check as strong.
 - The description that an archive gives, and when it says `:unknown_release` or `:another_build`.
 - That building a graph and a plan doesn't panic, and that two plans of one build read each other's codes, encoders and backtraces.
-- Names, labels, `innermost` and the text of `describe`, with its counts, including that describing a forged code's chain doesn't panic.
+- Names, labels, `innermost` and the text of `describe`, with its counts and its note of lines left out, including that describing a forged code's chain doesn't panic.
 - That a forged code gives only chains that the program can make.
 - That a code is refused if it's cut short, or has zeros added at its end, and by a build in which a line has moved.
 - That rounds are found, and that codes and descriptions are as short as this page says. The proofs hold whichever rounds are folded.
