@@ -198,28 +198,40 @@ bench/load.stet runs a program of that size through a thousand million calls, mo
 | One that starts a segment after those, or reaches an unexpected callee | 5 to 9 ns |
 
 ## What's proved
-The first five hold for any plan, including a numbered or a loaded one, and any run in which the encoder is used correctly: the encoder and its steps come from that plan, each step is for a call that the running function can make, each return is the latest call's, and each mark is of a frame that's still running. `Thread` in proved.stet is such a run, with a plain stack of calls beside it. The proofs go all the way from the sites that you add to the text of the code.
-- Decoding a code gives back the entry, and every call's site and callee in order, including recursive and unexpected calls, however their rounds were folded. So does `plan.backtrace`, and `calls()` yields just those calls.
+**Correct runs.** A run is correct if:
+- its encoder and steps come from one plan, and it begins at one of that plan's entries
+- each step is for a call that the running function can make, and an indirect call's comes from `step_to`
+- each return is the latest call's, and each `unwind` is to the mark of a frame that's still running
+
+These hold for every correct run, from the sites that you add to the text of the code. `Thread` in proved.stet states them.
+- The plan that made a code decodes it to the entry, and every call's site and callee in order, including recursive and unexpected calls. `plan.backtrace` gives the same, and `calls()` yields just those calls.
 - Different chains never share a code under one plan.
 - A return, or unwinding past any number of frames, puts the encoder back as it was in the surviving frame, and so restores its code.
 - The running integer stays below `max_paths`.
 - `encoder`, `step`, `step_to`, `enter`, `leave`, `mark`, `unwind`, `code`, `backtrace` and `calls` don't panic.
 
-These hold too.
-- A step has the addend that the numbering gave its site and callee. It treats a callee as unexpected just if the site didn't list it.
-- `enter` adds the addend to the running integer, and `leave` subtracts it. If the step starts a segment, `enter` saves the sum and goes on from 0, and `leave` subtracts from what was saved. That's about the values, and how long it takes is only measured.
-- `code`, `backtrace` and `describe` never return for an encoder or a backtrace whose hash of its build isn't the plan's. That different builds have different hashes is only tested.
-- No text can make `decode` or `release_of` panic or loop forever.
-- A code of any length is refused if one letter or digit is replaced by one of another value, or if two neighbors of different values are swapped, even across a hyphen. With one of the 32 characters dropped or added, anywhere, it fails with `:no_match`. Which character has which value, and which are ignored, is only tested, though it's proved that the 32 in a code read back.
-- If `Plan.new` doesn't panic, it fails just if a function has `max_paths` or more ways to call.
-- A numbered plan accepts a code only if `release_of` gives that plan's number for it.
-- If a numbered code has one of the slips above, and no bad character, `release_of` and every archive fail with `:misheard`.
-- `archive.add` succeeds just if the plan has a number that's free, or that holds the same build. It fills a free number with that plan, and changes nothing else. That it recognizes a second plan of one build is only tested.
-- Whatever else an archive holds, a correct run's code from one of its builds gives that release, that entry and every call. That's for calls of `expand` that return, with or without `end_lines`, since it also describes the chain.
-- Given the list of lines after a description's first, shortening keeps just `end_lines` at each end, with a note of how many were between, or changes nothing if that's fewer than two. Putting those back gives the whole list, and no number makes it panic. Making the list and writing it as text are only tested.
-- A saved plan never loads if it's cut short, added to or changed in one byte. If it's intact and loads, it has the original's release number and entries.
+**Plans and steps**
+- If `Plan.new` doesn't panic, it fails exactly when a function has `max_paths` or more ways to call. A direct call is one way, and an indirect call is one more than the callees that it expects.
+- A step holds the number that the plan gave its site and callee. It treats a callee as unexpected exactly when the site didn't list it.
+- `enter` adds that number to the running integer, and `leave` subtracts it. If the step starts a segment, `enter` saves the sum and goes on from 0, and `leave` subtracts from what was saved.
+- `code`, `backtrace` and `describe` check the build's hash on every call, and never return if it isn't the plan's. That different builds have different hashes is only tested.
 
-No proof covers running out of memory.
+**Mistakes in a code**
+- No text can make `decode` or `release_of` panic or loop forever.
+- A plan refuses its own code, of any length, if one character is replaced by one of another value, or two neighbors of different values are swapped, even across a hyphen. With one of the 32 characters dropped or added, anywhere, it fails with `:no_match`. Which characters read alike, such as O and 0, and which are ignored, is only tested.
+- If a numbered code has one of those mistakes, and no bad character, `release_of` and every archive fail with `:misheard`.
+- A numbered plan accepts a code only if `release_of` gives that plan's number for it.
+
+**At the desk**
+- A saved plan never loads if it's cut short, added to or changed in one byte. If it's intact and loads, it has the original's release number and entries.
+- `archive.add` succeeds exactly when the plan's number is free, or already holds the same build. It fills a free number with that plan, and changes nothing else.
+- If an archive holds the build that made a correct run's code, `expand` gives that release, that entry and every call. That's so whatever else it holds, and with or without `end_lines`.
+- Shortening a list of lines keeps `end_lines` at each end, with a note of how many were left out, unless that would be fewer than two. Putting those back gives the whole list, and no number makes it panic.
+
+**Where the proofs stop**
+- The rules hold for numbered and loaded plans too. But it's only tested that a loaded or rebuilt plan is the same build as the original, and so that a desk's copy expands a customer's code.
+- Apart from shortening that list, descriptions are only tested: their lines, their counts and their text, and that making one doesn't panic. `archive.expand` makes one, so it isn't proved never to panic either.
+- No proof covers running out of memory.
 
 ## What's only tested
 - That only recursion, unexpected callees and overflow start segments. The proofs hold whichever calls do.
@@ -228,7 +240,7 @@ No proof covers running out of memory.
 - That a release number makes another build, takes four characters, and leaves the build's check as strong.
 - The description that an archive gives, and when it says `:unknown_release` or `:another_build`.
 - That building a graph and a plan doesn't panic, and that two plans of one build read each other's codes, encoders and backtraces.
-- Names, labels, `innermost` and the text of `describe`, with its counts and its note of lines left out, including that describing a forged code's chain doesn't panic.
+- Names, labels, `innermost` and the text of `describe`, with its counts and its note of lines left out, and that describing a chain doesn't panic, even a forged code's.
 - That a forged code gives only chains that the program can make.
 - That a code is refused if it's cut short, or has zeros added at its end, and by a build in which a line has moved.
 - That rounds are found, and that codes and descriptions are as short as this page says. The proofs hold whichever rounds are folded.
