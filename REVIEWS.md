@@ -76,3 +76,64 @@ A separate program added the package with `stet add`. Apart from the above, noth
 - Empty names, labels with line breaks or that look like a note, and codes pasted with odd characters.
 - Programs of 300,000 functions (a ladder, one that overflows, and one call that expects them all), and
   chains of three million calls that nearly repeat. Each took about a second or less.
+
+## 2027-01-08, a second review, at b15f595
+One more bug was found, in the length of a code. Every chain still decoded to its calls. The code
+hasn't changed since the first review, so that review's bug is still open.
+
+### Bug: a million trips can take far more than 10 characters over ten
+**Input.** Add the functions main, eval and apply, and then these calls, in this order: main calls eval
+at `m`, eval calls apply at `a` and at `b`, apply calls eval at `c`, and eval calls itself at `d`. The
+entry is main, and the plan has no number. Let T be the 20 calls `bc (ac)9`. Make the code for
+`m ac (T)7 b (ca)N`, with an N of ten and then of a million.
+
+**Right answer.** The second code is at most 10 characters longer. NOTES.md's rule 9 and README.md
+promise that for each round, "whatever comes before or after". Their exception is for a round inside
+another, and this one isn't. At ten trips, all but the last of its calls also fit an eighth trip of T,
+but the last is `a`, where T has `b`.
+
+**What it did.** The code grew from 14 characters to 34. With a longer T it grew by 294.
+
+| Chain | N = 10 | N = 1,000,000 |
+|-|-:|-:|
+| `m ac (T)7 b (ca)N` | 14 | 34 |
+| `m b (ca)N cd ((ac)10 d)7`, where the other round comes after | 14 | 34 |
+| `m ac (W T)7 W b (ca)N`, where W is the 80 calls `((dbc)6 bc)4` | 54 | 348 |
+| `m (T)30 b (ca)N`, if apply also has an indirect call that expects 1,000 other functions | 20 | 32 |
+
+In the first three, most of the growth comes with the eleventh trip, which makes them 28, 28 and 342.
+The last shows that the other round needn't have just eight trips. The bug seems rare, since it took
+two rounds that overlap in just this way, and it never showed in the walk.
+
+### For the owner to decide
+Each of these was seen. None is counted as a bug, but each could hurt a user.
+1. **An encoder keeps the memory of its deepest recursion.** README.md says that a segment takes 16
+   bytes "until it returns". After ten million calls of l and r in turn, a process held 158 MB. It
+   still did after unwinding them all, and after more calls and returns. A thread that catches one
+   runaway recursion and carries on would hold that for as long as it keeps its encoder.
+2. **One more call can nearly double a description.** In the walk, `m (rlrrlrrrlrrrrlllllll)1000` takes
+   23 lines. One more `l` makes it 38, with a count of 999, 13 listed calls and `(l)8`. A second `l`
+   makes it 25. A round of 100 calls went from 103 lines to 198. This is like the first review's last
+   example, but here 13 calls are listed where one would do. Two of NOTES.md's rules disagree: that a
+   round is counted from eight trips on, and that the fewest calls are listed.
+3. **README.md's program that saves a plan replaces another build's without a word.** Run it, move
+   its call to `main.src:4`, leave the number at 7, and run it again. The first plan is gone, and the
+   desk says that release 7's plan didn't make `GE2P-00QY`. `archive.add` would have refused the
+   second plan, but never sees both.
+4. **One damaged file stops README.md's desk for every release.** With plans/8.plan cut short, release
+   7's code fails with "the saved plan has been cut short, added to or changed", which names no file.
+
+### What was tried
+A separate program added the package with `stet add`. Apart from the above, nothing went wrong in:
+- Plans of up to 100,000 functions made as a `const`, which gave the same code and saved bytes as
+  at run time. A `const` loaded plan and archive worked too, with a parallel loop sharing the plans,
+  in a program built by `stet release`. `stet prove deps` passed.
+- Native, JavaScript and Wasm builds, which gave the same running integers, codes, descriptions and
+  CRCs of saved plans for 300 random programs.
+- 6,000 chains of the walk whose rounds were built from each other's calls. Each outermost round had
+  one count, and no whole trip was listed call by call beside it. In 2,500 of their rounds, going
+  from ten trips to 20,000 or a million added at most 8 characters.
+- Every pair of misheard characters that passes the checks, in 240 codes of about 17 to 265 characters,
+  with a release number and without. README.md's odds held.
+- Every Unicode character but NUL, CR and LF, put inside a code. None panicked, and all the spaces and
+  dash punctuation were ignored.
