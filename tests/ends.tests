@@ -84,20 +84,87 @@ test "a ladder of 100,000 functions takes eight lines" {
   expect text.lines().size == 8 and text.lines()[4] == "  (99993 lines left out)"
 }
 
-test "a round's count is a line like any other" {
+fn walk_ends(sites: [SiteId], end_lines: EndLines? = none) -> Text {
   plan = walk_plan()
-  chain = plan.backtrace(encoder_after(plan, sites_of("m" + "lrlrr".repeat(1_000))))
-  expect plan.describe(chain, end_lines: 1)
-    == "in walk\n  from walk at r\n  (5 lines left out)\n  from main at m"
-  expect plan.describe(chain, end_lines: 2) == """
+  plan.describe(plan.backtrace(encoder_after(plan, sites)), end_lines)
+}
+
+test "a runaway recursion is shown with its count" {
+  set_time_limit(120s)
+  sites = sites_of(
+    each(
+      "mrr" + "llr".repeat(1_000_000),
+      "m" + "l".repeat(500) + "rlr",
+      "m" + "lrlrr".repeat(1_000),
+    )
+  )
+
+  expect walk_ends(sites, end_lines: 2) == walk_ends(sites)
+}
+
+test "a count of ten stays between two notes, and one of nine is left out" {
+  expect walk_ends(sites_of("mrlr" + "l".repeat(10) + "rlr"), end_lines: 1) == """
     in walk
       from walk at r
-      from walk at r
+      (2 lines left out)
+      from walk at l
+      (the line above, 10 times in all)
       (3 lines left out)
-      (the 5 lines above, 1000 times in all)
       from main at m
     """
-  expect plan.describe(chain, end_lines: 3) == plan.describe(chain)
+  expect walk_ends(sites_of("mrlr" + "l".repeat(9) + "rlr"), end_lines: 1)
+    == "in walk\n  from walk at r\n  (7 lines left out)\n  from main at m"
+}
+
+test "a small count and its lines all stay if any of them is at an end" {
+  expect walk_ends(sites_of("mlllrlrl"), end_lines: 2) == """
+    in walk
+      from walk at l
+      from walk at r
+      (2 lines left out)
+      from walk at l
+      (the line above, 3 times in all)
+      from main at m
+    """
+  expect walk_ends(sites_of("mrlrlll"), end_lines: 1) == """
+    in walk
+      from walk at l
+      (the line above, 3 times in all)
+      (3 lines left out)
+      from main at m
+    """
+}
+
+test "a plan and an archive both show an interpreter's runaway recursion" {
+  var graph = CallGraph.new()
+  [main, run, load, eval, apply, report, log] = [
+    "main", "run", "load", "eval", "apply", "report", "log",
+  ].map(name => graph.add_function(name)) else return
+  before = [
+    graph.add_call(main, run, "main:3"),
+    graph.add_call(run, load, "run:8"),
+    graph.add_call(load, eval, "load:5"),
+  ]
+
+  trip = [graph.add_call(eval, apply, "eval:20"), graph.add_call(apply, eval, "apply:7")]
+  after = [graph.add_call(eval, report, "eval:2"), graph.add_call(report, log, "report:4")]
+  plan = Plan.new(graph, [main], release: 7)
+  code = plan.code(encoder_after(plan, before + trip.repeat(50_000) + after))
+  chain = plan.decode(code)
+  expect plan.describe(chain).lines().size == 9
+  expect plan.describe(chain, end_lines: 2) == plan.describe(chain)
+  expect plan.describe(chain, end_lines: 1) == """
+    in log
+      from report at report:4
+      from eval at eval:2
+      from apply at apply:7
+      from eval at eval:20
+      (the 2 lines above, 50000 times in all)
+      (2 lines left out)
+      from main at main:3
+    """
+  expect archive_of(plan).expand(code, end_lines: 1).description
+    == plan.describe(chain, end_lines: 1)
 }
 
 fn archive_of(plan: Plan) -> Archive {
