@@ -1,5 +1,6 @@
 // Descriptions that show just their ends.
 import callchain { Archive, CallGraph, EndLines, Plan, Release, SiteId }
+import ./descriptions { blocks_in }
 import ./example { slips_of }
 import ./walk { encoder_after, sites_of, walk_plan }
 
@@ -194,10 +195,21 @@ test "an archive that's asked for the ends fails in the same ways" {
 // The plain version, for a description whose names and labels have no line breaks.
 fn plain_ends(whole: Str, kept: Int) -> Text {
   lines = whole.lines()
-  between = lines.size - 1 - 2 * kept
-  if between <= 1 { return whole }
-  (top, bottom) = (lines.first_items(1 + kept).join("\n"), lines.last_items(kept).join("\n"))
-  "{top}\n  ({between} lines left out)\n{bottom}"
+  var shown: List<Text> = [lines[0]], hidden = List<Text>(), at = 1
+  for block in blocks_in(whole)[1..] {
+    end = at + block.lines.size + Int(block.times > 1)
+    if block.times >= 10 or at <= kept or end > lines.size - kept {
+      if hidden.size >= 2 { hidden = ["  ({hidden.size} lines left out)"] }
+      shown.append(hidden.take())
+      for line in lines[at..end] { shown.push(line) }
+    } else {
+      for line in lines[at..end] { hidden.push(line) }
+    }
+
+    at = end
+  }
+
+  shown.join("\n")
 }
 
 // The walk, with some more text after each name and label.
@@ -214,14 +226,44 @@ type Turn = l | r
 data Burst { turns: List<Turn>, trips: Int } where turns.size <= 6, 1 <= trips <= 12
 type Bursts = List<Burst> where it.size <= 5
 
+fn sites_in(bursts: Bursts) -> List<SiteId> {
+  turns = bursts.flat_map(burst => burst.turns.repeat(burst.trips))
+  sites_of("m" + turns.map(turn => turn.name).join(""))
+}
+
 test "any description's ends are the plain version's, whatever its names are" (bursts: Bursts) {
   suffix = each("", "\n", "\r\n\u{e9}", "\n  from walk at l", "\n  (2 lines left out)")
   (marked, plan) = (walk_with("#"), walk_with(suffix))
-  turns = bursts.flat_map(burst => burst.turns.repeat(burst.trips))
-  sites = sites_of("m" + turns.map(turn => turn.name).join(""))
+  sites = sites_in(bursts)
   whole = marked.describe(marked.backtrace(encoder_after(marked, sites)))
   chain = plan.backtrace(encoder_after(plan, sites))
   for kept in 1..=whole.lines().size {
     expect plan.describe(chain, kept) == plain_ends(whole, kept).replace("#", suffix)
+  }
+}
+
+// How many lines it stands for, if it's a note.
+fn left_out_by(line: Str) -> Int? {
+  line.strip_prefix("  (")?.strip_suffix(" lines left out)")?.to_int()
+}
+
+test "no large count is lost, no count loses a line, and the rest can be put back" (
+  bursts: Bursts,
+) {
+  whole = walk_ends(sites_in(bursts))
+  (lines, blocks) = (whole.lines(), blocks_in(whole))
+  for kept in 1..=lines.size {
+    ends = walk_ends(sites_in(bursts), kept)
+    counts = blocks_in(ends).filter(block => block.times > 1)
+    expect counts.all(count => blocks.has(count))
+    expect counts.filter(count => count.times >= 10) == blocks.filter(block => block.times >= 10)
+
+    var at = 0
+    for line in ends.lines() {
+      expect left_out_by(line) is not none or line == lines[at]
+      at += left_out_by(line) else 1
+    }
+
+    expect at == lines.size
   }
 }
