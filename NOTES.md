@@ -1,11 +1,7 @@
 # Notes
 
 ## Open questions
-- Should `end_lines` treat a round's count specially? The ticket makes no exception for one, so
-  `(the 2 lines above, 1000 times in all)` is a line like any other, and rule 9 is read as being about
-  the whole description, before any lines are left out. So the note can stand for a round, for its
-  count, or for some of the lines that a count below the note refers to. Keeping each round with its
-  count would read better, but would show more lines than were asked for, up to 101 for each round.
+None.
 
 ## Rules that must always hold
 1. Different call chains never share a code within one build.
@@ -43,7 +39,10 @@
 16. Whatever else an archive holds, a code from one of its plans gives that release and that chain.
     An add that fails, or that's of a build which it has, changes nothing.
 17. Putting back the lines that `end_lines` left out gives exactly the whole description, which is the
-    one with no `end_lines`. Their note says how many they were, and never stands for just one.
+    one with no `end_lines`. Each stretch's note says how many they were, and never stands for just
+    one.
+18. With any `end_lines`, every count of ten or more is shown, and every count shown is directly below
+    all the lines that it counts.
 
 ## Other rules
 - Two plans are the same build if they have the same functions, names, sites, labels and entries,

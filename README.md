@@ -141,9 +141,11 @@ in f9
   from f0 at s0
 ```
 
-The first line always stays, and so do that many lines after it and that many at the end. The number is an `EndLines`, which is 1 or more. A note never stands for a single line, and a line break inside a name or a label doesn't make another line. An archive still gives the whole backtrace.
+The first line always stays, and so do that many lines after it and that many at the end. The number is an `EndLines`, which is 1 or more. Each stretch that's left out has its own note, but a stretch of one line stays. A line break inside a name or a label doesn't make another line. An archive still gives the whole backtrace.
 
-A count, such as `(the 5 lines above, 1000 times in all)`, is a line like any other. So it may be left out, and one below the note may refer to lines that were.
+A count, such as `(the 5 lines above, 1000 times in all)`, is never parted from its lines:
+- A count of ten or more stays wherever it is, so that a runaway recursion always shows.
+- A smaller count and its lines all stay if any of them is among the `end_lines` at either end. Otherwise they're all left out.
 
 ## How it works
 Each call site owns a range of numbers, with one for each path that goes on from it. A call adds the start of that range, and its return subtracts it. A recursive call or an unexpected indirect call also saves the integer and starts a new segment from 0. So do a function's calls with large ranges, if its ranges wouldn't all fit. A processor can't predict which calls those are, so the encoder handles both kinds without a branch. It takes about 600 bytes, which hold the first 64 segments. Each one after those takes 16 bytes until it returns, or nothing if it repeats the one before, and an unexpected callee takes 4 more. An indirect call finds its step by a hash of its callee, or by a binary search if it expects more than eight.
@@ -226,7 +228,8 @@ These hold for every correct run, from the sites that you add to the text of the
 - A saved plan never loads if it's cut short, added to or changed in one byte. If it's intact and loads, it has the original's release number and entries.
 - `archive.add` succeeds exactly when the plan's number is free, or already holds the same build. It fills a free number with that plan, and changes nothing else.
 - If an archive holds the build that made a correct run's code, `expand` gives that release, that entry and every call. That's so whatever else it holds, and with or without `end_lines`.
-- Shortening a list of lines keeps `end_lines` at each end, with a note of how many were left out, unless that would be fewer than two. Putting those back gives the whole list, and no number makes it panic.
+- Shortening a description's list of lines leaves out just those that this page says, and no `end_lines` makes it panic. Putting back as many as each note says gives the whole list.
+- Every count of ten or more stays in that list, and every count that stays is directly below all of its lines.
 
 **Where the proofs stop**
 - The rules hold for numbered and loaded plans too. But it's only tested that a loaded or rebuilt plan is the same build as the original, and so that a desk's copy expands a customer's code.

@@ -1,7 +1,7 @@
 // Holds a plan for each release, so that a desk can expand a code from any of them.
 import ./backtrace { Backtrace }
 import ./callchain { Plan, release_of }
-import ./description { EndLines }
+import ./lines { EndLines }
 import ./release_tag { Release }
 import ./spelling { ReleaseError }
 

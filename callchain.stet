@@ -15,6 +15,7 @@ import ./description
 import ./edges { edges_by_caller, edges_from, exits_are_grouped, is_numbering_of }
 import ./encoder
 import ./envelope
+import ./lines
 import ./numbering { Exit, Numbering }
 import ./packing
 import ./pieces { calls_of_pieces, pieces_of }
@@ -34,7 +35,7 @@ pub type Backtrace = backtrace.Backtrace
 pub type Run = backtrace.Run
 pub type Call = backtrace.Call
 pub type Calls = backtrace.Calls
-pub type EndLines = description.EndLines
+pub type EndLines = lines.EndLines
 pub type DecodeError = spelling.DecodeError
 pub type PathLimit = numbering.PathLimit
 pub type Release = release_tag.Release

@@ -4,17 +4,12 @@
 // first. So the counts are worked out from the calls. A line shows only a call's site.
 import ./backtrace { Backtrace }
 import ./call_graph { CallGraph, SiteId }
+import ./lines { EndLines, Line, is_whole, shortened }
 import ./rounds { Stretch, max_round_calls, rounds_in }
-
-// How many lines to keep at each end of a description, besides its first.
-pub type EndLines = Int where it >= 1
-
-// A line after the first. It's one line even if a name or a label has a line break in it.
-type Line = call(SiteId) | count(period: Size, times: i128) | left_out(Size)
 
 internal fn describe(chain: Backtrace, graph: CallGraph, end_lines: EndLines?) -> Text {
   var lines = lines_of(chain)
-  if end_lines is some(kept) { leave_out_middle(edit lines, kept) }
+  if end_lines is some(kept) { lines = shortened(lines, kept) }
 
   var text = "in {graph.name(chain.innermost())}"
   for line in lines {
@@ -29,34 +24,15 @@ internal fn describe(chain: Backtrace, graph: CallGraph, end_lines: EndLines?) -
   text
 }
 
-fn leave_out_middle(edit lines: List<Line>, kept: EndLines) {
-  spec whole = old lines
-  spec between = whole.size - 2 * kept
-  claim never panics
-  claim if between <= 1 {
-    lines == whole
-  } else {
-    lines == whole[..kept] + [Line.left_out(between)] + whole[kept + between..]
-  }
-
-  // No line goes missing without a note that counts it.
-  claim if lines != whole {
-    lines[kept] is :left_out(count)
-      and lines[..kept] + whole[kept..][..count] + lines[kept + 1..] == whole
-  }
-
-  // A note has to stand for two lines or more. `kept` may be too large to double.
-  if kept >= lines.size / 2 { return }
-  end = lines.size - kept
-  lines[kept] = :left_out(end - kept)
-  lines.remove_range(kept + 1, end)
-}
-
 fn lines_of(chain: Backtrace) -> List<Line> {
+  claim is_whole(result)
+
   var outline = Outline.of(chain)
   var lines = List<Line>(), end = outline.sites.size
   lines.reserve(end)
   for counted in reverse outline.stretches_to_count() {
+    invariant is_whole(lines)
+
     times = counted.trips() + outline.take_omitted(counted) / counted.period
     add_calls(edit lines, outline.sites[counted.end..end])
     add_calls(edit lines, outline.sites[counted.start..][..counted.period])
@@ -70,6 +46,9 @@ fn lines_of(chain: Backtrace) -> List<Line> {
 }
 
 fn add_calls(edit lines: List<Line>, sites: [SiteId]) {
+  claim lines.size == (old lines).size + sites.size and (old lines).is_prefix_of(lines)
+  claim every at in (old lines).size..lines.size { lines[at] is :call(_) }
+
   for site in reverse sites { lines.push(:call(site)) }
 }
 
