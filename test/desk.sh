@@ -26,8 +26,9 @@ expect_refused() {
 sample 2 > tmp/desk/seventh.stet
 sample 2 | sed 's/release = 7/release = 8/; s/main.src:3/main.src:4/' > tmp/desk/eighth.stet
 sample 2 | sed 's/main.src:3/main.src:4/' > tmp/desk/moved.stet
+sample 2 | sed 's/release: release/max_paths: 99, &/' > tmp/desk/roomy.stet
 sample 3 > tmp/desk/desk.stet
-for program in seventh eighth moved desk; do
+for program in seventh eighth moved roomy desk; do
   stet build "tmp/desk/$program.stet" --dev -o "tmp/desk/$program"
 done
 
@@ -44,3 +45,23 @@ test "$(./seventh)" = GE2P-00QY
 cmp shipped plans/7.plan
 expect_refused moved
 test "$(./desk GE2P-00QY)" = "$(printf 'release 7\nin walk\n  from main at main.src:3')"
+
+# Whatever the file holds, it's never changed, and only the same build is accepted.
+./roomy > printed  # This is the same build, though it saves to other bytes.
+cmp shipped plans/7.plan
+head -c 20 shipped > cut-short
+cat shipped shipped > doubled
+: > empty
+for held in cut-short doubled empty plans/8.plan ../../tests/format_1/*.plan ../../README.md; do
+  cat "$held" > plans/7.plan
+  expect_refused seventh
+  expect_refused moved
+done
+
+# If two builds save at once, only one succeeds, and the desk can expand its code.
+for _ in 1 2 3 4 5 6 7 8 9 10; do
+  rm plans/7.plan
+  codes=$(./seventh 2> complaint & ./moved 2> complaint & wait)
+  test "$(echo "$codes" | wc -w)" -eq 1
+  ./desk "$codes" > printed
+done
