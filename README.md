@@ -73,10 +73,25 @@ fn make_plan() -> Plan {
   Plan.new(graph, entries: [start], release: release) catch e { panic("{e}") }
 }
 
+data ReleaseTaken { file: Path }
+
+ReleaseTaken is Shown {
+  fn text(self) -> Text { "{@file} already exists, and doesn't hold this build's plan" }
+}
+
+// A plan that has shipped is never replaced, since the desk needs it for that build's codes.
+fn save_plan(file: Path) {
+  io.save_new(file, plan.save()) catch io.Error { reason: :exists, .. } {
+    saved = io.read(file)
+    shipped = Plan.load(saved) catch _ { fail ReleaseTaken { file } }
+    if not shipped.is_same_build(plan) { fail ReleaseTaken { file } }
+  }
+}
+
 fn main() {
   // Do this once for each release, and send the file to the desk.
   io.make_folders("plans")
-  io.save("plans/{release}.plan", plan.save())
+  save_plan("plans/{release}.plan")
 
   // This is the code that a customer sees.
   var encoder = plan.encoder(FunctionId(0))
@@ -113,6 +128,7 @@ in walk
 |-|-|
 | `plan.save()` | Returns the plan as bytes, which later versions of this package will also load. |
 | `Plan.load(bytes)` | Returns the same build, or fails with `:not_a_plan`, `:damaged` or `:unknown_version`. |
+| `plan.is_same_build(other)` | Says whether two plans are one build, which they can be even if they save to different bytes. |
 | `release_of(code)` | Returns a code's number with no plan at hand, so that a desk can load just that one. It fails with `:bad_character` or `:misheard`. |
 | `archive.add(plan)` | Adds a numbered plan, unless that build is already there. It fails with `:no_release` or `:release_taken`, and then changes nothing. |
 | `archive.expand(code)` | Returns the code's `release`, `backtrace` and `description`. |
@@ -240,6 +256,7 @@ These hold for every correct run, from the sites that you add to the text of the
 - That only recursion, unexpected callees and overflow start segments. The proofs hold whichever calls do.
 - That a saved plan does load, and then has the same names, labels, steps, codes and descriptions, and saves to the same bytes. tests/format_1/ keeps files that every later version has to read.
 - That forged bytes can't make loading panic, hang or fill the memory. The most that a load was measured to take is about 50 bytes for each of its own.
+- That the program on this page which saves a plan never replaces a file.
 - That a release number makes another build, takes four characters, and leaves the build's check as strong.
 - The description that an archive gives, and when it says `:unknown_release` or `:another_build`.
 - That building a graph and a plan doesn't panic, and that two plans of one build read each other's codes, encoders and backtraces.

@@ -219,8 +219,9 @@ pub fn Plan.describe(self, chain: Backtrace, end_lines: EndLines? = none) -> Tex
   description.describe(chain, @graph, end_lines)
 }
 
-// This compares more than the hashes, so it's never wrong.
-internal fn Plan.is_same_build(self, other: Plan) -> Bool {
+// Two plans of one build may save to different bytes. This compares more than their hashes, so it's
+// never wrong.
+pub fn Plan.is_same_build(self, other: Plan) -> Bool {
   @build == other.build
     and @release == other.release
     and @graph == other.graph
