@@ -101,6 +101,29 @@ test "rounds that meet each get their own trips" {
   }
 }
 
+test "a streak where two rounds meet takes no trip from either" {
+  expect summary("m" + "rllll".repeat(1_000) + "llllrr".repeat(1_000)) == "m(rllll)1000(llllrr)1000"
+  expect summary("m" + "rllllll".repeat(10) + "llllllr".repeat(10)) == "m(rllllll)10(llllllr)10"
+}
+
+test "nor does one at a round's start or end" {
+  expect summary("m" + "rlllllll".repeat(1_000) + "l") == "m(rlllllll)1000l"
+  expect summary("ml" + "lllllllr".repeat(1_000)) == "ml(lllllllr)1000"
+  trip = "rlrrlrrrlrrrrlllllll"
+  expect summary("m" + trip.repeat(1_000) + "l") == "m({trip})1000l"
+  expect summary("m" + trip.repeat(1_000) + "ll") == "m({trip})1000(l)2"
+}
+
+test "a round in an unfinished trip shares its calls with the next round" {
+  trip = "l".repeat(12) + "r"
+  expect summary("m" + trip.repeat(10) + "l".repeat(10) + "rl".repeat(10))
+    == "m({trip})10(l)10(rl)10"
+}
+
+test "a round gives up a trip where that lists fewer calls" {
+  expect summary("ml" + "lllllllr".repeat(1_000) + "r") == "m(l)8(rlllllll)999(r)2"
+}
+
 test "the innermost call joins its site's count, even if it reached another function" {
   var graph = CallGraph.new()
   (main, last) = (graph.add_function("main"), graph.add_function("last"))
