@@ -8,7 +8,7 @@ fn is_a_walk(calls: Str) -> Bool {
 }
 
 // Describes a chain of the walk's at the desk, from its code.
-fn described(calls: Str) -> Text {
+pub fn described(calls: Str) -> Text {
   require is_a_walk(calls)
 
   plan = walk_plan()
@@ -47,7 +47,7 @@ test "a short streak is counted once a segment repeats" {
 }
 
 // Writes a description of the walk outermost first, as in "m(lr)10r".
-fn summary(calls: Str) -> Text {
+pub fn summary(calls: Str) -> Text {
   require is_a_walk(calls)
 
   blocks = blocks_in(described(calls))
