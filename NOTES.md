@@ -1,7 +1,9 @@
 # Notes
 
 ## Open questions
-None.
+- Should a short streak be able to take a trip from a round? Where rounds overlap, the fewest calls
+  are listed, and that's read as being about the description as it's shown. So `m (r)10 (rl)1000 l`,
+  written outermost first, is described as `m (r)11 (lr)999 (l)2`, which lists one call fewer.
 
 ## Rules that must always hold
 1. Different call chains never share a code within one build.
@@ -23,7 +25,7 @@ None.
    through it. A million trips take at most 10 characters more than ten, whatever comes before or
    after them. From ten trips on, a description shows each round once, with its count. A round
    inside another needn't be counted, and that includes one in the other's unfinished trip, or in a
-   round of eight or nine trips.
+   round of eight or nine trips. Nor need a round whose neighbors' counts leave it under two trips.
 10. Exactness wins over shortness. A code is never cut off or hashed.
 11. A plan that's saved and loaded is the same build. It makes the same codes, expands every code as
     the original does, and saves to the same bytes.
@@ -55,7 +57,9 @@ None.
 - Overflow may cut more calls than it has to.
 - A round is counted from eight trips on, and a single segment as soon as it repeats. A count begins
   at the earliest call that it can, and an unfinished trip is listed above it.
-- Where two rounds meet and some calls fit either, they're shared out so that the fewest are listed.
+- Where rounds overlap, their calls are shared out so that the fewest are listed, even if that leaves
+  a round uncounted. In a tie, the fewest lines win. A round inside another has only the calls that
+  the other leaves, and a streak too short to be a round has only those that the rounds leave.
 - A description counts lines, which show a call's site and not its callee. So the innermost call
   joins the count of the calls from its site, even if it reached another function.
 - A code isn't secret or signed, and nor is a saved plan. Anyone who has the graph or the saved plan

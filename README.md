@@ -184,6 +184,7 @@ bench/main.stet invents a program with as many functions as you ask for. With 10
 ## Runaway recursion
 A *round* is a sequence of up to 100 calls, expected or not, that's made again and again, and each time through it is a *trip*. A code has a round's first trip and then a length, so a million trips take at most 10 characters more than ten. From ten trips on, a description shows the round once, with its count, and lists an unfinished trip above it. That holds for each round in a chain, with these limits:
 - A round inside another needn't be counted, and that includes one inside the other's unfinished trip.
+- Where rounds overlap, listing the fewest calls comes before counting every round, and in a tie the fewest lines win. So a round needn't be counted if its neighbors' counts leave it under two trips.
 - A recursion with no pattern still grows with its depth, and so does one whose pattern is over 100 calls long, unless that's a single segment. A random walk down a binary tree takes about a character for every two calls.
 - Rounds are found when a code is made, so the encoder still keeps each segment. `code` and `backtrace` take about 100 ns and 30 to 70 bytes for each one that differs from the one before.
 

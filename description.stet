@@ -98,90 +98,145 @@ fn Outline.take_omitted(edit self, counted: Stretch) -> i128 {
 
 // They're in order, don't overlap, and have only whole trips.
 fn Outline.stretches_to_count(self) -> List<Stretch> {
-  var rounds = rounds_in(@sites)
-  rounds.sort_by(round => (round.start, -round.end))
-  var counted = shared_out(outermost(rounds)), is_free = List.filled(@sites.size, true)
-  for stretch in counted { is_free[stretch.start..stretch.end].fill(false) }
-
-  // An unfinished trip may have an inner round in it, and a run may be too short to be a round.
-  for candidate in rounds + @runs {
-    stretch = @widened(candidate, is_free) else continue
-    is_free[stretch.start..stretch.end].fill(false)
-    counted.push(stretch)
+  var counted = List<Stretch>(), done: Size = 0
+  for round in reverse @shared_out() {
+    counted.append(@runs_between(done, round.start))
+    counted.push(round)
+    done = round.end
   }
 
-  counted.sort_by(stretch => stretch.start)
+  counted.append(@runs_between(done, @sites.size))
   counted
 }
 
-fn outermost(rounds: [Stretch]) -> List<Stretch> {
-  var outer = List<Stretch>()
+// `is_inner` says that it's inside another round. Its calls from `shared_from` on also fit a round
+// that ends later.
+data Round { calls: Stretch, is_inner: Bool, shared_from: Size }
+
+// A round comes before those inside it, so that they can have only what it leaves.
+fn rounds_in_order(sites: [SiteId]) -> List<Round> {
+  var found = rounds_in(sites), rounds = List<Round>(), furthest: Size = 0
+  found.sort_by(calls => (calls.start, -calls.end))
+  for at, calls in found {
+    next = found[at + 1..].first_where(other => other.end > calls.end)
+    shared_from = min(next?.start else calls.end, calls.end)
+    rounds.push(Round { calls, is_inner: calls.end <= furthest, shared_from })
+    furthest = max(furthest, calls.end)
+  }
+
+  rounds
+}
+
+// What's left of it once the calls before `start` are taken.
+fn Round.rest(self, start: Size) -> Stretch {
+  Stretch { ..@calls, start: max(@calls.start, start) }
+}
+
+// It needn't be counted if its neighbors' counts can leave it under two trips.
+fn Round.may_go_uncounted(self, start: Size) -> Bool {
+  Stretch { ..@rest(start), end: @shared_from }.trips() < 2
+}
+
+// Listing the fewest calls comes first, and then taking the fewest lines. `minor` breaks a tie, and
+// is how many calls are counted as runs or as inner rounds.
+data Cost { listed: Int = 0, lines: Int = 0, minor: Int = 0 }
+
+Cost is Ordered
+
+// One way to count the rounds so far, with its latest count and its cost up to that count's end.
+// `before` is which earlier choice it follows.
+data Choice { counted: Stretch, before: Size? = none, cost: Cost = Cost {} }
+
+const no_choice = Choice { counted: Stretch { start: 0, end: 0, period: 1 } }
+
+// Returns the rounds' counts, innermost first. Where rounds overlap, giving all the calls to the
+// first could leave the second a trip short, so this shares them out at the least cost.
+fn Outline.shared_out(self) -> List<Stretch> {
+  rounds = rounds_in_order(@sites)
+  if rounds.is_empty() { return [] }  // Most chains have none, and so need no costs.
+
+  var choices: List<Choice> = [no_choice], earlier = List<Choice>()
   for round in rounds {
-    if round.end > (outer.last()?.end else 0) { outer.push(round) }
+    counting = @choices_for(round, choices, edit earlier)
+    choices.retain(choice => round.may_go_uncounted(choice.counted.end))
+    choices.append(counting)
   }
 
-  outer
-}
-
-// One way to count a round's trips. `before` is which of the previous round's choices it follows,
-// and `total` is how many calls are counted so far.
-data Choice { counted: Stretch, before: Size, total: Int }
-
-// Where two rounds meet, some calls may fit either. Giving them all to the first could leave the
-// second a trip short, so this shares them out to leave the fewest calls uncounted.
-fn shared_out(rounds: [Stretch]) -> List<Stretch> {
-  var choices = List<List<Choice>>()
-  for at, round in rounds {
-    next_start = rounds.get(at + 1)?.start else round.end
-    choices.push(choices_for(round, choices.last() else [no_choice], next_start))
-  }
-
+  var best = choices.min_by(choice => @cost_to(choice, @sites.size))
+    else panic("a round that has to be counted always can be")
   var counted = List<Stretch>()
-  var best = choices.last()?.find_max_by(choice => choice.total) else return []
-  for options in reverse choices {
-    counted.push(options[best].counted)
-    best = options[best].before
+  while best.before is some(before) {
+    counted.push(best.counted)
+    best = earlier[before]
   }
 
   counted
 }
 
-const no_choice = Choice { counted: Stretch { start: 0, end: 0, period: 1 }, before: 0, total: 0 }
-
-// Returns the best choice for each place where a round's count could end.
-fn choices_for(round: Stretch, earlier: [Choice], next_start: Size) -> List<Choice> {
+// Returns the best choice for each place where a round's count could end. Those that they follow
+// are added to `earlier`.
+fn Outline.choices_for(
+  self,
+  round: Round,
+  so_far: [Choice],
+  edit earlier: List<Choice>,
+) -> List<Choice> {
   var choices = List<Choice>()
-  for before, previous in earlier {
-    rest = Stretch { ..round, start: max(round.start, previous.counted.end) }
+  for previous in so_far {
+    rest = round.rest(previous.counted.end)
+    if rest.trips() < 2 { continue }
+    spent = @cost_to(previous, rest.start)
     for trips in reverse 2..=rest.trips() {
       counted = rest.first(trips)
-      choice = Choice { counted, before, total: previous.total + trips * round.period }
+      minor = spent.minor + if round.is_inner { trips * rest.period } else { 0 }
+      cost = Cost { listed: spent.listed, lines: spent.lines + rest.period + 1, minor }
+      choice = Choice { counted, before: earlier.size, cost }
       if edit choices.first_where(other => other.counted.end == counted.end) is some(other) {
-        if choice.total > other.total { other = choice }
+        if choice.cost < other.cost { other = choice }
       } else {
         choices.push(choice)
       }
 
-      if counted.end <= next_start { break }
+      if counted.end <= round.shared_from { break }
     }
+
+    earlier.push(previous)
   }
 
-  if choices.is_empty() { panic("rounds overlap too little to crowd one out") }
   choices
 }
 
-// Returns all the whole trips in and around a stretch that aren't counted yet, if there are two.
-fn Outline.widened(self, stretch: Stretch, is_free: [Bool]) -> Stretch? {
-  period = stretch.period
-  var start = stretch.start + try is_free[stretch.start..stretch.end].find(true)
-  var end = start + period
-  if end > stretch.end or is_free[start..end].has(false) { return none }
+// What a choice costs if no other round is counted before `end`.
+fn Outline.cost_to(self, choice: Choice, end: Size) -> Cost {
+  runs = @runs_between(choice.counted.end, end)
+  in_runs = runs.sum(run => run.end - run.start)
+  listed = end - choice.counted.end - in_runs
+  Cost {
+    listed: choice.cost.listed + listed,
+    lines: choice.cost.lines + listed + runs.sum(run => run.period + 1),
+    minor: choice.cost.minor + in_runs,
+  }
+}
 
-  while start > 0 and is_free[start - 1] and @sites[start - 1] == @sites[start - 1 + period] {
-    start -= 1
+// A run that isn't a round is still counted, wherever the rounds' counts leave room.
+fn Outline.runs_between(self, start: Size, end: Size) -> List<Stretch> {
+  var counted = List<Stretch>()
+  for run in @runs[@runs.partition_point(run => run.end <= start)..] {
+    if run.start >= end { break }
+    counted.push(@widened(run, counted.last()?.end else start, end) else continue)
   }
 
-  while end < @sites.size and is_free[end] and @sites[end] == @sites[end - period] { end += 1 }
+  counted
+}
+
+// Returns all the whole trips in and around a run that are within these limits, if there are two.
+fn Outline.widened(self, run: Stretch, min_start: Size, max_end: Size) -> Stretch? {
+  period = run.period
+  var start = max(run.start, min_start), end = start + period
+  if end > min(run.end, max_end) { return none }
+
+  while start > min_start and @sites[start - 1] == @sites[start - 1 + period] { start -= 1 }
+  while end < max_end and @sites[end] == @sites[end - period] { end += 1 }
   wider = Stretch { start, end, period }
   if wider.trips() >= 2 { wider.first(wider.trips()) } else { none }
 }

@@ -122,6 +122,17 @@ test "a round in an unfinished trip shares its calls with the next round" {
 
 test "a round gives up a trip where that lists fewer calls" {
   expect summary("ml" + "lllllllr".repeat(1_000) + "r") == "m(l)8(rlllllll)999(r)2"
+  expect summary("m" + "r".repeat(10) + "rl".repeat(1_000) + "l") == "m(r)11(lr)999(l)2"
+}
+
+test "a round keeps a trip where giving it up gains nothing" {
+  expect summary("m" + "r".repeat(10) + "rl".repeat(1_000) + "ll") == "m(r)10(rl)1000(l)2"
+}
+
+test "a round keeps its start and its trips from the rounds inside it" {
+  trip = "l".repeat(10) + "r".repeat(10) + "l".repeat(10)
+  expect summary("m" + trip.repeat(1_000) + "l") == "m({trip})1000l"
+  expect summary("mlll" + trip.repeat(1_000)) == "m(lll{trip[..27]})1000(l)3"
 }
 
 test "the innermost call joins its site's count, even if it reached another function" {
