@@ -1,5 +1,5 @@
 import callchain {
-  AddError, Archive, ExpandError, Expansion, FunctionId, Plan, Release, release_of,
+  AddError, Archive, CallGraph, ExpandError, Expansion, FunctionId, Plan, Release, release_of,
 }
 import ./example { deep_code, deep_in, example, release_plan, slips_of }
 
@@ -102,6 +102,26 @@ test "an archive has the first build that was added under each number" (builds: 
       expect archive.expand(deep_code(plan)) == expansion_by(plan)
     }
   }
+}
+
+test "two codes given as one are misheard" {
+  var graph = CallGraph.new(), archive = Archive.new()
+  (main, walk) = (graph.add_function("main"), graph.add_function("walk"))
+  _ = graph.add_call(main, walk, "main.src:3")
+  archive.add(Plan.new(graph, [main], release: 7))
+
+  expect archive.expand("GE2P-00QY").description == "in walk\n  from main at main.src:3"
+  expect archive.expand("GZ2T-00VZ") fails :unknown_release(8)
+  expect archive.expand("G3N9-00QV") fails :another_build(7)
+  expect archive.expand("GE2P-00QY GU2P-00QY") fails :bad_character('U')
+  for rest in [" GE2P-00QY", "GE2P-00QY", " GE2P-00QY GE2P-00QY", " GZ2T-00VZ", " G3N9-00QV"] {
+    expect archive.expand("GE2P-00QY{rest}") fails :misheard
+  }
+
+  // It takes the first code's plan to tell.
+  expect archive.expand("GZ2T-00VZ GE2P-00QY") fails :another_build(7)
+  expect archive.expand("G3N9-00QV GZ2T-00VZ") fails :unknown_release(8)
+  expect release_of("GE2P-00QY GZ2T-00VZ") == 8
 }
 
 test "a person can read each failure" {
