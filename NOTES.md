@@ -45,6 +45,8 @@
     one.
 18. With any `end_lines`, every count of ten or more is shown, and every count shown is directly below
     all the lines that it counts.
+19. Text that an archive can't expand, but that begins with a whole code which it can, is misheard,
+    unless it has a bad character.
 
 ## Other rules
 - Two plans are the same build if they have the same functions, names, sites, labels and entries,

@@ -143,6 +143,10 @@ in walk
 | `:unknown_release(number)` | Fetch that release's plan. |
 | `:another_build(number)` | Look for another build that shipped under that number. |
 
+Customers often repeat a code. Text that an archive can't expand is misheard if it begins with a whole code that the archive can. Telling that takes the first code's plan, so there are two limits:
+- `release_of` reads two codes given as one as the last one's release.
+- A first code that the archive can't expand isn't noticed. The text is then called an unknown release or another build, by its last code's number.
+
 A saved plan with no number can't join an archive, so load it and call `decode`.
 
 ## Just the ends of a description
@@ -236,7 +240,7 @@ These hold for every correct run, from the sites that you add to the text of the
 - `code`, `backtrace` and `describe` check the build's hash on every call, and never return if it isn't the plan's. That different builds have different hashes is only tested.
 
 **Mistakes in a code**
-- No text can make `decode` or `release_of` panic or loop forever.
+- No text can make `decode` or `release_of` panic or loop forever, and nor an archive's search for a whole code at its start.
 - A plan refuses its own code, of any length, if one character is replaced by one of another value, or two neighbors of different values are swapped, even across a hyphen. With one of the 32 characters dropped or added, anywhere, it fails with `:no_match`. Which characters read alike, such as O and 0, and which are ignored, is only tested.
 - If a numbered code has one of those mistakes, and no bad character, `release_of` and every archive fail with `:misheard`.
 - A numbered plan accepts a code only if `release_of` gives that plan's number for it.
@@ -259,7 +263,7 @@ These hold for every correct run, from the sites that you add to the text of the
 - That forged bytes can't make loading panic, hang or fill the memory. The most that a load was measured to take is about 50 bytes for each of its own.
 - That the program on this page which saves a plan never replaces a file.
 - That a release number makes another build, takes four characters, and leaves the build's check as strong.
-- The description that an archive gives, and when it says `:unknown_release` or `:another_build`.
+- The description that an archive gives, when it says `:unknown_release` or `:another_build`, and that it calls two codes given as one misheard.
 - That building a graph and a plan doesn't panic, and that two plans of one build read each other's codes, encoders and backtraces.
 - Names, labels, `innermost` and the text of `describe`, with its counts and its note of lines left out, and that describing a chain doesn't panic, even a forged code's.
 - That a forged code gives only chains that the program can make.

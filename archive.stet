@@ -1,9 +1,11 @@
 // Holds a plan for each release, so that a desk can expand a code from any of them.
 import ./backtrace { Backtrace }
+import ./bits { Symbol }
 import ./callchain { Plan, release_of }
 import ./lines { EndLines }
-import ./release_tag { Release }
-import ./spelling { ReleaseError }
+import ./packing { packed_size, unpack }
+import ./release_tag { Release, are_places, tags_in }
+import ./spelling { ReleaseError, checked_sizes, read_symbols }
 
 pub type Archive { plans: Map<Release, Plan> = Map() }
   claim every release, plan in @plans { plan.release == release }
@@ -78,7 +80,33 @@ pub fn Archive.expand(self, code: Str, end_lines: EndLines? = none) -> Expansion
     }
   }
 
-  plan = @plan(release) else fail ExpandError.unknown_release(release)
-  chain = plan.decode(code) catch _ { fail ExpandError.another_build(release) }
+  plan = @plan(release) else fail @misheard_or(:unknown_release(release), code)
+  chain = plan.decode(code) catch _ { fail @misheard_or(:another_build(release), code) }
   Expansion { release, description: plan.describe(chain, end_lines), backtrace: chain }
+}
+
+// Two codes given as one pass the last tag's check, so its number says nothing about them.
+fn Archive.misheard_or(self, otherwise: ExpandError, text: Str) -> ExpandError {
+  claim never panics
+  claim terminates
+
+  symbols = read_symbols(text) catch e { return :bad_character(e.character) }
+  for release, places in tags_in(symbols) {
+    if @plan(release) is some(plan) and begins_with_code(symbols, plan, places) { return :misheard }
+  }
+
+  otherwise
+}
+
+// A text may have any number of the plan's tags, so this mustn't decode it again for each.
+fn begins_with_code(symbols: [Symbol], plan: Plan, tag_places: [Size]) -> Bool {
+  proved require are_places(tag_places, symbols.size)
+
+  sizes = checked_sizes(symbols, tag_places, plan.seed)
+  if sizes.is_empty() { return false }
+
+  needed = packed_size(plan.numbering, plan.entries, plan.build, symbols) catch _ { return false }
+  size = sizes.first_where(each => each >= needed) else return false
+  _ = unpack(plan.numbering, plan.entries, plan.build, symbols[..size]) catch _ { return false }
+  true
 }

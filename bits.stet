@@ -73,7 +73,7 @@ internal fn Writer.into_symbols(take self) -> List<Symbol> {
 }
 
 // `waiting` has the bits that are left of the latest symbol.
-internal type Reader { rest: [Symbol], waiting: Int = 0, waiting_width: Int = 0 }
+internal type Reader { internal readonly rest: [Symbol], waiting: Int = 0, waiting_width: Int = 0 }
   claim 0 <= @waiting_width < symbol_bits and fits(@waiting, @waiting_width)
 
 internal fn Reader.new(symbols: [Symbol]) -> Reader {

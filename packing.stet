@@ -122,6 +122,30 @@ internal fn unpack(
   chain
 }
 
+// Returns how many symbols the chain at the start of these reaches into, whatever follows it.
+internal fn packed_size(
+  numbering: Numbering,
+  entries: [FunctionId],
+  build: Build,
+  symbols: [Symbol],
+) -> Int fails DecodeError {
+  proved require are_entries(entries, numbering)
+
+  claim never panics
+  claim terminates
+
+  var reader = Reader.new(symbols), path = List<Exit>()
+  var start = entries[read_choice(edit reader, entries.size)]
+  var chain = Backtrace.at(start, build)
+  loop {
+    decreases reader.bits().size
+
+    start = read_piece(edit reader, numbering, start, edit chain, edit path) else break
+  }
+
+  symbols.size - reader.rest.size
+}
+
 // Where this holds, a bit says whether the path is given as turns. Elsewhere even its first turn
 // would cost about as much as its number.
 fn may_use_turns(start: Node) -> Bool {

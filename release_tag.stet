@@ -39,7 +39,31 @@ internal fn read_tag(symbols: [Symbol]) -> Release? {
   claim result == release_in(symbols)
 
   if symbols.size < tag_size or remainder_of(symbols) != 1 { return none }
+  release_at_end(symbols)
+}
 
+// Finds each tag that would pass its check if the symbols ended with it. Returns where each
+// release's tags begin, in order.
+internal fn tags_in(symbols: [Symbol]) -> Map<Release, List<Size>> {
+  claim never panics
+  claim every _, places in result { are_places(places, symbols.size) }
+
+  var tags = Map<Release, List<Size>>(), remainder: Remainder = 1
+  for at, symbol in symbols {
+    invariant every _, places in tags { are_places(places, at - tag_size) }
+
+    remainder = divide(remainder, symbol)
+    if remainder == 1
+        and at + 1 >= tag_size
+        and release_at_end(symbols[..at + 1]) is some(release) {
+      tags.get_or_insert(release, []).push(at + 1 - tag_size)
+    }
+  }
+
+  tags
+}
+
+fn release_at_end(symbols: [Symbol]) -> Release? {
   var tag = 0
   for symbol in symbols.last_items(tag_size) { tag = tag * base + symbol }
   Release.of(tag / modulus)
@@ -49,12 +73,20 @@ fn remainder_of(symbols: [Symbol]) -> Remainder {
   claim never panics
   claim result == long_division(symbols)
 
-  var remainder = 1
-  for symbol in symbols { remainder = (remainder * base + symbol) % modulus }
+  var remainder: Remainder = 1
+  for symbol in symbols { remainder = divide(remainder, symbol) }
   remainder
 }
 
+inline fn divide(remainder: Remainder, symbol: Symbol) -> Remainder {
+  (remainder * base + symbol) % modulus
+}
+
 // The claims above are written in terms of these definitions.
+
+internal spec fn are_places(places: [Size], limit: Int) -> Bool {
+  every at, place in places { place <= limit and (at == 0 or places[at - 1] <= place) }
+}
 
 internal spec fn release_in(symbols: [Symbol]) -> Release? {
   if symbols.size < tag_size or long_division(symbols) != 1 { return none }

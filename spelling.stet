@@ -11,7 +11,7 @@ part proofs/spelling
 
 import unicode
 import ./bits { Symbol, Writer, bits_of, field_splits, is_padded, low_symbol, symbol_bits }
-import ./release_tag { Release, add_tag, read_tag, release_in, tag_size }
+import ./release_tag { Release, add_tag, are_places, read_tag, release_in, tag_size }
 
 const alphabet = "0123456789ABCDEFGHJKMNPQRSTVWXYZ"
 const group_size = 4
@@ -48,7 +48,7 @@ ReleaseError is Shown {
   }
 }
 
-data BadCharacter { character: Char }
+internal data BadCharacter { character: Char }
 
 // Pads the bits with zeros, so that with the check they fill an even number of characters.
 internal fn spell(take written: Writer, seed: Seed, release: Release? = none) -> Text {
@@ -121,10 +121,28 @@ internal fn release_of(code: Str) -> Release fails ReleaseError {
   read_tag(symbols) else fail ReleaseError.misheard
 }
 
+// Tries the check as if the symbols stopped at each of `ends`. Returns how many come before each
+// check that passes.
+internal fn checked_sizes(symbols: [Symbol], ends: [Size], seed: Seed) -> List<Size> {
+  proved require are_places(ends, symbols.size)
+
+  claim never panics
+  claim every size in result { size <= symbols.size }
+
+  var sizes = List<Size>(), remainder = seed, done: Size = 0
+  for end in ends {
+    remainder = checksum(symbols[done..end], remainder)
+    if remainder == 0 and is_code_size(end) { sizes.push(end - check_size) }
+    done = end
+  }
+
+  sizes
+}
+
 // Whether a code can have this many symbols, apart from any tag.
 fn is_code_size(size: Int) -> Bool { size >= check_size and size % 2 == 0 }
 
-fn read_symbols(code: Str) -> List<Symbol> fails BadCharacter {
+internal fn read_symbols(code: Str) -> List<Symbol> fails BadCharacter {
   claim never panics
   claim succeeds == is_legible(code)
   claim if succeeds { result == symbols_in(code) }

@@ -1,7 +1,9 @@
 // Texts that go on after a whole code.
-import callchain { Archive, Plan, Release, SiteId, release_of }
+import callchain { Archive, FunctionId, Plan, Release, SiteId, release_of }
 import random
 import ./example { example }
+import ./plain { Source }
+import ./same_as_plain { any_source, plan_of }
 import ./walk { encoder_after }
 
 // The archive has releases 1 and 2, each with its call at line 1.
@@ -56,4 +58,38 @@ test "whatever follows a code that expands is misheard, and other text is as it 
       text + rng.below(1 << 16).hex(4).first_bytes(2 + 2 * rng.below(2)),
     )
   }
+}
+
+test "any program's code is misheard if it's given twice" (seed: u32, release: Release) {
+  set_time_limit(120s)
+  var archive = Archive.new(), rng = random.new(seed)
+  source = Source { ..any_source(edit rng), release }
+  plan = plan_of(source)
+  archive.add(plan)
+
+  var running = source.entries[0], encoder = plan.encoder(FunctionId(running))
+  ids = List.filled_by(source.sites.size, id => id).group_by(id => source.sites[id].caller)
+  for _ in 0..100 {
+    expect archive.expand(plan.code(encoder).repeat(2)) fails :misheard
+    id = rng.choice(ids[running]) else panic("each function has a site")
+    running = rng.choice(source.sites[id].callees) else rng.below(source.names.size)
+    encoder.enter(plan.step_to(SiteId(id), FunctionId(running)))
+  }
+}
+
+test "a forged beginning is a code only if it decodes" (seed: u32, forged: List<Bool>) {
+  set_time_limit(120s)
+  var archive = Archive.new(), rng = random.new(seed)
+  source = Source { ..any_source(edit rng), release: 1 }
+  plan = plan_of(source)
+  archive.add(plan)
+  expect_plain_answer(archive, [plan], plain.Plan.new(source).spell(forged).repeat(2))
+}
+
+test "a code that's given 100,000 times isn't read again for each" {
+  var archive = Archive.new()
+  archive.add(example(1, line: 1))
+  (own, other) = (Said { release: 1, line: 1, depth: 9 }, Said { release: 1, line: 2, depth: 9 })
+  expect archive.expand(own.code().repeat(100_000)) fails :misheard
+  expect archive.expand(other.code().repeat(100_000)) fails :another_build(1)
 }
