@@ -101,6 +101,33 @@ test "a million trips take at most 10 characters more than ten, however deep the
     <= characters_after(plan, before, trip, 10) + 10
 }
 
+test "ten trips that nearly all fit a neighboring round take far less than a thousand" {
+  set_time_limit(120s)
+  var graph = CallGraph.new()
+  [main, eval, apply] = ["main", "eval", "apply"].map(name => graph.add_function(name)) else return
+  m = graph.add_call(main, eval, "m")
+  a = graph.add_call(eval, apply, "a")
+  b = graph.add_call(eval, apply, "b")
+  c = graph.add_call(apply, eval, "c")
+  _ = graph.add_call(eval, eval, "d")
+  plan = Plan.new(graph, [main])
+
+  before = [m, a, c] + ([b, c] + [a, c].repeat(9)).repeat(7) + [b]
+  codes = [10, 1_000, 1_000_000].map(trips => {
+    sites = before + [c, a].repeat(trips)
+    code = plan.code(encoder_after(plan, sites))
+    expect_decodes_to(plan, code, sites)
+    code
+  })
+
+  expect codes == [
+    "7514-0N24-C40J-9P", "7516-A2CM-4S89-JGK5-16A2-CM03-WWGH-Y8",
+    "7516-A2CM-4S89-JGK5-16A2-CM00-03T2-7WGS-8G",
+  ]
+  expect codes.map(code => characters_in(code)) == [14, 30, 34]
+  expect characters_in(codes[2]) <= characters_in(codes[0]) + 10
+}
+
 // Each function in the ring has one way on, so a call takes a single bit if it's cut.
 fn ring(size: Size, max_paths: Int) -> Plan {
   var graph = CallGraph.new()
