@@ -2,7 +2,7 @@
 import callchain { Call, Encoder, FunctionId, Plan, SiteId }
 import random
 import ./descriptions { blocks_in, unfolded }
-import ./plain { Site, Source }
+import ./plain { Repeat, Segment, Site, Source }
 import ./same_as_plain { expect_same_lines, plan_of }
 
 // Function 0 is the entry, and each function calls the next, in a ring.
@@ -152,4 +152,69 @@ test "from ten trips on, a round is shown once with its count" (seed: u32) {
   // What's listed is no more than the calls around the round, and a part of a trip at each end.
   listed = blocks[1..].count(block => block.times == 1)
   expect listed <= sample.before.size + sample.after.size + 2 * sample.round.size
+}
+
+// Makes a few calls, and then goes on round the ring until it's back where it began.
+fn any_cycle(source: Source, from: FunctionId, edit rng: random.Rng) -> List<Call> {
+  var calls = wander(source, from, 1 + rng.below(3), edit rng)
+  while running_after(calls) != from {
+    id = Int(running_after(calls))
+    calls.push(Call { site: SiteId(id), callee: FunctionId(source.sites[id].callees[0]) })
+  }
+
+  calls
+}
+
+// Each of its trips is a detour, and then some trips of `round`.
+fn any_neighbor(detour: List<Call>, round: [Call], edit rng: random.Rng) -> List<Call> {
+  (detour + round.repeat([1, 5, 8, 9, 9, 10][rng.below(6)])).repeat([0, 7, 7, 8, 30][rng.below(5)])
+}
+
+// Up to all ten of its trips also fit the round before it, or the one after.
+fn Sample.overlapping(edit rng: random.Rng) -> Sample {
+  source = any_knot(edit rng)
+  lead = wander(source, FunctionId(0), rng.below(4), edit rng)
+  round = any_cycle(source, running_after(lead), edit rng)
+  first = any_cycle(source, running_after(lead), edit rng)
+  last = any_cycle(source, running_after(lead), edit rng)
+  before = lead + any_neighbor(first, round, edit rng) + first
+  Sample {
+    plan: plan_of(source),
+    source,
+    before,
+    after: any_neighbor(last, round, edit rng),
+    round,
+  }
+}
+
+// Making a million trips is too slow for a drawn test. After a thousand, each one just adds to a
+// number in one piece, so this has the plain version pack that.
+fn Sample.characters_for_a_million(self) -> Int {
+  slow = plain.Plan.new(@source)
+  var pieces = slow.pieces(slow.segments(0, @calls(1_000)))
+  expect slow.spell(slow.pack(pieces)) == @plan.code(@encoder(1_000))
+  one_more = slow.pieces(slow.segments(0, @calls(1_001)))
+  [at] = List.filled_by(pieces.size, each => each).filter(each => pieces[each] != one_more[each])
+    else panic("one more trip changes one piece")
+  pieces[at] = match (pieces[at], one_more[at]) {
+    (:segment(a), :segment(b)) =>
+      :segment(Segment { ..a, times: a.times + 999_000 * (b.times - a.times) })
+    (:repeat(a), :repeat(b)) =>
+      :repeat(Repeat { ..a, length: a.length + 999_000 * (b.length - a.length) })
+    else => panic("one more trip changes only a number")
+  }
+
+  code = slow.spell(slow.pack(pieces))
+  code.size - code.count("-")
+}
+
+test "a million trips add little to a code, even where rounds overlap" (seed: u32) {
+  set_time_limit(120s)
+  var rng = random.new(seed)
+  for _ in 0..20 {
+    sample = Sample.overlapping(edit rng)
+    if sample.round.size > 10 { continue }  // Its neighbors would be too long to be rounds.
+    million = sample.characters_for_a_million()
+    if not sample.is_inside_another() { expect million <= sample.characters(10) + 10 }
+  }
 }
