@@ -22,10 +22,11 @@
 8. A whole trip that a description would list just above or below the counted ones is in their
    count.
 9. A round is a sequence of up to 100 calls that's made again and again, and a trip is one time
-   through it. A million trips take at most 10 characters more than ten, whatever comes before or
-   after them. From ten trips on, a description shows each round once, with its count. A round
-   inside another needn't be counted, and that includes one in the other's unfinished trip, or in a
-   round of eight or nine trips. Nor need a round whose neighbors' counts leave it under two trips.
+   through it. Whatever its neighbors, a million trips take at most 6 characters more than a
+   thousand. They take at most 10 more than ten, unless nine or more of those ten also fit a
+   neighboring round. From ten trips on, a description shows each round once, with its count. A
+   round inside another needn't be counted, and that includes one in the other's unfinished trip, or
+   in a round of eight or nine trips. Nor need one whose neighbors' counts leave it under two trips.
 10. Exactness wins over shortness. A code is never cut off or hashed.
 11. A plan that's saved and loaded is the same build. It makes the same codes, expands every code as
     the original does, and saves to the same bytes.

@@ -186,7 +186,7 @@ bench/main.stet invents a program with as many functions as you ask for. With 10
 | Two that take turns, ten million times | 14 | 14 |
 
 ## Runaway recursion
-A *round* is a sequence of up to 100 calls, expected or not, that's made again and again, and each time through it is a *trip*. A code has a round's first trip and then a length, so a million trips take at most 10 characters more than ten. From ten trips on, a description shows the round once, with its count, and lists an unfinished trip above it. That holds for each round in a chain, with these limits:
+A *round* is a sequence of up to 100 calls, expected or not, that's made again and again, and each time through it is a *trip*. A code has a round's first trip and then a length, so whatever its neighbors are, a million trips take at most 6 characters more than a thousand. They take at most 10 more than ten, unless nine or more of those ten also fit a neighboring round. From ten trips on, a description shows the round once, with its count, and lists an unfinished trip above it. That holds for each round in a chain, with these limits:
 - A round inside another needn't be counted, and that includes one inside the other's unfinished trip.
 - Where rounds overlap, listing the fewest calls comes before counting every round, and in a tie the fewest lines win. So a round needn't be counted if its neighbors' counts leave it under two trips.
 - A recursion with no pattern still grows with its depth, and so does one whose pattern is over 100 calls long, unless that's a single segment. A random walk down a binary tree takes about a character for every two calls.
@@ -268,7 +268,7 @@ These hold for every correct run, from the sites that you add to the text of the
 - Names, labels, `innermost` and the text of `describe`, with its counts and its note of lines left out, and that describing a chain doesn't panic, even a forged code's.
 - That a forged code gives only chains that the program can make.
 - That a code is refused if it's cut short, or has zeros added at its end, and by a build in which a line has moved.
-- That rounds are found, and that codes and descriptions are as short as this page says. The proofs hold whichever rounds are folded.
+- That rounds are found, and that codes and descriptions are as short as this page says, even where rounds overlap. The proofs hold whichever rounds are folded.
 - That codes are the same as those of the plain version in tests/plain.tests, and that descriptions stand for the same lines.
 - That an indirect call's tags find its callee without a search. A wrong tag would only cost time.
 

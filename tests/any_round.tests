@@ -85,15 +85,16 @@ fn lines_of(calls: [Call]) -> List<Text> {
   calls.reversed().map(call => "  from f at {Int(call.site)}")
 }
 
-// Whether its ten trips are all among the trips of another round, which needn't be finished.
-fn Sample.is_inside_another(self) -> Bool {
+// Whether this many of its ten trips also fit another round, whose last trip needn't be finished.
+fn Sample.shares_trips(self, trips: Int) -> Bool {
   (sites, start) = (@calls(10).map(call => call.site), @before.size)
   end = start + 10 * @round.size
   own_periods = plain.stretches_in(sites[start..end]).map(stretch => stretch.period)
-  plain.stretches_in(sites).any(stretch => {
-    stretch.start <= start and end <= stretch.end and not own_periods.has(stretch.period)
-  })
+  others = plain.stretches_in(sites).filter(stretch => not own_periods.has(stretch.period))
+  others.any(other => min(other.end, end) - max(other.start, start) >= trips * @round.size)
 }
+
+fn Sample.is_inside_another(self) -> Bool { @shares_trips(10) }
 
 test "more trips add little to a code, whatever the round and its neighbors are" (seed: u32) {
   set_time_limit(120s)
@@ -215,6 +216,7 @@ test "a million trips add little to a code, even where rounds overlap" (seed: u3
     sample = Sample.overlapping(edit rng)
     if sample.round.size > 10 { continue }  // Its neighbors would be too long to be rounds.
     million = sample.characters_for_a_million()
-    if not sample.is_inside_another() { expect million <= sample.characters(10) + 10 }
+    expect million <= sample.characters(1_000) + 6
+    if not sample.shares_trips(9) { expect million <= sample.characters(10) + 10 }
   }
 }

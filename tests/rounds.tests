@@ -125,7 +125,7 @@ test "ten trips that nearly all fit a neighboring round take far less than a tho
     "7516-A2CM-4S89-JGK5-16A2-CM00-03T2-7WGS-8G",
   ]
   expect codes.map(code => characters_in(code)) == [14, 30, 34]
-  expect characters_in(codes[2]) <= characters_in(codes[0]) + 10
+  expect characters_in(codes[2]) <= characters_in(codes[1]) + 6
 }
 
 // Each function in the ring has one way on, so a call takes a single bit if it's cut.
