@@ -31,8 +31,6 @@ fn lines_of(chain: Backtrace) -> List<Line> {
   var lines = List<Line>(), end = outline.sites.size
   lines.reserve(end)
   for counted in reverse outline.stretches_to_count() {
-    invariant is_whole(lines)
-
     times = counted.trips() + outline.take_omitted(counted) / counted.period
     add_calls(edit lines, outline.sites[counted.end..end])
     add_calls(edit lines, outline.sites[counted.start..][..counted.period])

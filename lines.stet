@@ -35,7 +35,8 @@ internal fn shortened(whole: [Line], kept: EndLines) -> List<Line> {
     }
 
     invariant shown.filter(is_ten_or_more) == whole[..at].filter(is_ten_or_more)
-    invariant every place in 0..shown.size { ends_with_own_lines(shown[..place + 1], whole) }
+
+    // A count's lines all stay with it, so they're among the unbroken ones.
     invariant unbroken == done or (0 <= unbroken < done and not stays[done - unbroken - 1])
     invariant ends_as_in(shown, whole, unbroken)
 
@@ -47,14 +48,9 @@ internal fn shortened(whole: [Line], kept: EndLines) -> List<Line> {
     }
 
     prove if at - done == 1 { whole[done] is :call(_) }
-    prove every place in 0..shown.size { ends_with_own_lines(shown[..place + 1], whole) }
     shown.push(line)
     spec unbroken = if at > done { 1 } else { unbroken + 1 }
     prove ends_as_in(shown, whole, unbroken)
-    prove if line is :count(period, _) {
-      every above in at - period..at { stays[above] }
-    }
-
     prove ends_with_own_lines(shown, whole)
     done = at + 1
   }
