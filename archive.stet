@@ -4,7 +4,7 @@ import ./bits { Symbol }
 import ./callchain { Plan, release_of }
 import ./lines { EndLines }
 import ./packing { packed_size, unpack }
-import ./release_tag { Release, are_places, tags_in }
+import ./release_tag { Release }
 import ./spelling { ReleaseError, checked_sizes, read_symbols }
 
 pub type Archive { plans: Map<Release, Plan> = Map() }
@@ -91,20 +91,16 @@ fn Archive.misheard_or(self, otherwise: ExpandError, text: Str) -> ExpandError {
   claim terminates
 
   symbols = read_symbols(text) catch e { return :bad_character(e.character) }
-  for release, places in tags_in(symbols) {
-    if @plan(release) is some(plan) and begins_with_code(symbols, plan, places) { return :misheard }
+  for release, sizes in checked_sizes(symbols, number => @plan(number)?.seed) {
+    if @plan(release) is some(plan) and unpacks_any(plan, symbols, sizes) { return :misheard }
   }
 
   otherwise
 }
 
-// A text may have any number of the plan's tags, so this mustn't decode it again for each.
-fn begins_with_code(symbols: [Symbol], plan: Plan, tag_places: [Size]) -> Bool {
-  proved require are_places(tag_places, symbols.size)
-
-  sizes = checked_sizes(symbols, tag_places, plan.seed)
-  if sizes.is_empty() { return false }
-
+// Whether the symbols are a chain if they're cut to one of these sizes. A forged text may have any
+// number of those, so this tries only the one where the chain ends.
+fn unpacks_any(plan: Plan, symbols: [Symbol], sizes: [Size]) -> Bool {
   needed = packed_size(plan.numbering, plan.entries, plan.build, symbols) catch _ { return false }
   size = sizes.first_where(each => each >= needed) else return false
   _ = unpack(plan.numbering, plan.entries, plan.build, symbols[..size]) catch _ { return false }

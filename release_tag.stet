@@ -42,21 +42,23 @@ internal fn read_tag(symbols: [Symbol]) -> Release? {
   release_at_end(symbols)
 }
 
-// Finds each tag that would pass its check if the symbols ended with it. Returns where each
-// release's tags begin, in order.
-internal fn tags_in(symbols: [Symbol]) -> Map<Release, List<Size>> {
-  claim never panics
-  claim every _, places in result { are_places(places, symbols.size) }
+// `at` is how many symbols come before it.
+internal data Tag { at: Size, release: Release }
 
-  var tags = Map<Release, List<Size>>(), remainder: Remainder = 1
+// Finds each tag that would pass its check if the symbols ended with it.
+internal fn tags_in(symbols: [Symbol]) -> List<Tag> {
+  claim never panics
+  claim are_in_order(result, symbols.size)
+
+  var tags = List<Tag>(), remainder: Remainder = 1
   for at, symbol in symbols {
-    invariant every _, places in tags { are_places(places, at - tag_size) }
+    invariant are_in_order(tags, at - tag_size)
 
     remainder = divide(remainder, symbol)
     if remainder == 1
         and at + 1 >= tag_size
         and release_at_end(symbols[..at + 1]) is some(release) {
-      tags.get_or_insert(release, []).push(at + 1 - tag_size)
+      tags.push(Tag { at: at + 1 - tag_size, release })
     }
   }
 
@@ -84,8 +86,10 @@ inline fn divide(remainder: Remainder, symbol: Symbol) -> Remainder {
 
 // The claims above are written in terms of these definitions.
 
-internal spec fn are_places(places: [Size], limit: Int) -> Bool {
-  every at, place in places { place <= limit and (at == 0 or places[at - 1] <= place) }
+internal spec fn are_in_order(tags: [Tag], limit: Int) -> Bool {
+  every place, tag in tags {
+    tag.at <= limit and (place == 0 or tags[place - 1].at <= tag.at)
+  }
 }
 
 internal spec fn release_in(symbols: [Symbol]) -> Release? {

@@ -11,7 +11,7 @@ part proofs/spelling
 
 import unicode
 import ./bits { Symbol, Writer, bits_of, field_splits, is_padded, low_symbol, symbol_bits }
-import ./release_tag { Release, add_tag, are_places, read_tag, release_in, tag_size }
+import ./release_tag { Release, add_tag, read_tag, release_in, tag_size, tags_in }
 
 const alphabet = "0123456789ABCDEFGHJKMNPQRSTVWXYZ"
 const group_size = 4
@@ -121,22 +121,30 @@ internal fn release_of(code: Str) -> Release fails ReleaseError {
   read_tag(symbols) else fail ReleaseError.misheard
 }
 
-// Tries the check as if the symbols stopped at each of `ends`. Returns how many come before each
-// check that passes.
-internal fn checked_sizes(symbols: [Symbol], ends: [Size], seed: Seed) -> List<Size> {
-  proved require are_places(ends, symbols.size)
-
-  claim never panics
-  claim every size in result { size <= symbols.size }
-
-  var sizes = List<Size>(), remainder = seed, done: Size = 0
-  for end in ends {
-    remainder = checksum(symbols[done..end], remainder)
-    if remainder == 0 and is_code_size(end) { sizes.push(end - check_size) }
-    done = end
+// Finds each beginning of the symbols that passes both of a numbered code's checks. Returns how
+// many symbols come before those checks, for each release and in order.
+internal fn checked_sizes(
+  symbols: [Symbol],
+  seed_of: pure fn(Release) -> Seed?,
+) -> Map<Release, List<Size>> {
+  claim every _, sizes in result {
+    every size in sizes { size <= symbols.size }
   }
 
-  sizes
+  // A CRC is what the symbols leave with no seed, plus the seed shifted past them. So one pass
+  // serves every release.
+  var found = Map<Release, List<Size>>(), unseeded: Seed = 0, shift: Seed = 1, done: Size = 0
+  for tag in tags_in(symbols) {
+    seed = seed_of(tag.release) else continue
+    unseeded = checksum(symbols[done..tag.at], unseeded)
+    for _ in done..tag.at { shift = divide(shift, 0) }
+    done = tag.at
+    if is_code_size(done) and unseeded == multiply(seed, shift) {
+      found.get_or_insert(tag.release, []).push(done - check_size)
+    }
+  }
+
+  found
 }
 
 // Whether a code can have this many symbols, apart from any tag.
@@ -178,6 +186,22 @@ inline fn divide(remainder: Seed, symbol: Symbol) -> Seed {
 
   leaving = Int(symbol) ^ (remainder >> (check_bits - symbol_bits))
   ((remainder << symbol_bits) % (1 << check_bits)) ^ remainders[leaving]
+}
+
+// Returns what their product leaves, as polynomials.
+fn multiply(a: Seed, b: Seed) -> Seed {
+  var product: Seed = 0
+  for place in reverse 0..check_bits {
+    product = if product >> (check_bits - 1) == 1 {
+      (product << 1) ^ polynomial
+    } else {
+      product << 1
+    }
+
+    if (b >> place) & 1 == 1 { product ^= a }
+  }
+
+  product
 }
 
 // What each symbol leaves when it's divided a bit at a time.

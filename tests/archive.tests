@@ -124,6 +124,17 @@ test "two codes given as one are misheard" {
   expect release_of("GE2P-00QY GZ2T-00VZ") == 8
 }
 
+test "so is each of 500 releases' codes, if it's repeated or another follows it" {
+  archive = archive_of(numbers)
+  unknown = deep_code(release_plan(501))
+  for number in numbers {
+    code = deep_code(release_plan(number))
+    for rest in [code, unknown] {
+      expect archive.expand("{code} {rest}", end_lines: 1) fails :misheard
+    }
+  }
+}
+
 test "a person can read each failure" {
   expect "{AddError.no_release}" == "the plan has no release number"
   expect "{AddError.release_taken(7)}" == "the archive already has another build as release 7"
