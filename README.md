@@ -240,7 +240,7 @@ These hold for every correct run, from the sites that you add to the text of the
 - `code`, `backtrace` and `describe` check the build's hash on every call, and never return if it isn't the plan's. That different builds have different hashes is only tested.
 
 **Mistakes in a code**
-- No text can make `decode` or `release_of` panic or loop forever, and nor an archive's search for a whole code at its start.
+- No text can make `decode` or `release_of` panic or loop forever. The same holds for an archive's search for a whole code at a text's start.
 - A plan refuses its own code, of any length, if one character is replaced by one of another value, or two neighbors of different values are swapped, even across a hyphen. With one of the 32 characters dropped or added, anywhere, it fails with `:no_match`. Which characters read alike, such as O and 0, and which are ignored, is only tested.
 - If a numbered code has one of those mistakes, and no bad character, `release_of` and every archive fail with `:misheard`.
 - A numbered plan accepts a code only if `release_of` gives that plan's number for it.
