@@ -1,7 +1,7 @@
 // Laws about several calls. This file is only here for its proofs.
 //
 // Thread and `codes_are_unique` state rules 1 to 3 of NOTES.md, and the laws from
-// `slip_is_refused` on are rules 5, 12 and 14 to 16, or parts of them.
+// `slip_is_refused` on are rules 5, 11, 12, 14 and 15, or parts of them.
 import ./backtrace { innermost }
 import ./callchain { Archive, Call, EndLines, Expansion, FunctionId, Plan, Release, release_of }
 import ./edges { call_has_exit, exit_for }
