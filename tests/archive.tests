@@ -1,7 +1,7 @@
 import callchain {
   AddError, Archive, CallGraph, ExpandError, Expansion, FunctionId, Plan, Release, release_of,
 }
-import ./example { deep_code, deep_in, example, release_plan, slips_of }
+import ./example { deep_code, deep_in, example, release_plan, shipped_plan, slips_of }
 
 const numbers: List<Release> = List.filled_by(500, at => Release(at + 1))
 
@@ -105,10 +105,8 @@ test "an archive has the first build that was added under each number" (builds: 
 }
 
 test "two codes given as one are misheard" {
-  var graph = CallGraph.new(), archive = Archive.new()
-  (main, walk) = (graph.add_function("main"), graph.add_function("walk"))
-  _ = graph.add_call(main, walk, "main.src:3")
-  archive.add(Plan.new(graph, [main], release: 7))
+  var archive = Archive.new()
+  archive.add(shipped_plan(7))
 
   expect archive.expand("GE2P-00QY").description == "in walk\n  from main at main.src:3"
   expect archive.expand("GZ2T-00VZ") fails :unknown_release(8)
@@ -133,6 +131,25 @@ test "so is each of 500 releases' codes, if it's repeated or another follows it"
       expect archive.expand("{code} {rest}", end_lines: 1) fails :misheard
     }
   }
+}
+
+test "a bad character comes first, and a repeated code is misheard however it's typed" {
+  var archive = Archive.new()
+  archive.add(shipped_plan(7))
+  expect archive.expand("GE2P-00QY.") fails :bad_character('.')
+  expect archive.expand("code: GE2P-00QY") fails :bad_character(':')
+  expect archive.expand("ge2p ooqy ge2p\u{2013}ooqy") fails :misheard
+  expect archive.expand("M0FJ-80DC") fails :misheard  // This is from a plan with no number.
+}
+
+test "two codes given as one are noticed once the first one's plan is added" {
+  var archive = Archive.new()
+  archive.add(shipped_plan(7))
+  expect archive.expand("GZ2T-00VZ GE2P-00QY") fails :another_build(7)
+
+  archive.add(shipped_plan(8))
+  expect archive.expand("GZ2T-00VZ GE2P-00QY") fails :misheard
+  expect archive.expand("GZ2T-00VZ").release == 8 and archive.expand("GE2P-00QY").release == 7
 }
 
 test "a person can read each failure" {

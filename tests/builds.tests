@@ -3,6 +3,7 @@ import callchain { CallGraph, Encoder, FunctionId, Plan, SiteId }
 import random
 import sim
 import tasks
+import ./example { shipped_plan }
 import ./plain { Source }
 import ./same_as_plain { any_source, plan_of }
 
@@ -55,6 +56,22 @@ test "two plans of one build accept each other's" {
   expect twin.code(encoder) == plan.code(encoder)
   expect twin.backtrace(encoder) == plan.backtrace(encoder)
   expect twin.describe(plan.backtrace(encoder)) == "in pay\n  from main at main:1"
+}
+
+test "a loaded plan is the same build, and so is one whose limit only changes its bytes" {
+  plan = shipped_plan(7)
+  limited = shipped_plan(7, max_paths: 99)
+  expect limited.save() != plan.save()
+  for same in [Plan.load(plan.save()), limited] {
+    expect plan.is_same_build(same) and same.is_same_build(plan)
+  }
+}
+
+test "a plan with another number, no number or a moved call isn't" {
+  plan = shipped_plan(7)
+  for other in [shipped_plan(8), shipped_plan(none), shipped_plan(7, line: 4)] {
+    expect not plan.is_same_build(other) and not other.is_same_build(plan)
+  }
 }
 
 type Change = name | label | caller | callee | indirectness | function | site | entry | release

@@ -117,6 +117,53 @@ test "a count of ten stays between two notes, and one of nine is left out" {
     == "in walk\n  from walk at r\n  (7 lines left out)\n  from main at m"
 }
 
+test "each stretch around two large counts has its own note" {
+  sites = sites_of("mrlr" + "l".repeat(10) + "rlrl" + "r".repeat(12) + "lrl")
+  expect walk_ends(sites, end_lines: 1) == """
+    in walk
+      from walk at l
+      (2 lines left out)
+      from walk at r
+      (the line above, 12 times in all)
+      (4 lines left out)
+      from walk at l
+      (the line above, 10 times in all)
+      (3 lines left out)
+      from main at m
+    """
+}
+
+test "one line between two large counts stays" {
+  sites = sites_of("mrlr" + "l".repeat(10) + "r" + "l".repeat(12) + "rlr")
+  expect walk_ends(sites, end_lines: 1) == """
+    in walk
+      from walk at r
+      (2 lines left out)
+      from walk at l
+      (the line above, 12 times in all)
+      from walk at r
+      from walk at l
+      (the line above, 10 times in all)
+      (3 lines left out)
+      from main at m
+    """
+}
+
+test "seven trips are listed and so left out, and eight are counted and stay" {
+  (seven, eight) = (sites_of("m" + "lr".repeat(7)), sites_of("m" + "lr".repeat(8)))
+  expect walk_ends(seven).lines().size == 16 and not walk_ends(seven).contains("times in all")
+  expect walk_ends(seven, end_lines: 1)
+    == "in walk\n  from walk at r\n  (13 lines left out)\n  from main at m"
+  expect walk_ends(eight, end_lines: 1) == walk_ends(eight)
+  expect walk_ends(eight) == """
+    in walk
+      from walk at r
+      from walk at l
+      (the 2 lines above, 8 times in all)
+      from main at m
+    """
+}
+
 test "a small count and its lines all stay if any of them is at an end" {
   expect walk_ends(sites_of("mlllrlrl"), end_lines: 2) == """
     in walk

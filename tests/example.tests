@@ -1,5 +1,5 @@
 // README.md's example, where main calls walk, and walk calls itself.
-import callchain { CallGraph, Encoder, FunctionId, Plan, Release, SiteId }
+import callchain { CallGraph, Encoder, FunctionId, PathLimit, Plan, Release, SiteId }
 
 pub fn example(release: Release? = none, line: Int = 3) -> Plan {
   var graph = CallGraph.new()
@@ -12,6 +12,18 @@ pub fn example(release: Release? = none, line: Int = 3) -> Plan {
 
 // In each release, main's call has moved to the line of that number.
 pub fn release_plan(number: Release) -> Plan { example(number, line: number) }
+
+// The plan of README.md's saving program, in which walk doesn't call itself.
+pub fn shipped_plan(
+  release: Release?,
+  line: Int = 3,
+  max_paths: PathLimit = Int.max_value(),
+) -> Plan {
+  var graph = CallGraph.new()
+  (main, walk) = (graph.add_function("main"), graph.add_function("walk"))
+  _ = graph.add_call(main, walk, "main.src:{line}")
+  Plan.new(graph, [main], max_paths, release)
+}
 
 // Returns an encoder with 499 recursive calls open.
 pub fn deep_in(plan: Plan) -> Encoder {
