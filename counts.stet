@@ -1,18 +1,22 @@
 // Chooses which of an outline's calls a description counts. It lists all the others.
+//
+// Where rounds overlap, giving all the calls to the first could leave the second a trip short. So a
+// search goes through the rounds from the outermost, and keeps the cheapest way to reach each place
+// where a round's count could end. The runs are then counted in whatever room is left.
 import ./call_graph { SiteId }
 import ./outline { Outline }
 import ./rounds { Stretch, rounds_in }
 
-// They're in order, don't overlap, and have only whole trips.
+// They're innermost first, as a description is. They don't overlap, and have only whole trips.
 internal fn stretches_to_count(outline: Outline) -> List<Stretch> {
-  var counted = List<Stretch>(), done: Size = 0
-  for round in reverse shared_out(outline) {
-    counted.append(runs_between(outline, done, round.start))
+  var counted = List<Stretch>(), end = outline.sites.size
+  for round in rounds_to_count(outline) {
+    for run in reverse runs_between(outline, round.end, end) { counted.push(run) }
     counted.push(round)
-    done = round.end
+    end = round.start
   }
 
-  counted.append(runs_between(outline, done, outline.sites.size))
+  for run in reverse runs_between(outline, 0, end) { counted.push(run) }
   counted
 }
 
@@ -44,85 +48,87 @@ fn Round.may_go_uncounted(self, start: Size) -> Bool {
   Stretch { ..@rest(start), end: @shared_from }.trips() < 2
 }
 
-// Listing the fewest calls comes first, and then taking the fewest lines. `minor` breaks a tie, and
-// is how many calls are counted as runs or as inner rounds.
-data Cost { listed: Int = 0, lines: Int = 0, minor: Int = 0 }
+// The fields are compared in order. Listing the fewest calls comes first, and then taking the
+// fewest lines. `in_lesser_counts` is how many calls are counted as runs or as inner rounds. It
+// breaks a tie so that a round never gives those a trip for no gain.
+data Cost { listed: Int = 0, lines: Int = 0, in_lesser_counts: Int = 0 }
 
 Cost is Ordered
 
-// One way to count the rounds so far, with its latest count and its cost up to that count's end.
-// `before` is which earlier choice it follows.
-data Choice { counted: Stretch, before: Size? = none, cost: Cost = Cost {} }
+fn Cost.with_count(self, counted: Stretch, is_lesser: Bool) -> Cost {
+  Cost {
+    listed: @listed,
+    lines: @lines + counted.period + 1,
+    in_lesser_counts: @in_lesser_counts + if is_lesser { counted.end - counted.start } else { 0 },
+  }
+}
 
-const no_choice = Choice { counted: Stretch { start: 0, end: 0, period: 1 } }
+// One way to describe the calls before `end`, which is where its last count ends. `last_count` is a
+// position in the search's list of counts. The defaults are for the start, before any call.
+data Choice { end: Size = 0, cost: Cost = Cost {}, last_count: Size? = none }
 
-// Returns the rounds' counts, innermost first. Where rounds overlap, giving all the calls to the
-// first could leave the second a trip short, so this shares them out at the least cost.
-fn shared_out(outline: Outline) -> List<Stretch> {
+// One way to count a round. Its cost covers all the calls up to its end, and `previous` is the
+// `last_count` of the choice that it follows.
+data Count { calls: Stretch, cost: Cost, previous: Size? }
+
+// Returns the calls that each counted round gets, innermost first.
+fn rounds_to_count(outline: Outline) -> List<Stretch> {
   rounds = rounds_in_order(outline.sites)
   if rounds.is_empty() { return [] }  // Most chains have none, and so need no costs.
 
-  var choices: List<Choice> = [no_choice], earlier = List<Choice>()
+  var choices: List<Choice> = [Choice {}], counts = List<Count>()
   for round in rounds {
-    counting = choices_for(outline, round, choices, edit earlier)
-    choices.retain(choice => round.may_go_uncounted(choice.counted.end))
-    choices.append(counting)
+    found = cheapest_counts(outline, round, choices)
+    choices.retain(choice => round.may_go_uncounted(choice.end))
+    for count in found {
+      choices.push(Choice { end: count.calls.end, cost: count.cost, last_count: counts.size })
+      counts.push(count)
+    }
   }
 
-  var best = choices.min_by(choice => cost_to(outline, choice, outline.sites.size))
+  best = choices.min_by(choice => cost_to(outline, choice, outline.sites.size))
     else panic("a round that has to be counted always can be")
-  var counted = List<Stretch>()
-  while best.before is some(before) {
-    counted.push(best.counted)
-    best = earlier[before]
+  var counted = List<Stretch>(), next = best.last_count
+  while next is some(at) {
+    counted.push(counts[at].calls)
+    next = counts[at].previous
   }
 
   counted
 }
 
-// Returns the best choice for each place where a round's count could end. Those that they follow
-// are added to `earlier`.
-fn choices_for(
-  outline: Outline,
-  round: Round,
-  so_far: [Choice],
-  edit earlier: List<Choice>,
-) -> List<Choice> {
-  var choices = List<Choice>()
-  for previous in so_far {
-    rest = round.rest(previous.counted.end)
+// Tries the round after each choice. Returns its cheapest count for each place where one could end.
+fn cheapest_counts(outline: Outline, round: Round, choices: [Choice]) -> List<Count> {
+  var cheapest = List<Count>()
+  for choice in choices {
+    rest = round.rest(choice.end)
     if rest.trips() < 2 { continue }
-    spent = cost_to(outline, previous, rest.start)
+    spent = cost_to(outline, choice, rest.start)
     for trips in reverse 2..=rest.trips() {
-      counted = rest.first(trips)
-      minor = spent.minor + if round.is_inner { trips * rest.period } else { 0 }
-      cost = Cost { listed: spent.listed, lines: spent.lines + rest.period + 1, minor }
-      choice = Choice { counted, before: earlier.size, cost }
-      if edit choices.first_where(other => other.counted.end == counted.end) is some(other) {
-        if choice.cost < other.cost { other = choice }
+      calls = rest.first(trips)
+      cost = spent.with_count(calls, is_lesser: round.is_inner)
+      count = Count { calls, cost, previous: choice.last_count }
+      if edit cheapest.first_where(other => other.calls.end == calls.end) is some(other) {
+        if count.cost < other.cost { other = count }
       } else {
-        choices.push(choice)
+        cheapest.push(count)
       }
 
-      if counted.end <= round.shared_from { break }
+      // A round gives up trips only for a later round's sake, and that now has all that it can use.
+      if calls.end <= round.shared_from { break }
     }
-
-    earlier.push(previous)
   }
 
-  choices
+  cheapest
 }
 
 // What a choice costs if no other round is counted before `end`.
 fn cost_to(outline: Outline, choice: Choice, end: Size) -> Cost {
-  runs = runs_between(outline, choice.counted.end, end)
-  in_runs = runs.sum(run => run.end - run.start)
-  listed = end - choice.counted.end - in_runs
-  Cost {
-    listed: choice.cost.listed + listed,
-    lines: choice.cost.lines + listed + runs.sum(run => run.period + 1),
-    minor: choice.cost.minor + in_runs,
-  }
+  runs = runs_between(outline, choice.end, end)
+  var cost = choice.cost
+  for run in runs { cost = cost.with_count(run, is_lesser: true) }
+  cost.listed += end - choice.end - runs.sum(run => run.end - run.start)
+  cost
 }
 
 // A run that isn't a round is still counted, wherever the rounds' counts leave room.

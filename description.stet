@@ -28,7 +28,7 @@ fn lines_of(chain: Backtrace) -> List<Line> {
   var outline = Outline.of(chain)
   var lines = List<Line>(), end = outline.sites.size
   lines.reserve(end)
-  for counted in reverse stretches_to_count(outline) {
+  for counted in stretches_to_count(outline) {
     times = counted.trips() + outline.take_middles(counted) / counted.period
     add_calls(edit lines, outline.sites[counted.end..end])
     add_calls(edit lines, outline.sites[counted.start..][..counted.period])
