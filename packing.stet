@@ -78,46 +78,13 @@ internal fn unpack(
   claim terminates
   claim if succeeds { result.build == build }
   claim every packed: Packed {
-    if packed.is_in(symbols, numbering, entries) {
+    if packed.is_in(bits_of(symbols), numbering, entries) {
       succeeds and result.entry == packed.entry and result.unfolded() == packed.calls(numbering)
     }
   }
 
-  var reader = Reader.new(symbols), path = List<Exit>()
-
-  var start = entries[read_choice(edit reader, entries.size)]
-  var chain = Backtrace.at(start, build)
-  spec var done = 0
-  loop {
-    invariant every packed: Packed {
-      if packed.is_in(symbols, numbering, entries) {
-        chain.entry == packed.entry
-          and packed.is_read_to(done, numbering, start, chain.unfolded(), reader.bits())
-      }
-    }
-
-    decreases reader.bits().size
-
-    spec (calls, bits) = (chain.unfolded(), reader.bits())
-    prove every packed: Packed {
-      if packed.is_in(symbols, numbering, entries) {
-        packed.goes_on(done, numbering, start, calls, bits)
-      }
-    } by {
-      next_piece_is_there(packed, done, numbering, start, calls, bits)
-    }
-
-    next = read_piece(edit reader, numbering, start, edit chain, edit path)
-    spec done += 1
-    prove every packed: Packed {
-      if packed.is_in(symbols, numbering, entries) {
-        packed.is_read_to(done, numbering, next, chain.unfolded(), reader.bits())
-      }
-    }
-
-    start = next else break
-  }
-
+  var reader = Reader.new(symbols)
+  chain = read_chain(edit reader, numbering, entries, build)
   if not reader.is_at_end() { fail DecodeError.no_match }
   chain
 }
@@ -134,16 +101,67 @@ internal fn packed_size(
   claim never panics
   claim terminates
 
-  var reader = Reader.new(symbols), path = List<Exit>()
-  var start = entries[read_choice(edit reader, entries.size)]
-  var chain = Backtrace.at(start, build)
-  loop {
-    decreases reader.bits().size
+  var reader = Reader.new(symbols)
+  _ = read_chain(edit reader, numbering, entries, build)
+  symbols.size - reader.rest.size
+}
 
-    start = read_piece(edit reader, numbering, start, edit chain, edit path) else break
+// Stops after the chain's last piece.
+inline fn read_chain(
+  edit reader: Reader,
+  numbering: Numbering,
+  entries: [FunctionId],
+  build: Build,
+) -> Backtrace {
+  proved require are_entries(entries, numbering)
+
+  spec all = (old reader).bits()
+  claim never panics
+  claim terminates
+  claim if succeeds { result.build == build }
+  claim every packed: Packed {
+    if packed.is_in(all, numbering, entries) {
+      succeeds
+        and result.entry == packed.entry
+        and result.unfolded() == packed.calls(numbering)
+        and is_padded(reader.bits(), [])
+    }
   }
 
-  symbols.size - reader.rest.size
+  var start = entries[read_choice(edit reader, entries.size)]
+  var chain = Backtrace.at(start, build), path = List<Exit>()
+  spec var done = 0
+  loop {
+    invariant every packed: Packed {
+      if packed.is_in(all, numbering, entries) {
+        chain.entry == packed.entry
+          and packed.is_read_to(done, numbering, start, chain.unfolded(), reader.bits())
+      }
+    }
+
+    decreases reader.bits().size
+
+    spec (calls, bits) = (chain.unfolded(), reader.bits())
+    prove every packed: Packed {
+      if packed.is_in(all, numbering, entries) {
+        packed.goes_on(done, numbering, start, calls, bits)
+      }
+    } by {
+      next_piece_is_there(packed, done, numbering, start, calls, bits)
+    }
+
+    next = read_piece(edit reader, numbering, start, edit chain, edit path)
+    spec done += 1
+    prove every packed: Packed {
+      if packed.is_in(all, numbering, entries) {
+        packed.is_read_to(done, numbering, next, chain.unfolded(), reader.bits())
+      }
+    }
+
+    start = next else break
+  }
+
+  chain
 }
 
 // Where this holds, a bit says whether the path is given as turns. Elsewhere even its first turn
@@ -625,11 +643,11 @@ internal spec fn Packed.is_whole(self, numbering: Numbering, entries: [FunctionI
 
 internal spec fn Packed.is_in(
   self,
-  symbols: [Symbol],
+  bits: [Bool],
   numbering: Numbering,
   entries: [FunctionId],
 ) -> Bool {
-  @is_whole(numbering, entries) and is_padded(bits_of(symbols), @bits(numbering, entries))
+  @is_whole(numbering, entries) and is_padded(bits, @bits(numbering, entries))
 }
 
 internal spec fn can_be_packed(numbering: Numbering, running: Encoder) -> Bool {
