@@ -1,11 +1,10 @@
 // Holds a plan for each release, so that a desk can expand a code from any of them.
 import ./backtrace { Backtrace }
-import ./bits { Symbol }
-import ./callchain { Plan, release_of }
+import ./callchain { Plan }
 import ./lines { EndLines }
-import ./packing { packed_size, unpack }
 import ./release_tag { Release }
-import ./spelling { ReleaseError, checked_sizes, read_symbols }
+import ./run_on { begins_with_code }
+import ./spelling { ReleaseError, read_release, read_symbols }
 
 pub type Archive { plans: Map<Release, Plan> = Map() }
   claim every release, plan in @plans { plan.release == release }
@@ -73,36 +72,16 @@ pub fn Archive.add(edit self, take plan: Plan) fails AddError {
 
 // `end_lines` shortens the description as in `Plan.describe`. The backtrace is always whole.
 pub fn Archive.expand(self, code: Str, end_lines: EndLines? = none) -> Expansion fails ExpandError {
-  release = release_of(code) catch e {
-    match e {
-      :bad_character(c) => fail ExpandError.bad_character(c)
-      :misheard => fail ExpandError.misheard
-    }
+  symbols = read_symbols(code) catch e { fail ExpandError.bad_character(e.character) }
+  release = read_release(symbols) else fail ExpandError.misheard
+  @expand_as(release, code, end_lines) catch e {
+    fail if begins_with_code(symbols, self) { ExpandError.misheard } else { e }
   }
+}
 
-  plan = @plan(release) else fail @misheard_or(:unknown_release(release), code)
-  chain = plan.decode(code) catch _ { fail @misheard_or(:another_build(release), code) }
+// Takes all of the text to be one code from this release.
+fn Archive.expand_as(self, release: Release, code: Str, end_lines: EndLines?) -> Expansion {
+  plan = @plan(release) else fail ExpandError.unknown_release(release)
+  chain = plan.decode(code) catch _ { fail ExpandError.another_build(release) }
   Expansion { release, description: plan.describe(chain, end_lines), backtrace: chain }
-}
-
-// Two codes given as one pass the last tag's check, so its number says nothing about them.
-fn Archive.misheard_or(self, otherwise: ExpandError, text: Str) -> ExpandError {
-  claim never panics
-  claim terminates
-
-  symbols = read_symbols(text) catch e { return :bad_character(e.character) }
-  for release, sizes in checked_sizes(symbols, number => @plan(number)?.seed) {
-    if @plan(release) is some(plan) and unpacks_any(plan, symbols, sizes) { return :misheard }
-  }
-
-  otherwise
-}
-
-// Whether the symbols are a chain if they're cut to one of these sizes. A forged text may have any
-// number of those, so this tries only the one where the chain ends.
-fn unpacks_any(plan: Plan, symbols: [Symbol], sizes: [Size]) -> Bool {
-  needed = packed_size(plan.numbering, plan.entries, plan.build, symbols) catch _ { return false }
-  size = sizes.first_where(each => each >= needed) else return false
-  _ = unpack(plan.numbering, plan.entries, plan.build, symbols[..size]) catch _ { return false }
-  true
 }

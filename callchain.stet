@@ -9,6 +9,7 @@ pub module
 
 import ./archive
 import ./backtrace
+import ./bits { Symbol }
 import ./build_seed { Build, build_of, seed_of }
 import ./call_graph
 import ./description
@@ -22,7 +23,7 @@ import ./pieces { calls_of_pieces, pieces_of }
 import ./release_tag
 import ./saved_plan
 import ./segments { calls_in, is_chain }
-import ./spelling { Seed }
+import ./spelling { RunningCrc, Seed }
 import ./steps { Steps, is_step_of, takes_exit }
 
 pub type CallGraph = call_graph.CallGraph
@@ -198,7 +199,20 @@ pub fn Plan.decode(self, code: Str) -> Backtrace fails DecodeError {
   claim terminates
   claim if succeeds { result.build == @build }
 
-  packing.unpack(@numbering, @entries, @build, spelling.unspell(code, @seed, @release))
+  @unpack(spelling.unspell(code, @seed, @release))
+}
+
+// A code's payload is its symbols without the check and the tag.
+internal inline fn Plan.unpack(self, payload: [Symbol]) -> Backtrace fails DecodeError {
+  packing.unpack(@numbering, @entries, @build, payload)
+}
+
+// Returns none unless the symbols so far pass this build's check.
+internal fn Plan.payload_size(self, crc: RunningCrc) -> Size? { crc.payload_size(@seed) }
+
+// Returns how many symbols the chain at the start of these reaches into, if there is one.
+internal fn Plan.chain_size(self, symbols: [Symbol]) -> Int? {
+  packing.packed_size(@numbering, @entries, @build, symbols) catch _ { return none }
 }
 
 // Returns the number of the release that a code is from, with no plan at hand. It reads the

@@ -38,36 +38,24 @@ internal fn read_tag(symbols: [Symbol]) -> Release? {
   claim never panics
   claim result == release_in(symbols)
 
-  if symbols.size < tag_size or remainder_of(symbols) != 1 { return none }
-  release_at_end(symbols)
+  RunningTag { remainder: remainder_of(symbols) }.read(symbols)
 }
 
-// `at` is how many symbols come before it.
-internal data Tag { at: Size, release: Release }
+// A tag's check of all the symbols that have been added.
+internal type RunningTag { remainder: Remainder = 1 }
 
-// Finds each tag that would pass its check if the symbols ended with it.
-internal fn tags_in(symbols: [Symbol]) -> List<Tag> {
-  claim never panics
-  claim are_in_order(result, symbols.size)
+internal fn RunningTag.new() -> RunningTag { RunningTag {} }
 
-  var tags = List<Tag>(), remainder: Remainder = 1
-  for at, symbol in symbols {
-    invariant are_in_order(tags, at - tag_size)
-
-    remainder = divide(remainder, symbol)
-    if remainder == 1
-        and at + 1 >= tag_size
-        and release_at_end(symbols[..at + 1]) is some(release) {
-      tags.push(Tag { at: at + 1 - tag_size, release })
-    }
-  }
-
-  tags
+internal inline fn RunningTag.add(edit self, symbol: Symbol) {
+  @remainder = divide(@remainder, symbol)
 }
 
-fn release_at_end(symbols: [Symbol]) -> Release? {
+// Returns what `read_tag` would for those symbols, in constant time.
+internal inline fn RunningTag.read(self, added: [Symbol]) -> Release? {
+  if @remainder != 1 or added.size < tag_size { return none }
+
   var tag = 0
-  for symbol in symbols.last_items(tag_size) { tag = tag * base + symbol }
+  for symbol in added.last_items(tag_size) { tag = tag * base + symbol }
   Release.of(tag / modulus)
 }
 
@@ -85,12 +73,6 @@ inline fn divide(remainder: Remainder, symbol: Symbol) -> Remainder {
 }
 
 // The claims above are written in terms of these definitions.
-
-internal spec fn are_in_order(tags: [Tag], limit: Int) -> Bool {
-  every place, tag in tags {
-    tag.at <= limit and (place == 0 or tags[place - 1].at <= tag.at)
-  }
-}
 
 internal spec fn release_in(symbols: [Symbol]) -> Release? {
   if symbols.size < tag_size or long_division(symbols) != 1 { return none }

@@ -11,7 +11,7 @@ part proofs/spelling
 
 import unicode
 import ./bits { Symbol, Writer, bits_of, field_splits, is_padded, low_symbol, symbol_bits }
-import ./release_tag { Release, add_tag, read_tag, release_in, tag_size, tags_in }
+import ./release_tag { Release, add_tag, read_tag, release_in, tag_size }
 
 const alphabet = "0123456789ABCDEFGHJKMNPQRSTVWXYZ"
 const group_size = 4
@@ -117,34 +117,31 @@ internal fn release_of(code: Str) -> Release fails ReleaseError {
   }
 
   symbols = read_symbols(code) catch e { fail ReleaseError.bad_character(e.character) }
-  if not is_code_size(symbols.size - tag_size) { fail ReleaseError.misheard }
-  read_tag(symbols) else fail ReleaseError.misheard
+  read_release(symbols) else fail ReleaseError.misheard
 }
 
-// Finds each beginning of the symbols that passes both of a numbered code's checks. Returns how
-// many symbols come before those checks, for each release and in order.
-internal fn checked_sizes(
-  symbols: [Symbol],
-  seed_of: pure fn(Release) -> Seed?,
-) -> Map<Release, List<Size>> {
-  claim every _, sizes in result {
-    every size in sizes { size <= symbols.size }
-  }
+// Returns none if the code that has these symbols was misheard.
+internal fn read_release(symbols: [Symbol]) -> Release? {
+  if is_code_size(symbols.size - tag_size) { read_tag(symbols) } else { none }
+}
 
-  // A CRC is what the symbols leave with no seed, plus the seed shifted past them. So one pass
-  // serves every release.
-  var found = Map<Release, List<Size>>(), unseeded: Seed = 0, shift: Seed = 1, done: Size = 0
-  for tag in tags_in(symbols) {
-    seed = seed_of(tag.release) else continue
-    unseeded = checksum(symbols[done..tag.at], unseeded)
-    for _ in done..tag.at { shift = divide(shift, 0) }
-    done = tag.at
-    if is_code_size(done) and unseeded == multiply(seed, shift) {
-      found.get_or_insert(tag.release, []).push(done - check_size)
-    }
-  }
+// The CRC of a text's first `size` symbols, under every seed at once. A CRC is what the symbols
+// leave with no seed, plus the seed shifted past them.
+internal type RunningCrc { internal readonly size: Size = 0, unseeded: Seed = 0, shift: Seed = 1 }
 
-  found
+internal fn RunningCrc.new() -> RunningCrc { RunningCrc {} }
+
+// Takes a longer beginning of the same text, and reads only the symbols that are new.
+internal fn RunningCrc.catch_up(edit self, beginning: [Symbol]) {
+  @unseeded = checksum(beginning[@size..], @unseeded)
+  for _ in @size..beginning.size { @shift = divide(@shift, 0) }
+  @size = beginning.size
+}
+
+// If the symbols so far end with their own check under this seed, returns how many come before it.
+internal fn RunningCrc.payload_size(self, seed: Seed) -> Size? {
+  if not is_code_size(@size) or @unseeded != multiply(seed, @shift) { return none }
+  @size - check_size
 }
 
 // Whether a code can have this many symbols, apart from any tag.
