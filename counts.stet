@@ -11,13 +11,19 @@ import ./rounds { Stretch, rounds_in }
 internal fn stretches_to_count(outline: Outline) -> List<Stretch> {
   var counted = List<Stretch>(), end = outline.sites.size
   for round in rounds_to_count(outline) {
-    for run in reverse runs_between(outline, round.end, end) { counted.push(run) }
+    add_runs(edit counted, runs_between(outline, round.end, end))
     counted.push(round)
     end = round.start
   }
 
-  for run in reverse runs_between(outline, 0, end) { counted.push(run) }
+  add_runs(edit counted, runs_between(outline, 0, end))
   counted
+}
+
+// Runs are found outermost first, so that each count begins at the earliest call that it can.
+inline fn add_runs(edit counted: List<Stretch>, take runs: List<Stretch>) {
+  runs.reverse()
+  counted.append(runs)
 }
 
 // `is_inner` says that it's inside another round. Its calls from `shared_from` on also fit a round
