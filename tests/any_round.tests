@@ -1,9 +1,9 @@
 // Chains that have any rounds, with any calls around them, in programs that are full of cycles.
 import callchain { Call, Encoder, FunctionId, Plan, SiteId }
 import random
-import ./descriptions { blocks_in, unfolded }
+import ./blocks { blocks_in, unfolded }
 import ./plain { Repeat, Segment, Site, Source }
-import ./same_as_plain { expect_same_lines, plan_of }
+import ./sources { expect_same_lines, plan_of }
 
 // Function 0 is the entry, and each function calls the next, in a ring.
 fn any_knot(edit rng: random.Rng) -> Source {

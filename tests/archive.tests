@@ -1,7 +1,8 @@
 import callchain {
   AddError, Archive, CallGraph, ExpandError, Expansion, FunctionId, Plan, Release, release_of,
 }
-import ./example { deep_code, deep_in, example, release_plan, shipped_plan, slips_of }
+import ./example { deep_code, deep_in, example, release_plan, shipped_plan }
+import ./slips { slips_of }
 
 const numbers: List<Release> = List.filled_by(500, at => Release(at + 1))
 

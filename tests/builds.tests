@@ -5,7 +5,7 @@ import sim
 import tasks
 import ./example { shipped_plan }
 import ./plain { Source }
-import ./same_as_plain { any_source, plan_of }
+import ./sources { any_source, plan_of }
 
 // main calls the first function at main:1, and the second at main:2.
 fn shop(first: Str, second: Str) -> Plan {

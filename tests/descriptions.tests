@@ -1,19 +1,8 @@
 // How a description counts the calls that are made again and again.
 import callchain { CallGraph, Plan }
+import ./blocks { Block, blocks_in, unfolded }
 import ./programs { Machine, Program }
-import ./walk { encoder_after, sites_of, walk_plan }
-
-fn is_a_walk(calls: Str) -> Bool {
-  calls.starts_with("m") and calls.bytes[1..].all(call => call is 'l' | 'r')
-}
-
-// Describes a chain of the walk's at the desk, from its code.
-pub fn described(calls: Str) -> Text {
-  require is_a_walk(calls)
-
-  plan = walk_plan()
-  plan.describe(plan.decode(plan.code(encoder_after(plan, sites_of(calls)))))
-}
+import ./walk { described, encoder_after, summary }
 
 test "a count includes the first trip into a recursion" {
   var graph = CallGraph.new()
@@ -44,19 +33,6 @@ test "a short streak is counted once a segment repeats" {
       from walk at l
       from main at m
     """
-}
-
-// Writes a description of the walk outermost first, as in "m(lr)10r".
-pub fn summary(calls: Str) -> Text {
-  require is_a_walk(calls)
-
-  blocks = blocks_in(described(calls))
-  blocks[1..].reversed()
-    .map(block => {
-      trip = block.lines.reversed().map(line => line.last_bytes(1)).join("")
-      if block.times == 1 { trip } else { "({trip}){block.times}" }
-    })
-    .join("")
 }
 
 test "a round is counted from its first call, and the rest of a trip is listed" {
@@ -144,32 +120,6 @@ test "the innermost call joins its site's count, even if it reached another func
   for callee in [main, main, main, last] { encoder.enter(plan.step_to(hook, callee)) }
   expect plan.describe(plan.backtrace(encoder))
     == "in last\n  from main at main:1\n  (the line above, 4 times in all)"
-}
-
-// A line that's listed, or some lines and their count.
-pub data Block { lines: List<Text>, times: Int = 1 }
-
-// Reads a description, innermost first.
-pub fn blocks_in(description: Str) -> List<Block> {
-  var blocks = List<Block>()
-  for line in description.lines() {
-    (what, count) = (line.strip_prefix("  (the ") else "").cut_text(" above, ")
-    times = count?.cut(' ').0.to_int() else {
-      blocks.push(Block { lines: [line] })
-      continue
-    }
-
-    size = if what == "line" { 1 } else { what.trim_suffix(" lines").to_int() else panic("a size") }
-    trip = blocks.split_off(blocks.size - size)
-    expect times >= 2 and trip.all(block => block.times == 1)
-    blocks.push(Block { lines: trip.flat_map(block => block.lines), times })
-  }
-
-  blocks
-}
-
-pub fn unfolded(blocks: [Block]) -> List<Text> {
-  blocks.flat_map(block => block.lines.repeat(block.times))
 }
 
 // The description has every call in order, and no count has a whole trip of its own beside it.

@@ -1,7 +1,7 @@
 // Descriptions that show just their ends.
 import callchain { Archive, CallGraph, EndLines, Plan, Release, SiteId }
-import ./descriptions { blocks_in }
-import ./example { slips_of }
+import ./blocks { blocks_in }
+import ./slips { slips_of }
 import ./walk { encoder_after, sites_of, walk_plan }
 
 // Each function calls the next, f0 at s0 and so on. The sites in `broken` have a line break.

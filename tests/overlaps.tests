@@ -1,7 +1,8 @@
 // How a description shares out the calls that fit more than one round.
 import random
-import ./descriptions { Block, blocks_in, described, summary, unfolded }
+import ./blocks { Block, blocks_in, unfolded }
 import ./plain { Stretch }
+import ./walk { described, summary }
 
 // Every round of up to seven turns that isn't a shorter one repeated.
 fn short_rounds() -> List<Text> {

@@ -2,7 +2,8 @@
 import callchain { Release, ReleaseError, release_of }
 import sim
 import tasks
-import ./example { deep_code, deep_in, example, release_plan, slips_of }
+import ./example { deep_code, deep_in, example, release_plan }
+import ./slips { slips_of }
 import ./walk { encoder_after, sites_of, walk_plan }
 
 test "a plan with no number has the code that it always had" {

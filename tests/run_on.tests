@@ -3,7 +3,7 @@ import callchain { Archive, FunctionId, Plan, Release, SiteId, release_of }
 import random
 import ./example { example }
 import ./plain { Source }
-import ./same_as_plain { any_source, plan_of }
+import ./sources { any_source, plan_of }
 import ./walk { encoder_after }
 
 // The archive has releases 1 and 2, each with its call at line 1.

@@ -1,6 +1,25 @@
-// Codes that are read out with a character too few or too many.
+// Codes that are read out with one slip, such as a character too few or too many.
 import callchain { Plan }
 import ./walk { encoder_after, sites_of, walk_plan }
+
+// Returns the code with each character replaced, dropped or added, and each two neighbors swapped.
+pub fn slips_of(code: Str) -> List<Text> {
+  said = code.replace("-", "")
+  var slips = List<Text>()
+  for at in 0..=said.size {
+    (before, after) = (said[..at], said[at..])
+    for other in "0123456789ABCDEFGHJKMNPQRSTVWXYZ".chars {
+      slips.push("{before}{other}{after}")
+      if after.size >= 1 { slips.push("{before}{other}{after[1..]}") }
+    }
+
+    if after.size >= 1 { slips.push("{before}{after[1..]}") }
+    if after.size >= 2 { slips.push("{before}{after[1..2]}{after[..1]}{after[2..]}") }
+  }
+
+  slips.retain(heard => heard != said)
+  slips
+}
 
 fn expect_drops_and_additions_are_refused(plan: Plan, code: Str) {
   for at in 0..=code.size {

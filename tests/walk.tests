@@ -1,5 +1,6 @@
 // The walk is a program where main calls walk at the site m, and walk calls itself at l and at r.
 import callchain { CallGraph, Encoder, FunctionId, Plan, Release, SiteId }
+import ./blocks { blocks_in }
 
 const labels = "mlr"
 
@@ -21,4 +22,29 @@ pub fn encoder_after(plan: Plan, sites: [SiteId]) -> Encoder {
   var encoder = plan.encoder(FunctionId(0))
   for site in sites { encoder.enter(plan.step(site)) }
   encoder
+}
+
+fn is_a_walk(calls: Str) -> Bool {
+  calls.starts_with("m") and calls.bytes[1..].all(call => call is 'l' | 'r')
+}
+
+// Describes a chain of the walk's at the desk, from its code.
+pub fn described(calls: Str) -> Text {
+  require is_a_walk(calls)
+
+  plan = walk_plan()
+  plan.describe(plan.decode(plan.code(encoder_after(plan, sites_of(calls)))))
+}
+
+// Writes a description of the walk outermost first, as in "m(lr)10r".
+pub fn summary(calls: Str) -> Text {
+  require is_a_walk(calls)
+
+  blocks = blocks_in(described(calls))
+  blocks[1..].reversed()
+    .map(block => {
+      trip = block.lines.reversed().map(line => line.last_bytes(1)).join("")
+      if block.times == 1 { trip } else { "({trip}){block.times}" }
+    })
+    .join("")
 }
