@@ -1,4 +1,5 @@
 import callchain { CallGraph, Encoder, FunctionId, Plan, SiteId }
+import ./example { example }
 import ./programs { Machine, Program, Room, Site }
 
 // Visits every chain that goes on from this one by up to `depth` calls, while `codes` has room.
@@ -50,18 +51,8 @@ test "no two chains share a code, in any program" (program: Program) {
   expect codes.size >= 2
 }
 
-// Site 0 is main's call of walk, and site 1 is walk's call of itself.
-fn walker(label: Str = "walk:1") -> Plan {
-  var graph = CallGraph.new()
-  main = graph.add_function("main")
-  walk = graph.add_function("walk")
-  _ = graph.add_call(main, walk, "main:1")
-  _ = graph.add_call(walk, walk, label)
-  Plan.new(graph, [main])
-}
-
 test "a deep recursion has a short code, which still says how deep it was" {
-  plan = walker()
+  plan = example()
   var encoder = plan.encoder(FunctionId(0))
   encoder.enter(plan.step(SiteId(0)))
   for _ in 0..100_000 { encoder.enter(plan.step(SiteId(1))) }
@@ -71,20 +62,20 @@ test "a deep recursion has a short code, which still says how deep it was" {
   expect plan.decode(code).calls().count() == 100_001
   expect plan.describe(plan.decode(code)) == """
     in walk
-      from walk at walk:1
+      from walk at walk.src:9
       (the line above, 100000 times in all)
-      from main at main:1
+      from main at main.src:3
     """
 }
 
 test "a build in which only a line has moved refuses the code" {
-  code = walker().code(walker().encoder(FunctionId(0)))
-  expect walker().decode(code) succeeds
-  expect walker("walk:2").decode(code) fails :no_match
+  code = example().code(example().encoder(FunctionId(0)))
+  expect example().decode(code) succeeds
+  expect example(line: 4).decode(code) fails :no_match
 }
 
 test "a pasted code is read, whatever its hyphen has turned into" {
-  plan = walker()
+  plan = example()
   var encoder = plan.encoder(FunctionId(0))
   for site in [0] + [1].repeat(500) { encoder.enter(plan.step(SiteId(site))) }
 

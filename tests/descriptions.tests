@@ -1,18 +1,13 @@
 // How a description counts the calls that are made again and again.
 import callchain { CallGraph, Plan }
 import ./blocks { Block, blocks_in, unfolded }
+import ./example { deep_code, example }
 import ./programs { Machine, Program }
-import ./walk { described, encoder_after, summary }
+import ./walk { described, summary }
 
 test "a count includes the first trip into a recursion" {
-  var graph = CallGraph.new()
-  main = graph.add_function("main")
-  walk = graph.add_function("walk")
-  first = graph.add_call(main, walk, "main.src:3")
-  again = graph.add_call(walk, walk, "walk.src:9")
-  plan = Plan.new(graph, [main])
-  code = plan.code(encoder_after(plan, [first] + [again].repeat(499)))
-  expect plan.describe(plan.decode(code)) == """
+  plan = example()
+  expect plan.describe(plan.decode(deep_code(plan))) == """
     in walk
       from walk at walk.src:9
       (the line above, 499 times in all)

@@ -1,5 +1,6 @@
 import callchain { Call, CallGraph, Encoder, FunctionId, Plan, TooManyCalls }
 import ./programs { Machine, Program }
+import ./walk { encoder_after, sites_of, walk_plan }
 
 test "a chain with no recursion is one number" {
   var graph = CallGraph.new()
@@ -71,25 +72,17 @@ test "a limit that's too small for one function's calls is refused" {
 }
 
 test "unwinding crosses segments, and the surviving frame can call and return again" {
-  var graph = CallGraph.new()
-  main = graph.add_function("main")
-  walk = graph.add_function("walk")
-  start = graph.add_call(main, walk, "main:1")
-  left = graph.add_call(walk, walk, "walk:1")
-  right = graph.add_call(walk, walk, "walk:2")
-  plan = Plan.new(graph, [main])
-
-  var encoder = plan.encoder(main)
-  for site in [start, left] { encoder.enter(plan.step(site)) }
+  plan = walk_plan()
+  var encoder = encoder_after(plan, sites_of("ml"))
   mark = encoder.mark()
   for _ in 0..2 {
-    for site in [left, right, right] { encoder.enter(plan.step(site)) }
+    for site in sites_of("lrr") { encoder.enter(plan.step(site)) }
     encoder.unwind(mark)
-    expect plan.backtrace(encoder).calls().map(call => call.site) == [start, left]
+    expect plan.backtrace(encoder).calls().map(call => call.site) == sites_of("ml")
   }
 
-  for site in [left, start] { encoder.leave(plan.step(site)) }
-  expect encoder == plan.encoder(main)
+  for site in sites_of("lm") { encoder.leave(plan.step(site)) }
+  expect encoder == plan.encoder(FunctionId(0))
 }
 
 // The number after `unwind` picks the frame that survives.

@@ -259,15 +259,6 @@ fn plain_ends(whole: Str, kept: Int) -> Text {
   shown.join("\n")
 }
 
-// The walk, with some more text after each name and label.
-fn walk_with(suffix: Str) -> Plan {
-  var graph = CallGraph.new()
-  (main, walk) = (graph.add_function("main{suffix}"), graph.add_function("walk{suffix}"))
-  _ = graph.add_call(main, walk, "m{suffix}")
-  for label in ["l", "r"] { _ = graph.add_call(walk, walk, "{label}{suffix}") }
-  Plan.new(graph, [main])
-}
-
 // Some turns, and how many times to make them.
 type Turn = l | r
 data Burst { turns: List<Turn>, trips: Int } where turns.size <= 6, 1 <= trips <= 12
@@ -280,7 +271,7 @@ fn sites_in(bursts: Bursts) -> List<SiteId> {
 
 test "any description's ends are the plain version's, whatever its names are" (bursts: Bursts) {
   suffix = each("", "\n", "\r\n\u{e9}", "\n  from walk at l", "\n  (2 lines left out)")
-  (marked, plan) = (walk_with("#"), walk_with(suffix))
+  (marked, plan) = (walk_plan(suffix: "#"), walk_plan(suffix: suffix))
   sites = sites_in(bursts)
   whole = marked.describe(marked.backtrace(encoder_after(marked, sites)))
   chain = plan.backtrace(encoder_after(plan, sites))

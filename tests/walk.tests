@@ -4,12 +4,13 @@ import ./blocks { blocks_in }
 
 const labels = "mlr"
 
-pub fn walk_plan(release: Release? = none) -> Plan {
+// `suffix` goes after each name and label.
+pub fn walk_plan(release: Release? = none, suffix: Str = "") -> Plan {
   var graph = CallGraph.new()
-  main = graph.add_function("main")
-  walk = graph.add_function("walk")
-  _ = graph.add_call(main, walk, "m")
-  for label in ["l", "r"] { _ = graph.add_call(walk, walk, label) }
+  main = graph.add_function("main{suffix}")
+  walk = graph.add_function("walk{suffix}")
+  _ = graph.add_call(main, walk, "m{suffix}")
+  for label in ["l", "r"] { _ = graph.add_call(walk, walk, "{label}{suffix}") }
   Plan.new(graph, [main], release: release)
 }
 
