@@ -2,8 +2,9 @@
 import callchain { Call, Encoder, FunctionId, Plan, SiteId }
 import random
 import ./blocks { blocks_in, unfolded }
+import ./helpers { characters_in }
 import ./plain { Repeat, Segment, Site, Source }
-import ./sources { expect_same_lines, plan_of }
+import ./sources { expect_same_reading, plan_of }
 
 // Function 0 is the entry, and each function calls the next, in a ring.
 fn any_knot(edit rng: random.Rng) -> Source {
@@ -78,7 +79,7 @@ fn Sample.characters(self, trips: Int) -> Int {
   code = @plan.code(@encoder(trips))
   expect @plan.decode(code).calls().list() == @calls(trips)
   expect @plan.decode(code) == @plan.backtrace(@encoder(trips))
-  code.size - code.count("-")
+  characters_in(code)
 }
 
 fn lines_of(calls: [Call]) -> List<Text> {
@@ -122,15 +123,7 @@ test "a forged code with rounds is refused or read as the plain version has it" 
     var forged = copy bits
     edit bit = forged[rng.below(forged.size)]
     bit = not bit
-    code = slow.spell(forged)
-    pieces = slow.unpack(plain.padded(forged)) catch _ {
-      expect sample.plan.decode(code) fails :no_match
-      continue
-    }
-
-    chain = sample.plan.decode(code)
-    expect chain.runs == slow.runs(pieces)
-    expect_same_lines(sample.plan.describe(chain), slow.describe(pieces))
+    expect_same_reading(sample.plan, slow, forged)
   }
 }
 
@@ -205,8 +198,7 @@ fn Sample.characters_for_a_million(self) -> Int {
     else => panic("one more trip changes only a number")
   }
 
-  code = slow.spell(slow.pack(pieces))
-  code.size - code.count("-")
+  characters_in(slow.spell(slow.pack(pieces)))
 }
 
 test "a million trips add little to a code, even where rounds overlap" (seed: u32) {

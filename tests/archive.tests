@@ -2,14 +2,13 @@ import callchain {
   AddError, Archive, CallGraph, ExpandError, Expansion, FunctionId, Plan, Release, release_of,
 }
 import ./example { deep_code, deep_in, example, release_plan, shipped_plan }
+import ./helpers { archive_of }
 import ./slips { slips_of }
 
 const numbers: List<Release> = List.filled_by(500, at => Release(at + 1))
 
-fn archive_of(releases: [Release]) -> Archive {
-  var archive = Archive.new()
-  for release in releases { archive.add(Plan.load(release_plan(release).save())) }
-  archive
+fn archive_of_releases(releases: [Release]) -> Archive {
+  archive_of(releases.map(release => release_plan(release)))
 }
 
 fn expansion_by(plan: Plan) -> Expansion {
@@ -19,7 +18,7 @@ fn expansion_by(plan: Plan) -> Expansion {
 }
 
 test "each of 500 releases' codes gives its own chain, whichever were added first" {
-  archive = archive_of(each(numbers, numbers.reversed()))
+  archive = archive_of_releases(each(numbers, numbers.reversed()))
   for number in numbers {
     plan = release_plan(number)
     found = archive.expand(deep_code(plan))
@@ -30,7 +29,7 @@ test "each of 500 releases' codes gives its own chain, whichever were added firs
 
 test "any one slip in those codes is misheard, whatever the archive has" {
   set_time_limit(120s)
-  (full, empty) = (archive_of(numbers), Archive.new())
+  (full, empty) = (archive_of_releases(numbers), Archive.new())
   for number in numbers {
     for heard in slips_of(deep_code(release_plan(number))) {
       expect full.expand(heard) fails :misheard
@@ -41,7 +40,7 @@ test "any one slip in those codes is misheard, whatever the archive has" {
 }
 
 test "an empty text is misheard, and a U is a bad character" {
-  archive = archive_of(numbers[..each(0, 7)])
+  archive = archive_of_releases(numbers[..each(0, 7)])
   expect archive.expand("") fails :misheard
   expect archive.expand(deep_code(release_plan(7)) + "U") fails :bad_character('U')
 }
@@ -51,11 +50,11 @@ test "case, spaces, dashes and look-alike letters are forgiven" {
   code = deep_code(plan)
   expect code.has('0') and code.has('1')
   typed = code.replace("0", "O").replace("1", each("I", "L")).replace("-", each(" ", "\u{2014}"))
-  expect archive_of([10]).expand(typed.lower_ascii()) == expansion_by(plan)
+  expect archive_of_releases([10]).expand(typed.lower_ascii()) == expansion_by(plan)
 }
 
 test "a missing release can be added, and then can't be replaced" {
-  var archive = archive_of(numbers.filter(number => number != 102))
+  var archive = archive_of_releases(numbers.filter(number => number != 102))
   (plan, rival) = (release_plan(102), example(102, line: 999))
   expect archive.expand(deep_code(plan)) fails :unknown_release(102)
   expect archive.plan(102) is none
@@ -71,7 +70,7 @@ test "a missing release can be added, and then can't be replaced" {
 }
 
 test "a limit that cuts the same calls is the same build, and one that cuts others isn't" {
-  var archive = archive_of([7])
+  var archive = archive_of_releases([7])
   plan = release_plan(7)
   archive.add(Plan.new(plan.graph, [FunctionId(0)], 3, 7))
   expect archive.add(Plan.new(plan.graph, [FunctionId(0)], 2, 7)) fails :release_taken(7)
@@ -124,7 +123,7 @@ test "two codes given as one are misheard" {
 }
 
 test "so is each of 500 releases' codes, if it's repeated or another follows it" {
-  archive = archive_of(numbers)
+  archive = archive_of_releases(numbers)
   unknown = deep_code(release_plan(501))
   for number in numbers {
     code = deep_code(release_plan(number))

@@ -1,5 +1,6 @@
 import callchain { CallGraph, Encoder, FunctionId, Plan, SiteId }
 import ./example { example }
+import ./helpers { characters_in }
 import ./programs { Machine, Program, Room, Site }
 
 // Visits every chain that goes on from this one by up to `depth` calls, while `codes` has room.
@@ -58,7 +59,7 @@ test "a deep recursion has a short code, which still says how deep it was" {
   for _ in 0..100_000 { encoder.enter(plan.step(SiteId(1))) }
 
   code = plan.code(encoder)
-  expect code.replace("-", "").size == 12
+  expect characters_in(code) == 12
   expect plan.decode(code).calls().count() == 100_001
   expect plan.describe(plan.decode(code)) == """
     in walk
@@ -121,7 +122,7 @@ test "a chain in a graph with 2^200 paths takes four segments" {
 
 test "a shallow chain has a short code, and no code of one segment is over 16 characters" {
   plan = ladder(62)
-  sizes = List.filled_by(63, depth => plan.code(descend(plan, depth)).replace("-", "").size)
+  sizes = List.filled_by(63, depth => characters_in(plan.code(descend(plan, depth))))
   expect sizes[3] == 6 and sizes.is_sorted() and sizes[62] == 16
 }
 

@@ -1,6 +1,7 @@
 import callchain { Call, CallGraph, Encoder, FunctionId, Plan, TooManyCalls }
+import ./helpers { encoder_after }
 import ./programs { Machine, Program }
-import ./walk { encoder_after, sites_of, walk_plan }
+import ./walk { sites_of, walk_plan }
 
 test "a chain with no recursion is one number" {
   var graph = CallGraph.new()

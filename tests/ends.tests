@@ -1,8 +1,9 @@
 // Descriptions that show just their ends.
-import callchain { Archive, CallGraph, EndLines, Plan, Release, SiteId }
+import callchain { CallGraph, EndLines, Plan, Release, SiteId }
 import ./blocks { blocks_in }
+import ./helpers { archive_of, encoder_after }
 import ./slips { slips_of }
-import ./walk { encoder_after, sites_of, walk_plan }
+import ./walk { sites_of, walk_plan }
 
 // Each function calls the next, f0 at s0 and so on. The sites in `broken` have a line break.
 fn ladder(size: Size = 10, release: Release? = none, broken: [Int] = []) -> Plan {
@@ -211,20 +212,14 @@ test "a plan and an archive both show an interpreter's runaway recursion" {
       (2 lines left out)
       from main at main:3
     """
-  expect archive_of(plan).expand(code, end_lines: 1).description
+  expect archive_of([plan]).expand(code, end_lines: 1).description
     == plan.describe(chain, end_lines: 1)
-}
-
-fn archive_of(plan: Plan) -> Archive {
-  var archive = Archive.new()
-  archive.add(Plan.load(plan.save()))
-  archive
 }
 
 test "an archive shortens the description, and gives the whole backtrace" {
   plan = ladder(release: 7)
   code = code_in(plan, 9)
-  found = archive_of(plan).expand(code, end_lines: 2)
+  found = archive_of([plan]).expand(code, end_lines: 2)
   expect found.release == 7
   expect found.backtrace == plan.decode(code) and found.backtrace.calls().count() == 9
   expect found.description == described_in(ladder(), 9, end_lines: 2)
@@ -232,7 +227,7 @@ test "an archive shortens the description, and gives the whole backtrace" {
 
 test "an archive that's asked for the ends fails in the same ways" {
   plan = ladder(release: 7)
-  (archive, code) = (archive_of(plan), code_in(plan, 9))
+  (archive, code) = (archive_of([plan]), code_in(plan, 9))
   for heard in slips_of(code) { expect archive.expand(heard, end_lines: 2) fails :misheard }
   expect archive.expand(code + "U", end_lines: 2) fails :bad_character('U')
   expect archive.expand(code_in(ladder(release: 8), 9), end_lines: 2) fails :unknown_release(8)

@@ -3,8 +3,9 @@ import callchain { Release, ReleaseError, release_of }
 import sim
 import tasks
 import ./example { deep_code, deep_in, example, release_plan }
+import ./helpers { encoder_after }
 import ./slips { slips_of }
-import ./walk { encoder_after, sites_of, walk_plan }
+import ./walk { sites_of, walk_plan }
 
 test "a plan with no number has the code that it always had" {
   expect example().release is none and deep_code(example()) == "M0FJ-80DC"

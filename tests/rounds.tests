@@ -1,9 +1,8 @@
 // Runaway recursions, which make one round of calls again and again.
 import callchain { Call, CallGraph, Encoder, FunctionId, Plan, SiteId }
 import random
-import ./walk { encoder_after, sites_of, walk_plan }
-
-fn characters_in(code: Str) -> Int { code.size - code.count("-") }
+import ./helpers { characters_in, encoder_after }
+import ./walk { sites_of, walk_plan }
 
 fn expect_decodes_to(plan: Plan, code: Str, sites: [SiteId]) {
   expect plan.decode(code).calls().map(call => call.site) == sites

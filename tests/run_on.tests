@@ -2,9 +2,9 @@
 import callchain { Archive, FunctionId, Plan, Release, SiteId, release_of }
 import random
 import ./example { example }
+import ./helpers { encoder_after }
 import ./plain { Source }
 import ./sources { any_source, plan_of }
-import ./walk { encoder_after }
 
 // The archive has releases 1 and 2, each with its call at line 1.
 data Said { release: Release, line: Int, depth: u8 } where release <= 3, 1 <= line <= 2

@@ -2,8 +2,9 @@
 // that overflow and deep recursion.
 import callchain { Call, Encoder, FunctionId, Plan, SiteId }
 import random
+import ./helpers { characters_in }
 import ./plain { Source }
-import ./sources { any_source, expect_same_lines, plan_of }
+import ./sources { any_source, expect_same_lines, expect_same_reading, plan_of }
 
 // `frames` has the encoder as it was before each of the calls.
 type Pair {
@@ -82,7 +83,7 @@ fn Pair.compare(self) {
   (code, pieces) = (@fast.code(@encoder), @slow.pieces(segments))
   expect code == @slow.spell(@slow.pack(pieces))
   for_number = if @source.release is none { 0 } else { 4 }
-  expect code.size - code.count("-") <= @slow.first_format_size(segments) + 2 + for_number
+  expect characters_in(code) <= @slow.first_format_size(segments) + 2 + for_number
   chain = @fast.decode(code)
   expect chain == @fast.backtrace(@encoder)
   expect chain.entry == FunctionId(@entry) and chain.runs == @slow.runs(pieces)
@@ -126,16 +127,6 @@ test "a forged code is refused or read as the plain version has it" (seed: u32) 
     bits.grow_by(rng.below(2) * rng.below(70), false)
     bits.truncate(max(bits.size - rng.below(2) * rng.below(8), 0))
     if edit bits.get(rng.below(bits.size + 1)) is some(bit) { bit = not bit }
-
-    code = pair.slow.spell(bits)
-    pieces = pair.slow.unpack(plain.padded(bits)) catch _ {
-      expect pair.fast.decode(code) fails :no_match
-      continue
-    }
-
-    chain = pair.fast.decode(code)
-    expect chain.entry == FunctionId(plain.entry_of(pieces))
-      and chain.runs == pair.slow.runs(pieces)
-    expect_same_lines(pair.fast.describe(chain), pair.slow.describe(pieces))
+    expect_same_reading(pair.fast, pair.slow, bits)
   }
 }

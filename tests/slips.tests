@@ -1,6 +1,7 @@
 // Codes that are read out with one slip, such as a character too few or too many.
 import callchain { Plan }
-import ./walk { encoder_after, sites_of, walk_plan }
+import ./helpers { encoder_after }
+import ./walk { sites_of, walk_plan }
 
 // Returns the code with each character replaced, dropped or added, and each two neighbors swapped.
 pub fn slips_of(code: Str) -> List<Text> {

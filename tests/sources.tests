@@ -71,3 +71,16 @@ pub fn expect_same_lines(fast: Str, slow: Str) {
   expect totals_of(blocks) == totals_of(expected)
   if expected.all(block => block.times <= 1_000) { expect unfolded(blocks) == unfolded(expected) }
 }
+
+// Spells any bits with a correct check. Both versions have to refuse that code, or read it alike.
+pub fn expect_same_reading(fast: Plan, slow: plain.Plan, forged: List<Bool>) {
+  code = slow.spell(forged)
+  pieces = slow.unpack(plain.padded(forged)) catch _ {
+    expect fast.decode(code) fails :no_match
+    return
+  }
+
+  chain = fast.decode(code)
+  expect chain.entry == FunctionId(plain.entry_of(pieces)) and chain.runs == slow.runs(pieces)
+  expect_same_lines(fast.describe(chain), slow.describe(pieces))
+}

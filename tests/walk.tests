@@ -1,6 +1,7 @@
 // The walk is a program where main calls walk at the site m, and walk calls itself at l and at r.
-import callchain { CallGraph, Encoder, FunctionId, Plan, Release, SiteId }
+import callchain { CallGraph, FunctionId, Plan, Release, SiteId }
 import ./blocks { blocks_in }
+import ./helpers { encoder_after }
 
 const labels = "mlr"
 
@@ -17,12 +18,6 @@ pub fn walk_plan(release: Release? = none, suffix: Str = "") -> Plan {
 // Takes a letter for each call, as in "mllr".
 pub fn sites_of(calls: Str) -> List<SiteId> {
   calls.bytes.map(label => SiteId(labels.find(label) else panic("the walk has three sites")))
-}
-
-pub fn encoder_after(plan: Plan, sites: [SiteId]) -> Encoder {
-  var encoder = plan.encoder(FunctionId(0))
-  for site in sites { encoder.enter(plan.step(site)) }
-  encoder
 }
 
 fn is_a_walk(calls: Str) -> Bool {
