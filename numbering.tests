@@ -44,22 +44,22 @@ test "a function that no entry reaches is numbered too" {
 }
 
 // Each function calls the next from two places, so the paths double at every rung.
-fn ladder(rungs: Size, max_paths: PathLimit) -> Numbering {
+fn numbered_ladder(rungs: Size, max_paths: PathLimit) -> Numbering {
   numbered(rungs + 1, List.filled_by(2 * rungs, site => (site / 2, site / 2 + 1)), max_paths)
 }
 
 test "paths that just fit aren't cut" {
-  expect cut_sites(ladder(3, 15)).is_empty()
-  expect cut_sites(ladder(3, 14)) == [0, 1]
+  expect cut_sites(numbered_ladder(3, 15)).is_empty()
+  expect cut_sites(numbered_ladder(3, 14)) == [0, 1]
 
-  tallest = ladder(62, Int.max_value())
+  tallest = numbered_ladder(62, Int.max_value())
   expect tallest.nodes[0].path_count == Int.max_value() and cut_sites(tallest).is_empty()
   expect tallest.path(0, Int.max_value() - 1).map(exit => Int(exit.site))
     == List.filled_by(62, rung => 2 * rung + 1)
 }
 
 test "an overflow makes room for the callers above it" {
-  expect cut_sites(ladder(200, Int.max_value())) == [26, 27, 150, 151, 274, 275]
+  expect cut_sites(numbered_ladder(200, Int.max_value())) == [26, 27, 150, 151, 274, 275]
 }
 
 test "a call to a small helper isn't cut when its caller overflows" {

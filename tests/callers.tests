@@ -2,7 +2,7 @@
 import callchain { FunctionId, SiteId }
 import sim
 import tasks
-import ./programs { Program, Site, plan_of }
+import ./programs { Program, Site }
 
 // Site 0 is direct, site 1 is recursive, and site 2 is indirect.
 const program = Program {
@@ -16,7 +16,7 @@ const program = Program {
 }
 
 test "tasks that share a plan each get their own chain" {
-  plan = plan_of(program)
+  plan = program.plan()
   simulate(only: [], () => {
     codes = tasks.map([1, 2, 3], depth => {
       var encoder = plan.encoder(FunctionId(1))
@@ -47,7 +47,7 @@ type Misuse =
   | unexpected_return
 
 fn commit(misuse: Misuse) -> Text {
-  plan = plan_of(program)
+  plan = program.plan()
   (direct, recursive) = (plan.step(SiteId(0)), plan.step(SiteId(1)))
   var encoder = plan.encoder(FunctionId(0))
   match misuse {

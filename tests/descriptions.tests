@@ -3,7 +3,7 @@ import callchain { CallGraph, Plan }
 import ./blocks { Block, blocks_in, unfolded }
 import ./example { deep_code, example }
 import ./programs { Machine, Program }
-import ./walk { described, summary }
+import ./walk { described, rounds_up_to, summary }
 
 test "a count includes the first trip into a recursion" {
   plan = example()
@@ -47,19 +47,14 @@ test "a round is counted in an unfinished trip, or in what's too long to be a ro
   expect summary("m" + ("lr".repeat(50) + "r").repeat(10)).count(")50") == 10
 }
 
-// Every round of up to four turns that isn't a shorter one twice.
-fn short_rounds() -> List<Text> {
-  ["l", "r", "lr", "rl", "llr", "lrl", "rll", "lrr", "rlr", "rrl"] + [
-    "lllr", "llrl", "lrll", "rlll", "llrr", "lrrl", "rrll", "rllr", "lrrr", "rlrr", "rrlr", "rrrl",
-  ]
-}
-
 fn are_one_round(a: Str, b: Str) -> Bool { a.size == b.size and a.repeat(2).contains(b) }
 
 test "rounds that meet each get their own trips" {
   set_time_limit(120s)
-  for a in short_rounds() {
-    for b in short_rounds() {
+  rounds = rounds_up_to(4)
+  expect rounds.size == 22
+  for a in rounds {
+    for b in rounds {
       if are_one_round(a, b) { continue }
       two = "m" + a.repeat(10) + b.repeat(300)
       expect summary(two) == "m({a})10({b})300"
@@ -137,11 +132,11 @@ fn checked_blocks(machine: Machine) -> List<Block> {
 
 // Some calls to pick, and how many more times to make those that form a cycle.
 type Picks = List<u8> where it.size <= 6
-type Bursts = List<(Picks, u8)> where it.size <= 5
+type Cycles = List<(Picks, u8)> where it.size <= 5
 
-fn after_bursts(program: Program, bursts: Bursts) -> Machine {
+fn after_cycles(program: Program, cycles: Cycles) -> Machine {
   var machine = Machine.new(program)
-  for (picks, trips) in bursts {
+  for (picks, trips) in cycles {
     for pick in picks { machine.pick(pick) }
     recent = machine.stack.last_items(picks.size)
     start = recent.find_where(call => machine.choices().has(call)) else continue
@@ -151,6 +146,6 @@ fn after_bursts(program: Program, bursts: Bursts) -> Machine {
   machine
 }
 
-test "a description is exact, and counts every whole trip" (program: Program, bursts: Bursts) {
-  _ = checked_blocks(after_bursts(program, bursts))
+test "a description is exact, and counts every whole trip" (program: Program, cycles: Cycles) {
+  _ = checked_blocks(after_cycles(program, cycles))
 }

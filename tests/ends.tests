@@ -6,7 +6,7 @@ import ./slips { slips_of }
 import ./walk { sites_of, walk_plan }
 
 // Each function calls the next, f0 at s0 and so on. The sites in `broken` have a line break.
-fn ladder(size: Size = 10, release: Release? = none, broken: [Int] = []) -> Plan {
+fn corridor(size: Size = 10, release: Release? = none, broken: [Int] = []) -> Plan {
   var graph = CallGraph.new()
   functions = List.filled_by(size, at => graph.add_function("f{at}"))
   for at in 0..size - 1 {
@@ -26,7 +26,7 @@ fn described_in(plan: Plan, function: Size, end_lines: EndLines? = none) -> Text
 }
 
 test "a note stands for the lines between the ends" {
-  expect described_in(ladder(), 9, end_lines: 2) == """
+  expect described_in(corridor(), 9, end_lines: 2) == """
     in f9
       from f8 at s8
       from f7 at s7
@@ -34,21 +34,21 @@ test "a note stands for the lines between the ends" {
       from f1 at s1
       from f0 at s0
     """
-  expect described_in(ladder(), 9, end_lines: 1)
+  expect described_in(corridor(), 9, end_lines: 1)
     == "in f9\n  from f8 at s8\n  (7 lines left out)\n  from f0 at s0"
-  expect described_in(ladder(), 9, end_lines: 3).contains("s6\n  (3 lines left out)\n  from f2")
+  expect described_in(corridor(), 9, end_lines: 3).contains("s6\n  (3 lines left out)\n  from f2")
 }
 
 test "nothing is left out if the ends meet, or are one line apart" {
-  whole = described_in(ladder(), 9)
+  whole = described_in(corridor(), 9)
   expect whole.lines().size == 10
-  expect described_in(ladder(), 9, end_lines: each(4, 5, Int.max_value())) == whole
-  expect described_in(ladder(), 0, end_lines: 1) == "in f0"
+  expect described_in(corridor(), 9, end_lines: each(4, 5, Int.max_value())) == whole
+  expect described_in(corridor(), 0, end_lines: 1) == "in f0"
 }
 
 test "two lines are worth a note" {
-  expect described_in(ladder(), 8, end_lines: 3)
-    == described_in(ladder(), 8).replace("from f4 at s4\n  from f3 at s3", "(2 lines left out)")
+  expect described_in(corridor(), 8, end_lines: 3)
+    == described_in(corridor(), 8).replace("from f4 at s4\n  from f3 at s3", "(2 lines left out)")
 }
 
 test "at least one line is kept at each end" {
@@ -57,8 +57,8 @@ test "at least one line is kept at each end" {
 }
 
 test "a line break in a label doesn't make another line" {
-  expect described_in(ladder(broken: [8, 4]), 9, end_lines: 2)
-    == described_in(ladder(), 9, end_lines: 2).replace("s8", "s\n8")
+  expect described_in(corridor(broken: [8, 4]), 9, end_lines: 2)
+    == described_in(corridor(), 9, end_lines: 2).replace("s8", "s\n8")
 }
 
 test "a recursion with no pattern is shortened too" {
@@ -80,9 +80,9 @@ test "a recursion with no pattern is shortened too" {
     """
 }
 
-test "a ladder of 100,000 functions takes eight lines" {
+test "a corridor of 100,000 functions takes eight lines" {
   set_time_limit(120s)
-  text = described_in(ladder(100_000), 99_999, end_lines: 3)
+  text = described_in(corridor(100_000), 99_999, end_lines: 3)
   expect text.lines().size == 8 and text.lines()[4] == "  (99993 lines left out)"
 }
 
@@ -217,21 +217,21 @@ test "a plan and an archive both show an interpreter's runaway recursion" {
 }
 
 test "an archive shortens the description, and gives the whole backtrace" {
-  plan = ladder(release: 7)
+  plan = corridor(release: 7)
   code = code_in(plan, 9)
   found = archive_of([plan]).expand(code, end_lines: 2)
   expect found.release == 7
   expect found.backtrace == plan.decode(code) and found.backtrace.calls().count() == 9
-  expect found.description == described_in(ladder(), 9, end_lines: 2)
+  expect found.description == described_in(corridor(), 9, end_lines: 2)
 }
 
 test "an archive that's asked for the ends fails in the same ways" {
-  plan = ladder(release: 7)
+  plan = corridor(release: 7)
   (archive, code) = (archive_of([plan]), code_in(plan, 9))
   for heard in slips_of(code) { expect archive.expand(heard, end_lines: 2) fails :misheard }
   expect archive.expand(code + "U", end_lines: 2) fails :bad_character('U')
-  expect archive.expand(code_in(ladder(release: 8), 9), end_lines: 2) fails :unknown_release(8)
-  expect archive.expand(code_in(ladder(11, release: 7), 9), end_lines: 2) fails :another_build(7)
+  expect archive.expand(code_in(corridor(release: 8), 9), end_lines: 2) fails :unknown_release(8)
+  expect archive.expand(code_in(corridor(11, release: 7), 9), end_lines: 2) fails :another_build(7)
 }
 
 // The plain version, for a description whose names and labels have no line breaks.

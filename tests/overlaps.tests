@@ -2,24 +2,11 @@
 import random
 import ./blocks { Block, blocks_in, unfolded }
 import ./plain { Stretch }
-import ./walk { described, summary }
-
-// Every round of up to seven turns that isn't a shorter one repeated.
-fn short_rounds() -> List<Text> {
-  var rounds = List<Text>()
-  for size in 1..=7 {
-    for turns in 0..1 << size {
-      round = turns.to_radix(2, size).replace("0", "l").replace("1", "r")
-      if not round.repeat(2)[1..2 * size - 1].contains(round) { rounds.push(round) }
-    }
-  }
-
-  rounds
-}
+import ./walk { described, rounds_up_to, summary }
 
 test "any two short rounds are shown as just their counts" {
   set_time_limit(120s)
-  rounds = short_rounds()
+  rounds = rounds_up_to(7)
   expect rounds.size * (rounds.size - 1) == 53_592
   for a in rounds {
     for b in rounds.filter(b => b != a) {

@@ -25,10 +25,10 @@ pub fn Program.max_paths(self) -> Int {
   numbers.sorted()[function_count - 1]
 }
 
-pub fn plan_of(program: Program) -> Plan {
+pub fn Program.plan(self) -> Plan {
   var graph = CallGraph.new()
   for function in 0..function_count { _ = graph.add_function("f{function}") }
-  for id, site in program.sites {
+  for id, site in @sites {
     caller = FunctionId(site.caller)
     match site.target {
       :direct(callee) => _ = graph.add_call(caller, FunctionId(callee), "site {id}")
@@ -38,14 +38,14 @@ pub fn plan_of(program: Program) -> Plan {
     }
   }
 
-  Plan.new(graph, [FunctionId(0), FunctionId(1)], program.max_paths())
+  Plan.new(graph, [FunctionId(0), FunctionId(1)], @max_paths())
 }
 
 // A running program. `stack` is the model, which is kept with no help from the package.
 pub data Machine { program: Program, plan: Plan, encoder: Encoder, stack: List<Call> = [] }
 
 pub fn Machine.new(program: Program) -> Machine {
-  plan = plan_of(program)
+  plan = program.plan()
   Machine { program, encoder: plan.encoder(FunctionId(program.entry)), plan }
 }
 

@@ -20,6 +20,19 @@ pub fn sites_of(calls: Str) -> List<SiteId> {
   calls.bytes.map(label => SiteId(labels.find(label) else panic("the walk has three sites")))
 }
 
+// Every round of up to this many turns that isn't a shorter one repeated.
+pub fn rounds_up_to(max_turns: Int) -> List<Text> {
+  var rounds = List<Text>()
+  for size in 1..=max_turns {
+    for turns in 0..1 << size {
+      round = turns.to_radix(2, size).replace("0", "l").replace("1", "r")
+      if not round.repeat(2)[1..2 * size - 1].contains(round) { rounds.push(round) }
+    }
+  }
+
+  rounds
+}
+
 fn is_a_walk(calls: Str) -> Bool {
   calls.starts_with("m") and calls.bytes[1..].all(call => call is 'l' | 'r')
 }
