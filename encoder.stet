@@ -73,7 +73,7 @@ internal fn Encoder.at(entry: FunctionId, build: Build) -> Encoder {
 // Records a call. The step has to be for a site in the function that's running.
 pub inline fn Encoder.enter(edit self, step: Step) {
   claim @segment_count() == (old self).segment_count() + Int(step.starts_segment)
-  claim @state() == (old self).state().after(step)
+  claim @state() == (old self).state().after(step) and @build == old @build
 
   number = @number + step.addend
   level = @level + step.lift

@@ -1,7 +1,10 @@
 // Laws about several calls. This file is only here for its proofs.
 //
-// Thread and `codes_are_unique` state rules 1 to 3 of NOTES.md, and the laws from
-// `slip_is_refused` on are rules 5, 11, 12, 14 and 15, or parts of them.
+// They come in four groups, and the rules that they name are those of NOTES.md:
+// - Thread and `codes_are_unique` are the main ones, and state rules 1 to 3.
+// - The laws from `step_for` on are the steps that Thread is proved by.
+// - Those from `run_and_unwind` on cover what Thread doesn't, and nothing else relies on them.
+// - Those from `slip_is_refused` on state rules 5, 11, 12, 14 and 15, or parts of them.
 import ./backtrace { innermost }
 import ./callchain { Archive, Call, EndLines, Expansion, FunctionId, Plan, Release, release_of }
 import ./edges { call_has_exit, exit_for }
@@ -148,6 +151,39 @@ pub fn step_for(plan: Plan, call: Call, uses_step: Bool) -> Step {
   if uses_step { plan.step(call.site) } else { plan.step_to(call.site, call.callee) }
 }
 
+// A call is accepted unless its sum or the depth overflows.
+pub fn enter_within_limits(edit chain: Encoder, step: Step) {
+  proved require chain.number + step.addend <= Int.max_value(), chain.closed().size < 1 << 56
+
+  claim never panics
+  claim chain.state() == (old chain).state().after(step)
+
+  chain.enter(step)
+}
+
+// A return is accepted whenever its call is the latest one that's open, and it undoes that call.
+pub fn return_to(edit chain: Encoder, caller: Encoder, step: Step) {
+  proved require chain.state() == caller.state().after(step), chain.build == caller.build
+
+  claim never panics
+  claim chain == caller
+
+  chain.leave(step)
+  proof state_decides(chain, caller)
+}
+
+// A mark is accepted whenever its frame is still running, and it restores that frame's encoder.
+pub fn unwind_to(edit chain: Encoder, survivor: Encoder) {
+  proved require chain.state().is_below(survivor.state()), chain.closed().size < 1 << 56
+  proved require chain.build == survivor.build
+
+  claim never panics
+  claim chain == survivor
+
+  proof mark_is_accepted(chain, survivor)
+  chain.unwind(survivor.mark())
+}
+
 spec fn holds(plan: Plan, encoder: Encoder, entry: FunctionId, calls: [Call]) -> Bool {
   plan.entries.has(entry)
     and encoder.entry == entry
@@ -177,17 +213,11 @@ proof fn frame_survives(frames: [Frame], running: Encoder, depth: Int) {
   if depth < frames.size { frame_survives(frames, running, depth + 1) }
 }
 
-// A return undoes its call, whatever kind of call it was.
-pub fn call_and_return(edit chain: Encoder, step: Step) {
-  claim chain == old chain
-
-  chain.enter(step)
-  chain.leave(step)
-}
-
 pub type Event = call(Step) | return_from_latest
 
 // Marks a frame, makes any calls and returns below it, and unwinds from wherever they end.
+// `Thread.unwind` needs a correct run, but this takes any steps. So an `unwind` that returns also
+// undoes a step from the wrong function, or from another build.
 pub fn run_and_unwind(edit chain: Encoder, events: [Event]) {
   claim chain == old chain
 
@@ -212,41 +242,20 @@ pub fn run_and_unwind(edit chain: Encoder, events: [Event]) {
   chain.unwind(mark)
 }
 
-// A call is accepted unless its sum or the depth overflows.
-pub fn enter_within_limits(edit chain: Encoder, step: Step) {
-  proved require chain.number + step.addend <= Int.max_value(), chain.closed().size < 1 << 56
+// Decoding a path's number gives back that path. Thread speaks only of whole chains from an entry.
+// This says that the running integer alone identifies a segment's path, from any function.
+pub proof fn path_is_restored(numbering: Numbering, start: Size, path: [Exit], number: Number) {
+  require start < numbering.nodes.size, numbering.is_path(start, path), number == number_of(path)
 
-  claim never panics
-  claim chain.state() == (old chain).state().after(step)
+  claim number < numbering.nodes[start].path_count and numbering.path(start, number) == path
 
-  chain.enter(step)
+  number_fits(numbering, start, path)
+  numbers_are_unique(numbering, start, numbering.path(start, number), path)
 }
 
-// A return is accepted whenever its call is the latest one that's open.
-pub fn return_to(edit chain: Encoder, caller: Encoder, step: Step) {
-  proved require chain.state() == caller.state().after(step), chain.build == caller.build
-
-  claim never panics
-  claim chain == caller
-
-  chain.leave(step)
-  proof state_decides(chain, caller)
-}
-
-// A mark is accepted whenever its frame is still running.
-pub fn unwind_to(edit chain: Encoder, survivor: Encoder) {
-  proved require chain.state().is_below(survivor.state()), chain.closed().size < 1 << 56
-  proved require chain.build == survivor.build
-
-  claim never panics
-  claim chain == survivor
-
-  proof mark_is_accepted(chain, survivor)
-  chain.unwind(survivor.mark())
-}
-
-// A path's number is below its start's count of paths, so adding up its addends can't overflow.
-pub proof fn number_fits(numbering: Numbering, start: Size, path: [Exit]) {
+// This and `numbers_are_unique` are the two halves of that proof. A path's number is below its
+// start's count of paths, so adding up its addends can't overflow.
+proof fn number_fits(numbering: Numbering, start: Size, path: [Exit]) {
   require start < numbering.nodes.size, numbering.is_path(start, path)
 
   claim 0 <= number_of(path) < numbering.nodes[start].path_count
@@ -257,7 +266,7 @@ pub proof fn number_fits(numbering: Numbering, start: Size, path: [Exit]) {
 }
 
 // Different paths from one function have different numbers.
-pub proof fn numbers_are_unique(numbering: Numbering, start: Size, a: [Exit], b: [Exit]) {
+proof fn numbers_are_unique(numbering: Numbering, start: Size, a: [Exit], b: [Exit]) {
   require start < numbering.nodes.size, numbering.is_path(start, a), numbering.is_path(start, b)
   require number_of(a) == number_of(b)
 
@@ -269,16 +278,6 @@ pub proof fn numbers_are_unique(numbering: Numbering, start: Size, a: [Exit], b:
     prove a[0] == b[0]
     if a[0].continues_in() is some(callee) { numbers_are_unique(numbering, callee, a[1..], b[1..]) }
   }
-}
-
-// Decoding a path's number gives back that path.
-pub proof fn path_is_restored(numbering: Numbering, start: Size, path: [Exit], number: Number) {
-  require start < numbering.nodes.size, numbering.is_path(start, path), number == number_of(path)
-
-  claim number < numbering.nodes[start].path_count and numbering.path(start, number) == path
-
-  number_fits(numbering, start, path)
-  numbers_are_unique(numbering, start, numbering.path(start, number), path)
 }
 
 // A code of any length is refused if one of its symbols is wrong, or two neighbors are swapped.
