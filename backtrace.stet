@@ -1,7 +1,7 @@
 // A call chain that has been expanded into its calls.
 part proofs/backtrace
 
-import ./build_seed { Build }
+import ./build_hash { Build }
 import ./call_graph { FunctionId, SiteId }
 import ./numbering { Exit }
 

@@ -10,7 +10,7 @@ pub module
 import ./archive
 import ./backtrace
 import ./bits { Symbol }
-import ./build_seed { Build, build_of, seed_of }
+import ./build_hash { Build, build_of, seed_of }
 import ./call_graph
 import ./description
 import ./edges { edges_by_caller, edges_from, exits_are_grouped, is_numbering_of }
@@ -224,8 +224,9 @@ pub fn release_of(code: Str) -> Release fails ReleaseError {
   spelling.release_of(code)
 }
 
-// Returns a line for each call, innermost first, with recursion folded. With `end_lines`, only that
-// many stay at each end, besides the first, and a note says how many were left out between them.
+// Returns a line for each call, innermost first, with recursion counted. With `end_lines`, that
+// many stay at each end, besides the first. A count stays with all its lines if it's ten or more,
+// or if they reach an end. Each stretch of two or more other lines becomes a note of how many.
 pub fn Plan.describe(self, chain: Backtrace, end_lines: EndLines? = none) -> Text {
   claim chain.build == @build
 

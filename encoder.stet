@@ -6,7 +6,7 @@
 // a constant step that starts no segment.
 part proofs/encoder
 
-import ./build_seed { Build }
+import ./build_hash { Build }
 import ./call_graph { FunctionId }
 import ./numbering { Number }
 

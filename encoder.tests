@@ -1,7 +1,7 @@
 import sim
 import tasks
 
-// The encoder as it was before it was tuned: a list of the closed segments' numbers.
+// A plain version of the encoder, which is a list of the closed segments' numbers.
 data Plain { closed: List<Int> = [], number: Int = 0 }
 
 fn Plain.after(self, step: Step) -> Plain {

@@ -20,7 +20,7 @@ import ./backtrace { Backtrace, Call, innermost }
 import ./bits {
   Reader, Symbol, Width, Writer, bits_of, field, fields_differ, fields_join, fits, is_padded,
 }
-import ./build_seed { Build }
+import ./build_hash { Build }
 import ./call_graph { FunctionId }
 import ./encoder { Encoder }
 import ./numbering { Exit, Node, Numbering, exit_owning, function_after, number_of }

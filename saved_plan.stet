@@ -3,7 +3,7 @@
 // A loaded plan is therefore as sound as any other, whatever its bytes were. The build's hash is
 // saved too, so a plan that didn't come out the same is refused, and never misreads a code.
 import bytes { Bytes }
-import ./build_seed { Build }
+import ./build_hash { Build }
 import ./call_graph { CallGraph, FunctionId }
 import ./callchain { Plan }
 import ./envelope { LoadError }

@@ -196,8 +196,8 @@ fn main() {
   lap(edit start, "planned")
 
   var codes = List<Text>()
-  for round in 0..millions {
-    if round % scripts_per_recursion == 1 {
+  for pass in 0..millions {
+    if pass % scripts_per_recursion == 1 {
       recurse(plan, program.recursive, edit codes)
     } else {
       play(plan, script, edit codes, edit rng)

@@ -102,17 +102,17 @@ fn report_saving(program: Program, plan: Plan, edit rng: random.Rng) {
 
 // Goes down a chain and back up, many times.
 fn report_calls(plan: Plan, chain: [Call]) {
-  rounds = 5_000_000
+  passes = 5_000_000
   steps: List<Step> = chain.map(call => plan.step_to(call.site, call.callee))
   var encoder = plan.encoder(FunctionId(0)), digest = 0
   start = Clock.monotonic()
-  for _ in 0..rounds {
+  for _ in 0..passes {
     for step in steps { encoder.enter(step) }
     digest +%= encoder.number
     for step in reverse steps { encoder.leave(step) }
   }
 
-  nanoseconds = (Clock.monotonic() - start).float_seconds() * 1e9 / F64(rounds * steps.size)
+  nanoseconds = (Clock.monotonic() - start).float_seconds() * 1e9 / F64(passes * steps.size)
   Console.print("a call and its return: {nanoseconds.to_fixed(2)}ns (digest {digest})")
 }
 

@@ -104,12 +104,12 @@ test "more trips add little to a code, whatever the round and its neighbors are"
   expect sample.characters(200) <= sample.characters(10) + 6
 }
 
-test "no code is over two characters longer than in the first format" (seed: u32, trips: u8) {
+test "no code is over two characters longer than its bare segments" (seed: u32, trips: u8) {
   set_time_limit(120s)
   (sample, few) = (Sample.new(seed), Int(trips) % 13)
   slow = plain.Plan.new(sample.source)
   segments = slow.segments(0, sample.calls(few))
-  expect sample.characters(few) <= slow.first_format_size(segments) + 2
+  expect sample.characters(few) <= slow.bare_size(segments) + 2
   expect sample.plan.code(sample.encoder(few)) == slow.spell(slow.pack(slow.pieces(segments)))
 }
 

@@ -1,5 +1,5 @@
-// Plans that were saved in the first format, and their codes. Desks keep such files for years, so
-// never make these again. If a test here fails, it's the package that has to change.
+// Plans that were saved in format 1, which `save` still writes, and their codes. Desks keep such
+// files for years, so never make these again. If a test here fails, the package has to change.
 import callchain { Plan }
 import ./example { example }
 import ./odd_program { odd_chains }

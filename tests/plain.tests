@@ -1,5 +1,6 @@
-// The package as it was before it was tuned, which the fast code has to agree with. It shares no
-// code with the package, so don't change it unless the format changes.
+// A slow, obvious version of the package, from numbering the paths to rounds and release tags. The
+// two have to agree. It shares no code with the package, so don't change it unless the codes
+// change.
 import callchain { Call, DecodeError, FunctionId, Run, SiteId }
 import graph
 import leb128
@@ -281,9 +282,8 @@ pub fn Plan.pack(self, pieces: [Piece]) -> List<Bool> {
   bits
 }
 
-// How many characters a code had in the first format, which was only an entry, segments and a
-// check.
-pub fn Plan.first_format_size(self, segments: [Segment]) -> Int {
+// How many characters an entry, its segments and a check would take alone, with no repeats or tag.
+pub fn Plan.bare_size(self, segments: [Segment]) -> Int {
   var bits = List<Bool>()
   for segment in segments { @put_segment(edit bits, segment) }
   (width_of(@source.entries.size) + bits.size).ceil_div(5) + 3

@@ -144,7 +144,7 @@ test "a repeat is no longer than the cheapest trips that it could stand for" {
   for depth in 0..12 * size {
     calls = List.filled_by(depth, at => SiteId(at % size))
 
-    // In the first format, each call and the end took one bit, and the check three characters.
+    // With no repeats, each call and the end would take one bit, and the check three characters.
     expect characters_after(plan, calls, [], 0) <= (depth + 1).ceil_div(5) + 3 + 2
   }
 }

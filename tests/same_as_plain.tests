@@ -83,7 +83,7 @@ fn Pair.compare(self) {
   (code, pieces) = (@fast.code(@encoder), @slow.pieces(segments))
   expect code == @slow.spell(@slow.pack(pieces))
   for_number = if @source.release is none { 0 } else { 4 }
-  expect characters_in(code) <= @slow.first_format_size(segments) + 2 + for_number
+  expect characters_in(code) <= @slow.bare_size(segments) + 2 + for_number
   chain = @fast.decode(code)
   expect chain == @fast.backtrace(@encoder)
   expect chain.entry == FunctionId(@entry) and chain.runs == @slow.runs(pieces)
