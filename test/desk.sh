@@ -1,14 +1,16 @@
 #!/bin/sh
-# Builds README.md's programs for many releases. Two releases save their plans, and then a desk that
-# has only those files expands a code from each.
+# Builds README.md's programs. The first has to print what the page shows. Then two releases save
+# their plans, and a desk that has only those files expands a code from each.
 set -e
 rm -rf tmp/desk
 mkdir -p tmp/desk
 
-sample() {
-  awk -v wanted="$1" '/^```/ { shown = /stet/ && ++seen == wanted; next } shown' README.md |
-    sed 's|scope/callchain|callchain|'
+# Prints the page's nth block of one kind, which is stet or text.
+block() {
+  awk -v kind="$1" -v nth="$2" '/^```/ { shown = $0 ~ kind && ++seen == nth; next } shown' README.md
 }
+
+sample() { block stet "$1" | sed 's|scope/callchain|callchain|'; }
 
 # The program has to fail, name the file and leave it as it is.
 expect_refused() {
@@ -23,14 +25,17 @@ expect_refused() {
   cmp before plans/7.plan
 }
 
+sample 1 > tmp/desk/example.stet
 sample 2 > tmp/desk/seventh.stet
 sample 2 | sed 's/release = 7/release = 8/; s/main.src:3/main.src:4/' > tmp/desk/eighth.stet
 sample 2 | sed 's/main.src:3/main.src:4/' > tmp/desk/moved.stet
 sample 2 | sed 's/release: release/max_paths: 99, &/' > tmp/desk/roomy.stet
 sample 3 > tmp/desk/desk.stet
-for program in seventh eighth moved roomy desk; do
+for program in example seventh eighth moved roomy desk; do
   stet build "tmp/desk/$program.stet" --dev -o "tmp/desk/$program"
 done
+
+test "$(tmp/desk/example)" = "$(block text 1)"
 
 cd tmp/desk
 rm ./*.stet
