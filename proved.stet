@@ -255,7 +255,7 @@ pub proof fn path_is_restored(numbering: Numbering, start: Size, path: [Exit], n
 
 // This and `numbers_are_unique` are the two halves of that proof. A path's number is below its
 // start's count of paths, so adding up its addends can't overflow.
-proof fn number_fits(numbering: Numbering, start: Size, path: [Exit]) {
+pub proof fn number_fits(numbering: Numbering, start: Size, path: [Exit]) {
   require start < numbering.nodes.size, numbering.is_path(start, path)
 
   claim 0 <= number_of(path) < numbering.nodes[start].path_count
@@ -266,7 +266,7 @@ proof fn number_fits(numbering: Numbering, start: Size, path: [Exit]) {
 }
 
 // Different paths from one function have different numbers.
-proof fn numbers_are_unique(numbering: Numbering, start: Size, a: [Exit], b: [Exit]) {
+pub proof fn numbers_are_unique(numbering: Numbering, start: Size, a: [Exit], b: [Exit]) {
   require start < numbering.nodes.size, numbering.is_path(start, a), numbering.is_path(start, b)
   require number_of(a) == number_of(b)
 
