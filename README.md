@@ -1,7 +1,7 @@
 # callchain
 This package is for programs whose customers report errors to a support desk. It gives each error a short code, such as `M0FJ-80DC`, that a customer can read out over the phone. The desk expands the code into a full backtrace, which shows exactly how the error was reached.
 
-You describe your program's functions and call sites once, and tell an *encoder* of each call and return. The encoder keeps the current call chain in a running integer, so a call costs one addition and a return one subtraction.
+You describe your program's functions and call sites once, and get a *plan* that has a *step* for each call. As the program runs, it gives those steps to an *encoder*. That keeps the current call chain in a running integer, so a call costs one addition and a return one subtraction.
 
 ## Make a code and expand it
 Create a program with `stet new hello tool empty`. In its folder, run `stet add DIR scope/callchain`, where DIR is this package's folder. Then put this in src/main.stet, and run `stet run`.
@@ -83,7 +83,7 @@ The proofs cover numbered and loaded plans too. None of them covers running out 
 - **Saved plans.** A saved plan does load, and is then the same build and saves to the same bytes. So it's only tested that a desk's copy expands a customer's code, though every load checks that its plan has the hash that was saved. Forged bytes can't make loading panic, hang or fill the memory. The saving program on this page never replaces a file.
 - **Steps.** Only recursion, unexpected callees and overflow start segments. An indirect call with few expected callees finds each one without a search.
 - **Codes.** They're as short as this page says, and the same as those of the plain version in tests/plain.tests. Look-alike characters, such as O and 0, read the same, and spaces and dashes are ignored. A code is refused if it's cut short, has zeros added at its end, or is from a build in which a line has moved. A forged code gives only chains that the program can make.
-- **Descriptions.** Their names, labels, lines, counts and notes are as this page says, and `innermost` is the function that was running. Making one doesn't panic, even for a forged code. `archive.expand` makes one, so it isn't proved never to panic either.
+- **Descriptions.** Their names, labels, lines, counts and notes are as this page says, they stand for the same lines as the plain version's, and `innermost` is the function that was running. Making one doesn't panic, even for a forged code. `archive.expand` makes one, so it isn't proved never to panic either.
 - **Archives.** An archive gives the plan's description, tells an unknown release from another build, and calls two codes given as one misheard.
 - **Misuse.** Many misuses panic, such as a return when no call is open, or a callee that isn't in the graph.
 
@@ -99,7 +99,7 @@ The proofs cover numbered and loaded plans too. None of them covers running out 
 | Call | What it does |
 |-|-|
 | `graph.add_function`, `add_call`, `add_indirect_call` | Describe the program. An indirect call lists the callees that it expects, and may reach any other. |
-| `Plan.new(graph, entries, max_paths, release)` | Numbers the paths. The running integer stays below `max_paths`, which is 2^63 - 1 unless you give it. `release` is optional, and is from 1 to 9,999. |
+| `Plan.new(graph, entries, max_paths, release)` | Numbers the paths. `max_paths` is 2^63 - 1 unless you give it. `release` is optional, and is from 1 to 9,999. |
 | `plan.step(site)`, `plan.step_to(site, callee)` | Return what a direct or an indirect call does to an encoder. |
 | `encoder.enter(step)`, `leave(step)` | Record a call and its return. |
 | `encoder.mark()`, `unwind(mark)` | Go back to a frame that's still running, in constant time. |
@@ -216,9 +216,7 @@ in f9
 
 The first line always stays, and so do that many lines after it and that many at the end. The number is an `EndLines`, which is 1 or more. Each stretch that's left out has its own note, but a stretch of one line stays. A line break inside a name or a label doesn't make another line. An archive still gives the whole backtrace.
 
-A count, such as `(the 5 lines above, 1000 times in all)`, is never parted from its lines:
-- A count of ten or more stays wherever it is, so that a runaway recursion always shows.
-- A smaller count and its lines all stay if any of them is among the `end_lines` at either end. Otherwise they're all left out.
+A count of ten or more, such as `(the 5 lines above, 1000 times in all)`, stays with its lines wherever it is, so that a runaway recursion always shows. A smaller count and its lines all stay if any of them is among the `end_lines` at either end. Otherwise they're all left out.
 
 ## Runaway recursion
 A *round* is a sequence of up to 100 calls, expected or not, that's made again and again, and each time through it is a *trip*. A code has a round's first trip and then a length, so whatever its neighbors are, a million trips take at most 6 characters more than a thousand. They take at most 10 more than ten, unless nine or more of those ten also fit a neighboring round. From ten trips on, a description shows the round once, with its count, and lists an unfinished trip above it. That holds for each round in a chain, with these limits:
@@ -227,7 +225,7 @@ A *round* is a sequence of up to 100 calls, expected or not, that's made again a
 - A recursion with no pattern still grows with its depth, and so does one whose pattern is over 100 calls long, unless that's a single [segment](#how-it-works). A random walk down a binary tree takes about a character for every two calls.
 
 ## The odds of a wrong answer
-One mistake in a code is always caught. These can pass a code's check, and then a code that's also well formed shows a wrong backtrace:
+These mistakes can pass a code's check, and then a code that's also well formed shows a wrong backtrace:
 
 | Mistake | Passes the check about once in |
 |-|-:|
@@ -245,11 +243,11 @@ An archive may give any answer for these codes, so have the customer repeat a co
 | From a plan with no number | 100 tries | under once in 3 million tries |
 
 ## How it works
-Each call site owns a range of numbers, with one for each path that goes on from it. A call adds the start of that range, and its return subtracts it. A recursive call or an unexpected indirect call also saves the integer and starts a new *segment* from 0. So do a function's calls with large ranges, if its ranges wouldn't all fit. A processor can't predict which calls those are, so the encoder handles both kinds without a branch. An indirect call finds its step by a hash of its callee, or by a binary search if it expects more than eight.
+Each call site owns a range of numbers, with one for each path that goes on from it. A call adds the start of that range, and its return subtracts it. A recursive call or an unexpected indirect call also saves the integer and starts a new *segment* from 0. So do a function's calls with large ranges, if its ranges wouldn't all fit.
 
 A code packs the segments, with rounds counted, in Crockford's base 32. Its last three characters are a check, which also depends on the build. It's padded to an even number of characters, so that one too few or too many always shows. A chain of one segment from a single entry never takes over 16 characters, not counting hyphens. A numbered plan's code has four more after those, which hold the number and a second check. That one covers the whole code, and needs no plan.
 
-A saved plan holds what `Plan.new` was given and the build's hash, with their size and a CRC-32. Loading plans the graph again. tests/format_1/ keeps saved plans that every later version has to read.
+A saved plan holds what `Plan.new` was given, so loading plans the graph again. tests/format_1/ keeps saved plans that every later version has to read.
 
 ## Sizes and speed
 bench/main.stet invents a program with as many functions as you ask for. With 100,000 functions and 600,000 call sites, planning takes about 50 ms, and the plan with its graph takes about 45 MB. It saves to 14 MB, and loads in about 130 ms. The most memory that any load was measured to take is about 50 times the file's size. With no release number, the codes have these lengths:
