@@ -9,21 +9,22 @@ import ./rounds { Stretch, rounds_in }
 
 // They're innermost first, as a description is. They don't overlap, and have only whole trips.
 internal fn stretches_to_count(outline: Outline) -> List<Stretch> {
-  var counted = List<Stretch>(), end = outline.sites.size
-  for round in rounds_to_count(outline) {
-    add_runs(edit counted, runs_between(outline, round.end, end))
+  rounds = rounds_to_count(outline)
+  var counted = runs_to_count(outline, rounds.first()?.end else 0, outline.sites.size)
+  for at, round in rounds {
     counted.push(round)
-    end = round.start
+    counted.append(runs_to_count(outline, rounds.get(at + 1)?.end else 0, round.start))
   }
 
-  add_runs(edit counted, runs_between(outline, 0, end))
   counted
 }
 
-// Runs are found outermost first, so that each count begins at the earliest call that it can.
-inline fn add_runs(edit counted: List<Stretch>, take runs: List<Stretch>) {
+// Returns them innermost first. They're found the other way, so that each count begins at the
+// earliest call that it can.
+inline fn runs_to_count(outline: Outline, start: Size, end: Size) -> List<Stretch> {
+  var runs = runs_between(outline, start, end)
   runs.reverse()
-  counted.append(runs)
+  runs
 }
 
 // `is_inner` says that it's inside another round. Its calls from `shared_from` on also fit a round
